@@ -1,0 +1,14 @@
+# Notes
+
+## Open questions
+- Is the allowance for each customer, or for each of a customer's keys? It's taken to be for each customer. The key's name is only recorded, and nothing checks that the key is that customer's.
+- What if a station confirms a cut after its blank was recorded as destroyed? The locksmith's record stands, since the freed copy may already be in use. The station is refused, and the server logs it, because a key may exist that isn't counted.
+- May a locksmith record an interrupted cut as a good key? The spec doesn't offer that, so only the station that started a cut can confirm it. The cut counts either way.
+
+## Rules that must always hold
+1. A customer's finished keys, unresolved cuts and unused permissions never add up to more than their allowance, and nobody is refused a copy that they have left.
+2. A permission starts one cut at most, even if two stations present it together.
+3. A cut that has started keeps counting until a locksmith records its blank as destroyed. A finished key counts for good.
+4. Only a locksmith can record a blank as destroyed or change an allowance, and a stranger can do nothing.
+5. A blank can't be written off while a station is still cutting it.
+6. Whatever the server has answered with OK survives a disconnect, a restart or a power failure.
