@@ -1,0 +1,54 @@
+// Handles one connection. A command gets its reply only once its change is safely on disk.
+import error
+import net
+import tasks
+import server/listener
+import server/rules
+import ./protocol
+import ./refusal { Refusal }
+import ./state { database }
+
+const max_line_size = 1_024
+
+pub const options: listener.Options = listener.Options {
+  idle_timeout: 5m,
+  request_read_timeout: 30s,
+  shutdown_timeout: 4s,
+  files_per_connection: 0,
+}
+
+pub fn handle_connection(edit connection: listener.Connection) {
+  loop {
+    connection.mark_idle()  // A shutdown doesn't wait for a connection that is between requests.
+    line = connection.read_line(max_line_size)
+    reply = respond(line) catch e {
+      match e {
+        // The client may be speaking another protocol, so its later lines mustn't run as commands.
+        Refusal(:unknown_command) => return connection.send("ERR unknown_command\n")
+        Refusal(reason) => "ERR {reason.name}"
+        error.Error(failure) => {
+          Log.line("can't save a change: {failure}")
+          if failure.had_no_effect() { "ERR not_saved" } else { "ERR maybe_saved" }
+        }
+      }
+    }
+
+    connection.send("{reply}\n")
+  }
+}
+
+fn respond(line: [u8]) -> Text {
+  :allow(customer, allowance) = protocol.parse(line)
+  database.change(rules.no_caller(), (state, _) => state.set_allowance(customer, allowance))
+  "OK"
+}
+
+pub fn send_goodbye(socket: net.Conn, reason: listener.EndReason) {
+  match reason {
+    :full => _ = Net.write(socket, "BYE full\n")
+    :idle => _ = Net.write(socket, "BYE idle\n")
+    :draining => _ = Net.write(socket, "BYE stopping\n")
+    :too_long => _ = Net.write(socket, "BYE too_long\n")
+    :stopped(_) | :closed | :aborted => {}
+  }
+}
