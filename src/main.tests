@@ -1,16 +1,80 @@
 // These tests run the real main on a simulated network, disk and clock.
-import server/scenarios { checkpoint, send_sigterm, set_disk_fault, write_bytes }
+import server/scenarios { checkpoint, send_sigterm, set_disk_fault, start, wait, write_bytes }
 
 with scenarios
 
+// Starts the server, with the locksmith Lou logged in on the connection "lou".
 fn with_server(scenario: fn()) {
-  scenarios.run(main, settings: ["--listen", "127.0.0.1:8090"], scenario)
+  scenarios.run(
+    main,
+    settings: [
+      "--listen",
+      "127.0.0.1:8090",
+      "STATION_TOKENS=front:test-token-for-front,back:test-token-for-back",
+      "LOCKSMITH_TOKENS=lou:test-token-for-lou",
+    ],
+    () => {
+      log_in("lou")
+      scenario()
+    },
+  )
+}
+
+// Logs in on a connection that has the caller's name.
+fn log_in(name: Str) {
+  role = if name == "lou" { "locksmith" } else { "station" }
+  expect send(name, "LOGIN {role} test-token-for-{name}") == "OK {name}"
 }
 
 // Sends a request on the named connection, which stays open. The reply is empty if there wasn't
 // one.
 fn send(connection: Str, request: Str) -> Text {
   write_bytes(connection, "{request}\n", 10s).bytes().utf8_lossy().trim_end()
+}
+
+// ## Logging in
+
+test "a connection is closed unless it begins with the right token for its role" {
+  with_server(() => {
+    attempts: List<(Text, Text)> = [
+      ("ALLOW ada 9", "login_required"),
+      ("LOGIN locksmith", "login_required"),
+      ("LOGIN owner test-token-for-lou", "login_required"),
+      ("LOGIN locksmith lou", "bad_token"),
+      ("LOGIN locksmith test-token-for-front", "bad_token"),
+      ("LOGIN station test-token-for-lou", "bad_token"),
+    ]
+    for (line, reason) in attempts {
+      reply = write_bytes(line, "{line}\nALLOW ada 9\n", 1s)
+      expect reply.bytes() == "ERR {reason}\n"
+      expect reply.is_closed()
+    }
+  })
+}
+
+test "a station can't set an allowance" {
+  with_server(() => {
+    log_in("front")
+    expect send("front", "ALLOW ada 9") == "ERR forbidden"
+  })
+}
+
+test "a client that doesn't log in is sent away sooner than one that has" {
+  with_server(() => {
+    _ = write_bytes("stranger", "", 1s)
+    wait(1m)
+    expect write_bytes("stranger", "", 1s).is_closed()
+    expect send("lou", "ALLOW ada 1") == "OK"
+  })
+}
+
+test "the server doesn't start with a token in both roles, or with a bad name" {
+  with_server(() => {
+    send_sigterm()
+    since = checkpoint()
+    start(["STATION_TOKENS={each("front:test-token-for-lou", "Front:test-token-for-front")}"])
+    expect since.exit_codes() == [2]
+  })
 }
 
 // ## Connections

@@ -1,10 +1,17 @@
 // Parses a line into a request. README.md describes the protocol.
 import ./names { Name }
 import ./refusal { Refusal }
+import ./staff { Role }
 import ./state { Allowance }
 
 // A request that changes the records.
 pub type Command = | allow(customer: Name, allowance: Allowance)
+
+// Reads a connection's first line, and returns its role and its token.
+pub fn parse_login(line: [u8]) -> (Role, Text)? {
+  ["LOGIN", role, token] = (try line.utf8()).words().list() else return none
+  (try Role.from_name(role), token)
+}
 
 pub fn parse(line: [u8]) -> Command {
   text = line.utf8() else fail Refusal.unknown_command

@@ -4,11 +4,14 @@ import net
 import tasks
 import server/listener
 import server/rules
+import ./commands
 import ./protocol
 import ./refusal { Refusal }
+import ./staff { Caller, Staff }
 import ./state { database }
 
 const max_line_size = 1_024
+const login_timeout = 30s
 
 pub const options: listener.Options = listener.Options {
   idle_timeout: 5m,
@@ -17,11 +20,30 @@ pub const options: listener.Options = listener.Options {
   files_per_connection: 0,
 }
 
-pub fn handle_connection(edit connection: listener.Connection) {
+pub fn handle_connection(edit connection: listener.Connection, staff: Staff) {
+  caller = log_in(edit connection, staff) catch Refusal(reason) {
+    return connection.send("ERR {reason.name}\n")
+  }
+
+  connection.send("OK {caller.name}\n")
+  serve_requests(edit connection, caller)
+}
+
+fn log_in(edit connection: listener.Connection, staff: Staff) -> Caller {
+  connection.idle_timeout = login_timeout
+  connection.mark_idle()
+  line = connection.read_line(max_line_size)
+  connection.idle_timeout = options.idle_timeout
+
+  (role, token) = protocol.parse_login(line) else fail Refusal.login_required
+  staff.identify(connection.socket, role, token)
+}
+
+fn serve_requests(edit connection: listener.Connection, caller: Caller) {
   loop {
     connection.mark_idle()  // A shutdown doesn't wait for a connection that is between requests.
     line = connection.read_line(max_line_size)
-    reply = respond(line) catch e {
+    reply = respond(line, caller) catch e {
       match e {
         // The client may be speaking another protocol, so its later lines mustn't run as commands.
         Refusal(:unknown_command) => return connection.send("ERR unknown_command\n")
@@ -37,10 +59,9 @@ pub fn handle_connection(edit connection: listener.Connection) {
   }
 }
 
-fn respond(line: [u8]) -> Text {
-  :allow(customer, allowance) = protocol.parse(line)
-  database.change(rules.no_caller(), (state, _) => state.set_allowance(customer, allowance))
-  "OK"
+fn respond(line: [u8], caller: Caller) -> Text {
+  command = protocol.parse(line)
+  database.change(rules.no_caller(), (state, _) => commands.run(edit state, command, caller))
 }
 
 pub fn send_goodbye(socket: net.Conn, reason: listener.EndReason) {

@@ -1,0 +1,41 @@
+// The stations and locksmiths that may use the server, each known by a token of its own.
+import net
+import server/auth_throttle
+import server/config
+import ./names { Name }
+import ./refusal { Refusal }
+
+pub type Role = station | locksmith
+
+pub data Caller { role: Role, name: Name }
+
+pub type Staff { stations: config.Tokens, locksmiths: config.Tokens }
+
+pub fn Staff.from_env() -> Staff {
+  stations = config.tokens_from_env("STATION_TOKENS")
+  locksmiths = config.tokens_from_env("LOCKSMITH_TOKENS")
+  if stations.overlaps(locksmiths) {
+    fail config.exit_error(2, "a station and a locksmith can't have the same token")
+  }
+
+  for name in stations.names() + locksmiths.names() {
+    if Name.of(name) is none {
+      fail config.exit_error(2, "a token's name must be 1 to 64 of a-z, 0-9, '-', '_' and '.'")
+    }
+  }
+
+  Staff { stations, locksmiths }
+}
+
+pub fn Staff.identify(self, socket: net.Conn, role: Role, token: Str) -> Caller {
+  outcome = match role {
+    :station => auth_throttle.verify_token_text(socket, token, @stations)
+    :locksmith => auth_throttle.verify_token_text(socket, token, @locksmiths)
+  }
+
+  match outcome {
+    :valid(name) => Caller { role, name: Name.of(name) else panic("from_env checked each name") }
+    :invalid => fail Refusal.bad_token
+    :try_later => fail Refusal.try_later
+  }
+}
