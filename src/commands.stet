@@ -1,20 +1,32 @@
 // Carries out the requests that change the records, and decides who may make each.
+import ./permissions { PermissionId, Stamp }
 import ./protocol { Command }
 import ./refusal { Refusal }
 import ./staff { Caller, Role }
 import ./state { State }
 
+// What a command has to know besides the records.
+pub data Context { caller: Caller, now: Moment, new_id: PermissionId }
+
 table may_run(command: Command, role: Role) -> Bool {
-  :allow(_, _) | :locksmith => true
-  _            | _          => false
+  :allow(_, _)   | :locksmith => true
+  :request(_, _) | :station   => true
+  :cancel(_)     | _          => true
+  _              | _          => false
 }
 
 // Returns the reply.
-pub fn run(edit state: State, command: Command, caller: Caller) -> Text {
-  if not may_run(command, caller.role) { fail Refusal.forbidden }
+pub fn run(edit state: State, command: Command, context: Context) -> Text {
+  if not may_run(command, context.caller.role) { fail Refusal.forbidden }
 
+  stamp = Stamp { by: context.caller.name, at: context.now }
   match command {
     :allow(customer, allowance) => state.set_allowance(customer, allowance)
+    :request(customer, key) => {
+      state.issue(context.new_id, customer, key, stamp)
+      return "OK {context.new_id}"
+    }
+    :cancel(id) => state.advance(id, permission => permission.cancel(stamp))
   }
 
   "OK"

@@ -1,4 +1,5 @@
 // These tests run the real main on a simulated network, disk and clock.
+import tasks
 import server/scenarios { checkpoint, send_sigterm, set_disk_fault, start, wait, write_bytes }
 
 with scenarios
@@ -30,6 +31,64 @@ fn log_in(name: Str) {
 // one.
 fn send(connection: Str, request: Str) -> Text {
   write_bytes(connection, "{request}\n", 10s).bytes().utf8_lossy().trim_end()
+}
+
+// Starts the server with both stations logged in too, and an allowance for the customer Ada.
+fn with_shop(allowance: Int, scenario: fn()) {
+  with_server(() => {
+    log_in("front")
+    log_in("back")
+    expect send("lou", "ALLOW ada {allowance}") == "OK"
+    scenario()
+  })
+}
+
+// Gets a permission to copy Ada's key, and returns its id.
+fn request(station: Str) -> Text {
+  reply = send(station, "REQUEST ada door")
+  reply.strip_prefix("OK ") else panic("the request was refused")
+}
+
+fn balance() -> Text { send("lou", "BALANCE ada").trim_prefix("OK ") }
+
+// ## Allowances
+
+test "unused permissions fill the allowance until they're canceled" {
+  with_shop(2, () => {
+    first = request("front")
+    expect request("back") != first
+    expect send("front", "REQUEST ada shed") == "ERR allowance_full"
+    expect balance() == "allowance=2 unused=2 available=0"
+
+    for caller in ["lou", "front"] { expect send(caller, "CANCEL {first}") == "OK" }
+    expect balance() == "allowance=2 unused=1 available=1"
+    _ = request("front")
+  })
+}
+
+test "each customer has their own allowance, which can't go below what's in use" {
+  with_shop(2, () => {
+    _ = request("front")
+    expect send("front", "REQUEST bo door") == "ERR unknown_customer"
+    expect send("front", "BALANCE bo") == "ERR unknown_customer"
+    expect send("lou", "ALLOW bo 0") == "OK"
+    expect send("front", "REQUEST bo door") == "ERR allowance_full"
+
+    expect send("lou", "ALLOW ada 0") == "ERR below_usage"
+    expect send("lou", "ALLOW ada 1") == "OK"
+    expect send("front", "REQUEST ada door") == "ERR allowance_full"
+  })
+}
+
+test "when two stations ask for the last copy together, one gets it" {
+  with_shop(1, () => {
+    replies = simulate(only: [], () => {
+      tasks.map(["front", "back"], station => send(station, "REQUEST ada door"))
+    })
+
+    expect replies.count(reply => reply.starts_with("OK ")) == 1
+    expect replies.has("ERR allowance_full")
+  })
 }
 
 // ## Logging in

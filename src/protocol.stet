@@ -1,11 +1,20 @@
 // Parses a line into a request. README.md describes the protocol.
 import ./names { Name }
+import ./permissions { PermissionId }
 import ./refusal { Refusal }
 import ./staff { Role }
 import ./state { Allowance }
 
 // A request that changes the records.
-pub type Command = | allow(customer: Name, allowance: Allowance)
+pub type Command =
+  | allow(customer: Name, allowance: Allowance)
+  | request(customer: Name, key: Name)
+  | cancel(PermissionId)
+
+// A request that only reads.
+pub type Query = balance(customer: Name)
+
+pub type Request = command(Command) | query(Query)
 
 // Reads a connection's first line, and returns its role and its token.
 pub fn parse_login(line: [u8]) -> (Role, Text)? {
@@ -13,20 +22,28 @@ pub fn parse_login(line: [u8]) -> (Role, Text)? {
   (try Role.from_name(role), token)
 }
 
-pub fn parse(line: [u8]) -> Command {
+pub fn parse(line: [u8]) -> Request {
   text = line.utf8() else fail Refusal.unknown_command
   match text.words().list() {
-    ["ALLOW", customer, copies] => :allow(parse_name(customer), parse_allowance(copies))
+    ["ALLOW", customer, copies] => :command(:allow(parse_name(customer), parse_allowance(copies)))
+    ["REQUEST", customer, key] => :command(:request(parse_name(customer), parse_name(key)))
+    ["CANCEL", id] => :command(:cancel(parse_id(id)))
+    ["BALANCE", customer] => :query(:balance(parse_name(customer)))
     [verb, ..] if is_verb(verb) => fail Refusal.bad_arguments
     else => fail Refusal.unknown_command
   }
 }
 
-fn is_verb(word: Str) -> Bool { word is "ALLOW" }
+fn is_verb(word: Str) -> Bool { word is "ALLOW" | "REQUEST" | "CANCEL" | "BALANCE" }
 
 fn parse_name(word: Str) -> Name { Name.of(word) else fail Refusal.bad_arguments }
 
 fn parse_allowance(word: Str) -> Allowance {
   copies = word.parse_digits(10) else fail Refusal.bad_arguments
   Allowance.of(copies) else fail Refusal.bad_arguments
+}
+
+fn parse_id(word: Str) -> PermissionId {
+  is_id = word.size == 32 and word.bytes.all(c => c is '0'..='9' | 'a'..='f')
+  if is_id { word } else { fail Refusal.bad_arguments }
 }

@@ -1,13 +1,13 @@
 test "an allowance is a whole number from 0 to a billion" {
-  expect parse("ALLOW ada 0") == :allow("ada", 0)
-  expect parse("ALLOW ada 1000000000") == :allow("ada", 1_000_000_000)
+  expect parse("ALLOW ada 0") == :command(:allow("ada", 0))
+  expect parse("ALLOW ada 1000000000") == :command(:allow("ada", 1_000_000_000))
 
   copies = each("-1", "+1", "1.5", "two", "1000000001", "99999999999999999999", "", "1 2")
   expect parse("ALLOW ada {copies}") fails :bad_arguments
 }
 
 test "a name is a short word with no capitals" {
-  expect parse("ALLOW {"a".repeat(64)} 1") is :allow(_, 1)
+  expect parse("ALLOW {"a".repeat(64)} 1") is :command(:allow(_, 1))
   expect parse("ALLOW {"a".repeat(65)} 1") fails :bad_arguments
   expect parse("ALLOW {each("Ada", "a=b", "a@b", "é")} 1") fails :bad_arguments
 }
@@ -15,4 +15,9 @@ test "a name is a short word with no capitals" {
 test "anything else isn't a command" {
   expect parse(each("", " ", "allow ada 1", "HELLO")) fails :unknown_command
   expect parse([0xff]) fails :unknown_command
+}
+
+test "an id is 32 hex digits" {
+  expect parse("CANCEL {"0f".repeat(16)}") == :command(:cancel("0f".repeat(16)))
+  expect parse("CANCEL {each("0".repeat(31), "0".repeat(33), "g".repeat(32))}") fails :bad_arguments
 }

@@ -4,8 +4,9 @@ import net
 import tasks
 import server/listener
 import server/rules
-import ./commands
+import ./commands { Context }
 import ./protocol
+import ./queries
 import ./refusal { Refusal }
 import ./staff { Caller, Staff }
 import ./state { database }
@@ -60,8 +61,12 @@ fn serve_requests(edit connection: listener.Connection, caller: Caller) {
 }
 
 fn respond(line: [u8], caller: Caller) -> Text {
-  command = protocol.parse(line)
-  database.change(rules.no_caller(), (state, _) => commands.run(edit state, command, caller))
+  match protocol.parse(line) {
+    :query(query) => queries.run(database.state(), query)
+    :command(command) => database.change(rules.no_caller(), (state, tx) => {
+      commands.run(edit state, command, Context { caller, now: tx.now, new_id: tx.new_id() })
+    })
+  }
 }
 
 pub fn send_goodbye(socket: net.Conn, reason: listener.EndReason) {
