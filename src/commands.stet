@@ -11,6 +11,8 @@ pub data Context { caller: Caller, now: Moment, new_id: PermissionId }
 table may_run(command: Command, role: Role) -> Bool {
   :allow(_, _)   | :locksmith => true
   :request(_, _) | :station   => true
+  :start(_)      | :station   => true
+  :confirm(_)    | :station   => true
   :cancel(_)     | _          => true
   _              | _          => false
 }
@@ -27,6 +29,8 @@ pub fn run(edit state: State, command: Command, context: Context) -> Text {
       return "OK {context.new_id}"
     }
     :cancel(id) => state.advance(id, permission => permission.cancel(stamp))
+    :start(id) => state.advance(id, permission => permission.start(stamp))
+    :confirm(id) => state.advance(id, permission => permission.confirm(stamp))
   }
 
   "OK"

@@ -58,10 +58,10 @@ test "unused permissions fill the allowance until they're canceled" {
     first = request("front")
     expect request("back") != first
     expect send("front", "REQUEST ada shed") == "ERR allowance_full"
-    expect balance() == "allowance=2 unused=2 available=0"
+    expect balance() == "allowance=2 finished=0 unresolved=0 unused=2 available=0"
 
     for caller in ["lou", "front"] { expect send(caller, "CANCEL {first}") == "OK" }
-    expect balance() == "allowance=2 unused=1 available=1"
+    expect balance() == "allowance=2 finished=0 unresolved=0 unused=1 available=1"
     _ = request("front")
   })
 }
@@ -88,6 +88,47 @@ test "when two stations ask for the last copy together, one gets it" {
 
     expect replies.count(reply => reply.starts_with("OK ")) == 1
     expect replies.has("ERR allowance_full")
+  })
+}
+
+// ## Cuts
+
+test "a copy counts from its permission to its finished key" {
+  with_shop(1, () => {
+    id = request("front")
+    expect send("front", "CONFIRM {id}") == "ERR not_started"
+    expect send("front", "START {id}") == "OK"
+    expect balance() == "allowance=1 finished=0 unresolved=1 unused=0 available=0"
+    expect send("front", "START {id}") == "ERR already_used"
+    expect send("front", "CANCEL {id}") == "ERR already_used"
+    expect send("back", "CONFIRM {id}") == "ERR other_station"
+
+    for _ in 0..2 { expect send("front", "CONFIRM {id}") == "OK" }
+    expect balance() == "allowance=1 finished=1 unresolved=0 unused=0 available=0"
+    expect send("front", "START {id}") == "ERR already_used"
+    expect send("front", "REQUEST ada door") == "ERR allowance_full"
+  })
+}
+
+test "when two stations present a permission together, one cut starts" {
+  with_shop(5, () => {
+    id = request("front")
+    replies = simulate(only: [], () => {
+      tasks.map(["front", "back"], station => send(station, "START {id}"))
+    })
+
+    expect replies.sorted() == ["ERR already_used", "OK"]
+  })
+}
+
+test "a permission that's started and canceled together ends up as just one of those" {
+  with_shop(1, () => {
+    id = request("front")
+    replies = simulate(only: [], () => {
+      tasks.all(() => send("front", "START {id}"), () => send("lou", "CANCEL {id}"))
+    })
+
+    expect replies is ("OK", "ERR already_used") | ("ERR canceled", "OK")
   })
 }
 

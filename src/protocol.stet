@@ -10,6 +10,8 @@ pub type Command =
   | allow(customer: Name, allowance: Allowance)
   | request(customer: Name, key: Name)
   | cancel(PermissionId)
+  | start(PermissionId)
+  | confirm(PermissionId)
 
 // A request that only reads.
 pub type Query = balance(customer: Name)
@@ -28,13 +30,17 @@ pub fn parse(line: [u8]) -> Request {
     ["ALLOW", customer, copies] => :command(:allow(parse_name(customer), parse_allowance(copies)))
     ["REQUEST", customer, key] => :command(:request(parse_name(customer), parse_name(key)))
     ["CANCEL", id] => :command(:cancel(parse_id(id)))
+    ["START", id] => :command(:start(parse_id(id)))
+    ["CONFIRM", id] => :command(:confirm(parse_id(id)))
     ["BALANCE", customer] => :query(:balance(parse_name(customer)))
     [verb, ..] if is_verb(verb) => fail Refusal.bad_arguments
     else => fail Refusal.unknown_command
   }
 }
 
-fn is_verb(word: Str) -> Bool { word is "ALLOW" | "REQUEST" | "CANCEL" | "BALANCE" }
+fn is_verb(word: Str) -> Bool {
+  word is "ALLOW" | "REQUEST" | "CANCEL" | "START" | "CONFIRM" | "BALANCE"
+}
 
 fn parse_name(word: Str) -> Name { Name.of(word) else fail Refusal.bad_arguments }
 

@@ -13,5 +13,6 @@ pub fn run(state: State, query: Query) -> Text {
 fn balance(state: State, customer: Name) -> Text {
   allowance = state.allowance(customer)
   usage = state.usage(customer)
-  "OK allowance={allowance} unused={usage.unused} available={allowance - usage.total()}"
+  counts = "finished={usage.finished} unresolved={usage.unresolved} unused={usage.unused}"
+  "OK allowance={allowance} {counts} available={allowance - usage.total()}"
 }

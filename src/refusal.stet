@@ -10,3 +10,7 @@ pub type Refusal =
   | unknown_permission  // No permission has that id.
   | allowance_full      // Finished keys, unresolved cuts and unused permissions fill the allowance.
   | below_usage         // The new allowance is less than what already counts against it.
+  | already_used        // The permission has started a cut.
+  | canceled            // The permission was canceled.
+  | not_started         // The permission hasn't started a cut.
+  | other_station       // Another station started the cut.

@@ -11,12 +11,18 @@ pub data Customer { allowance: Allowance }
 
 // Each of these finds a customer's permissions of one kind. Copies are counted from them, so
 // there's no separate counter to keep in step.
-pub data PermissionIndexes { unused: store.Index<Name> }
+pub data PermissionIndexes {
+  unused: store.Index<Name>,
+  unresolved: store.Index<Name>,
+  finished: store.Index<Name>,
+}
 
 pub PermissionIndexes is store.Indexes<PermissionId, Permission> {
   fn add_keys(edit self, _id: PermissionId, permission: Permission) {
     match permission.stage {
       :unused => @unused.add(permission.customer)
+      :unresolved(_) => @unresolved.add(permission.customer)
+      :finished(_, _) => @finished.add(permission.customer)
       :canceled(_) => {}
     }
   }
@@ -44,12 +50,16 @@ pub fn State.allowance(self, customer: Name) -> Allowance {
 }
 
 // What counts against a customer's allowance.
-pub data Usage { unused: Int }
+pub data Usage { finished: Int, unresolved: Int, unused: Int }
 
-pub fn Usage.total(self) -> Int { @unused }
+pub fn Usage.total(self) -> Int { @finished + @unresolved + @unused }
 
 pub fn State.usage(self, customer: Name) -> Usage {
-  Usage { unused: @permissions.count_by(it => it.unused, customer) }
+  Usage {
+    finished: @permissions.count_by(it => it.finished, customer),
+    unresolved: @permissions.count_by(it => it.unresolved, customer),
+    unused: @permissions.count_by(it => it.unused, customer),
+  }
 }
 
 // Adds the customer if they're new.
