@@ -2,17 +2,19 @@
 import ./permissions { PermissionId, Stamp }
 import ./protocol { Command }
 import ./refusal { Refusal }
+import ./sessions { SessionId }
 import ./staff { Caller, Role }
 import ./state { State }
 
 // What a command has to know besides the records.
-pub data Context { caller: Caller, now: Moment, new_id: PermissionId }
+pub data Context { caller: Caller, session: SessionId, now: Moment, new_id: PermissionId }
 
 table may_run(command: Command, role: Role) -> Bool {
   :allow(_, _)   | :locksmith => true
   :request(_, _) | :station   => true
   :start(_)      | :station   => true
   :confirm(_)    | :station   => true
+  :abort(_)      | :station   => true
   :cancel(_)     | _          => true
   _              | _          => false
 }
@@ -29,8 +31,9 @@ pub fn run(edit state: State, command: Command, context: Context) -> Text {
       return "OK {context.new_id}"
     }
     :cancel(id) => state.advance(id, permission => permission.cancel(stamp))
-    :start(id) => state.advance(id, permission => permission.start(stamp))
+    :start(id) => state.advance(id, permission => permission.start(stamp, context.session))
     :confirm(id) => state.advance(id, permission => permission.confirm(stamp))
+    :abort(id) => state.advance(id, permission => permission.abort(stamp.by))
   }
 
   "OK"

@@ -6,8 +6,10 @@ import cli
 import net
 import system
 import tasks
+import uuid
 import server/listener
 import server/saved_state
+import ./sessions { LiveSessions, Sessions }
 import ./staff { Staff }
 import ./state { database }
 import ./talk
@@ -32,7 +34,8 @@ fn main() {
   system.private_file_modes()  // so that this machine's other users can't read what it saves
   options = cli.read<Options>("keycut")
   staff = Staff.from_env()
-  with saved_state.Store = database.open() {
+  run = uuid.v4(Random.bytes(16))
+  with saved_state.Store = database.open(), LiveSessions = Sessions("{run}") {
     database.upkeep().run(() => serve(options.listen, staff))
   }
 }

@@ -1,6 +1,8 @@
 // These tests run the real main on a simulated network, disk and clock.
 import tasks
-import server/scenarios { checkpoint, send_sigterm, set_disk_fault, start, wait, write_bytes }
+import server/scenarios {
+  checkpoint, close, kill, power_loss, send_sigterm, set_disk_fault, start, wait, write_bytes,
+}
 
 with scenarios
 
@@ -47,6 +49,26 @@ fn with_shop(allowance: Int, scenario: fn()) {
 fn request(station: Str) -> Text {
   reply = send(station, "REQUEST ada door")
   reply.strip_prefix("OK ") else panic("the request was refused")
+}
+
+// Gets a permission, starts its cut, and returns its id.
+fn start_cut(station: Str) -> Text {
+  id = request(station)
+  expect send(station, "START {id}") == "OK"
+  id
+}
+
+fn status(id: Str) -> Text {
+  ["OK", _, word, ..] = send("lou", "SHOW {id}").words().list() else panic("SHOW was refused")
+  word
+}
+
+// Replaces every connection, as the clients do after the server has restarted.
+fn reconnect() {
+  for name in ["lou", "front", "back"] {
+    close(name)
+    log_in(name)
+  }
 }
 
 fn balance() -> Text { send("lou", "BALANCE ada").trim_prefix("OK ") }
@@ -129,6 +151,69 @@ test "a permission that's started and canceled together ends up as just one of t
     })
 
     expect replies is ("OK", "ERR already_used") | ("ERR canceled", "OK")
+  })
+}
+
+// ## Interrupted cuts
+
+type Interruption = abort | disconnect | silence | shutdown | crash | power_failure
+
+fn interrupt(id: Str, interruption: Interruption) {
+  match interruption {
+    :abort => expect send("front", "ABORT {id}") == "OK"
+    :disconnect => {
+      close("front")
+      log_in("front")
+    }
+    :silence => {
+      for _ in 0..2 {
+        wait(3m)
+        for name in ["lou", "back"] { expect send(name, "PING") == "OK" }
+      }
+
+      expect write_bytes("front", "", 1s).bytes() == "BYE idle\n"
+      expect status(id) == "interrupted"
+      close("front")
+      log_in("front")
+    }
+    :shutdown => restart(send_sigterm)
+    :crash => restart(kill)
+    :power_failure => restart(power_loss)
+  }
+}
+
+fn restart(stop: fn()) {
+  stop()
+  start([])
+  reconnect()
+}
+
+test "an interrupted cut keeps counting and can't start again, but its station can confirm it" {
+  interruption = each(Interruption.all)
+  with_shop(1, () => {
+    id = start_cut("front")
+    expect status(id) == "cutting"
+
+    interrupt(id, interruption)
+    expect status(id) == "interrupted"
+    expect balance() == "allowance=1 finished=0 unresolved=1 unused=0 available=0"
+    expect send("front", "REQUEST ada door") == "ERR allowance_full"
+    expect send("front", "START {id}") == "ERR already_used"
+    expect send("front", "CANCEL {id}") == "ERR already_used"
+
+    expect send("front", "CONFIRM {id}") == "OK"
+    expect status(id) == "finished"
+  })
+}
+
+test "one station can't interrupt another's cut" {
+  with_shop(1, () => {
+    id = start_cut("front")
+    expect send("back", "ABORT {id}") == "ERR other_station"
+    expect send("back", "START {id}") == "ERR already_used"
+    close("back")
+    wait(1s)
+    expect status(id) == "cutting"
   })
 }
 

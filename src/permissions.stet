@@ -2,6 +2,7 @@
 import server/store
 import ./names { Name }
 import ./refusal { Refusal }
+import ./sessions { SessionId, Sessions }
 
 // Later ids sort after earlier ones.
 pub type PermissionId = Text
@@ -12,8 +13,20 @@ pub data Stamp { by: Name, at: Moment }
 pub type Stage =
   | unused
   | canceled(cancellation: Stamp)
-  | unresolved(start: Stamp)
+  | started(start: Stamp, session: SessionId)
+  | aborted(start: Stamp)
   | finished(start: Stamp, confirmation: Stamp)
+
+// Returns who started the cut and when, or none if there's no cut.
+pub fn Stage.start(self) -> Stamp? {
+  match self {
+    :unused | :canceled(_) => none
+    :started(start, _) | :aborted(start) | :finished(start, _) => start
+  }
+}
+
+// What a client is told. A cut that is `cutting` or `interrupted` is unresolved.
+pub type Status = unused | canceled | cutting | interrupted | finished
 
 pub type Permission {
   pub readonly customer: Name,
@@ -28,13 +41,23 @@ pub fn Permission.new(customer: Name, key: Name, issued: Stamp) -> Permission {
   Permission { customer, key, issued, stage: :unused }
 }
 
+pub fn Permission.status(self, sessions: Sessions) -> Status {
+  match @stage {
+    :unused => :unused
+    :canceled(_) => :canceled
+    :started(_, session) => if sessions.has_ended(session) { :interrupted } else { :cutting }
+    :aborted(_) => :interrupted
+    :finished(_, _) => :finished
+  }
+}
+
 // Unlike the other steps, this one can't be repeated, even by the same station. The server can't
 // tell a retry from a second blank.
-pub fn Permission.start(edit self, stamp: Stamp) {
+pub fn Permission.start(edit self, stamp: Stamp, session: SessionId) {
   match @stage {
-    :unused => @stage = :unresolved(stamp)
+    :unused => @stage = :started(stamp, session)
     :canceled(_) => fail Refusal.canceled
-    :unresolved(_) | :finished(_, _) => fail Refusal.already_used
+    :started(_, _) | :aborted(_) | :finished(_, _) => fail Refusal.already_used
   }
 }
 
@@ -44,16 +67,34 @@ pub fn Permission.cancel(edit self, stamp: Stamp) {
   match @stage {
     :unused => @stage = :canceled(stamp)
     :canceled(_) => {}
-    :unresolved(_) | :finished(_, _) => fail Refusal.already_used
+    :started(_, _) | :aborted(_) | :finished(_, _) => fail Refusal.already_used
   }
 }
 
+// An interrupted cut can be confirmed too, since the key may have been finished with the connection
+// down.
 pub fn Permission.confirm(edit self, stamp: Stamp) {
+  @check_station(stamp.by)
   match @stage {
-    :unresolved(start) | :finished(start, _) if start.by != stamp.by => fail Refusal.other_station
-    :unresolved(start) => @stage = :finished(start, stamp)
+    :started(start, _) | :aborted(start) => @stage = :finished(start, stamp)
     :finished(_, _) => {}
     :unused => fail Refusal.not_started
     :canceled(_) => fail Refusal.canceled
   }
+}
+
+// The station gives up on a spoiled blank. The cut still counts.
+pub fn Permission.abort(edit self, station: Name) {
+  @check_station(station)
+  match @stage {
+    :started(start, _) => @stage = :aborted(start)
+    :aborted(_) => {}
+    :unused => fail Refusal.not_started
+    :canceled(_) => fail Refusal.canceled
+    :finished(_, _) => fail Refusal.finished
+  }
+}
+
+fn Permission.check_station(self, station: Name) {
+  if @stage.start() is some(start) and start.by != station { fail Refusal.other_station }
 }

@@ -12,9 +12,10 @@ pub type Command =
   | cancel(PermissionId)
   | start(PermissionId)
   | confirm(PermissionId)
+  | abort(PermissionId)
 
 // A request that only reads.
-pub type Query = balance(customer: Name)
+pub type Query = ping | balance(customer: Name) | show(PermissionId)
 
 pub type Request = command(Command) | query(Query)
 
@@ -32,14 +33,18 @@ pub fn parse(line: [u8]) -> Request {
     ["CANCEL", id] => :command(:cancel(parse_id(id)))
     ["START", id] => :command(:start(parse_id(id)))
     ["CONFIRM", id] => :command(:confirm(parse_id(id)))
+    ["ABORT", id] => :command(:abort(parse_id(id)))
+    ["PING"] => :query(:ping)
     ["BALANCE", customer] => :query(:balance(parse_name(customer)))
+    ["SHOW", id] => :query(:show(parse_id(id)))
     [verb, ..] if is_verb(verb) => fail Refusal.bad_arguments
     else => fail Refusal.unknown_command
   }
 }
 
 fn is_verb(word: Str) -> Bool {
-  word is "ALLOW" | "REQUEST" | "CANCEL" | "START" | "CONFIRM" | "BALANCE"
+  word is "ALLOW" | "REQUEST" | "CANCEL" | "START" | "CONFIRM" | "ABORT"
+    or word is "PING" | "BALANCE" | "SHOW"
 }
 
 fn parse_name(word: Str) -> Name { Name.of(word) else fail Refusal.bad_arguments }

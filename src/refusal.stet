@@ -14,3 +14,4 @@ pub type Refusal =
   | canceled            // The permission was canceled.
   | not_started         // The permission hasn't started a cut.
   | other_station       // Another station started the cut.
+  | finished            // The cut was confirmed.

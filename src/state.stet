@@ -21,7 +21,7 @@ pub PermissionIndexes is store.Indexes<PermissionId, Permission> {
   fn add_keys(edit self, _id: PermissionId, permission: Permission) {
     match permission.stage {
       :unused => @unused.add(permission.customer)
-      :unresolved(_) => @unresolved.add(permission.customer)
+      :started(_, _) | :aborted(_) => @unresolved.add(permission.customer)
       :finished(_, _) => @finished.add(permission.customer)
       :canceled(_) => {}
     }

@@ -8,6 +8,7 @@ import ./commands { Context }
 import ./protocol
 import ./queries
 import ./refusal { Refusal }
+import ./sessions { LiveSessions, Session, SessionId }
 import ./staff { Caller, Staff }
 import ./state { database }
 
@@ -41,10 +42,11 @@ fn log_in(edit connection: listener.Connection, staff: Staff) -> Caller {
 }
 
 fn serve_requests(edit connection: listener.Connection, caller: Caller) {
+  session = Session()
   loop {
     connection.mark_idle()  // A shutdown doesn't wait for a connection that is between requests.
     line = connection.read_line(max_line_size)
-    reply = respond(line, caller) catch e {
+    reply = respond(line, caller, session.id) catch e {
       match e {
         // The client may be speaking another protocol, so its later lines mustn't run as commands.
         Refusal(:unknown_command) => return connection.send("ERR unknown_command\n")
@@ -60,11 +62,17 @@ fn serve_requests(edit connection: listener.Connection, caller: Caller) {
   }
 }
 
-fn respond(line: [u8], caller: Caller) -> Text {
+fn respond(line: [u8], caller: Caller, session: SessionId) -> Text {
+  sessions = LiveSessions.snapshot()
   match protocol.parse(line) {
-    :query(query) => queries.run(database.state(), query)
+    :query(query) => queries.run(database.state(), sessions, query)
     :command(command) => database.change(rules.no_caller(), (state, tx) => {
-      commands.run(edit state, command, Context { caller, now: tx.now, new_id: tx.new_id() })
+      commands.run(edit state, command, Context {
+        caller,
+        session,
+        now: tx.now,
+        new_id: tx.new_id(),
+      })
     })
   }
 }
