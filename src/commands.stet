@@ -2,15 +2,22 @@
 import ./permissions { PermissionId, Stamp }
 import ./protocol { Command }
 import ./refusal { Refusal }
-import ./sessions { SessionId }
+import ./sessions { SessionId, Sessions }
 import ./staff { Caller, Role }
 import ./state { State }
 
 // What a command has to know besides the records.
-pub data Context { caller: Caller, session: SessionId, now: Moment, new_id: PermissionId }
+pub data Context {
+  caller: Caller,
+  session: SessionId,
+  sessions: Sessions,
+  now: Moment,
+  new_id: PermissionId,
+}
 
 table may_run(command: Command, role: Role) -> Bool {
   :allow(_, _)   | :locksmith => true
+  :destroy(_)    | :locksmith => true
   :request(_, _) | :station   => true
   :start(_)      | :station   => true
   :confirm(_)    | :station   => true
@@ -34,6 +41,7 @@ pub fn run(edit state: State, command: Command, context: Context) -> Text {
     :start(id) => state.advance(id, permission => permission.start(stamp, context.session))
     :confirm(id) => state.advance(id, permission => permission.confirm(stamp))
     :abort(id) => state.advance(id, permission => permission.abort(stamp.by))
+    :destroy(id) => state.advance(id, permission => permission.destroy(stamp, context.sessions))
   }
 
   "OK"

@@ -217,6 +217,48 @@ test "one station can't interrupt another's cut" {
   })
 }
 
+// ## Destroyed blanks
+
+test "only a locksmith can free a cut's copy, and only once the cut is interrupted" {
+  interruption = each(Interruption.all)
+  with_shop(1, () => {
+    id = start_cut("front")
+    expect send("lou", "DESTROY {id}") == "ERR still_cutting"
+
+    interrupt(id, interruption)
+    expect send("front", "DESTROY {id}") == "ERR forbidden"
+    for _ in 0..2 { expect send("lou", "DESTROY {id}") == "OK" }
+    expect balance() == "allowance=1 finished=0 unresolved=0 unused=0 available=1"
+    expect send("front", "START {id}") == "ERR already_used"
+    _ = start_cut("front")
+  })
+}
+
+test "a confirmation that comes after the blank was destroyed is refused and logged" {
+  with_shop(1, () => {
+    id = start_cut("front")
+    interrupt(id, :disconnect)
+    expect send("lou", "DESTROY {id}") == "OK"
+
+    since = checkpoint()
+    expect send("front", "CONFIRM {id}") == "ERR destroyed"
+    expect since.was_logged(id)
+    expect status(id) == "destroyed"
+  })
+}
+
+test "a cut that's confirmed and destroyed together ends up as just one of those" {
+  with_shop(1, () => {
+    id = start_cut("front")
+    interrupt(id, :disconnect)
+    replies = simulate(only: [], () => {
+      tasks.all(() => send("front", "CONFIRM {id}"), () => send("lou", "DESTROY {id}"))
+    })
+
+    expect replies is ("OK", "ERR finished") | ("ERR destroyed", "OK")
+  })
+}
+
 // ## Logging in
 
 test "a connection is closed unless it begins with the right token for its role" {

@@ -16,17 +16,18 @@ pub type Stage =
   | started(start: Stamp, session: SessionId)
   | aborted(start: Stamp)
   | finished(start: Stamp, confirmation: Stamp)
+  | destroyed(start: Stamp, destruction: Stamp)
 
 // Returns who started the cut and when, or none if there's no cut.
 pub fn Stage.start(self) -> Stamp? {
   match self {
     :unused | :canceled(_) => none
-    :started(start, _) | :aborted(start) | :finished(start, _) => start
+    :started(start, _) | :aborted(start) | :finished(start, _) | :destroyed(start, _) => start
   }
 }
 
 // What a client is told. A cut that is `cutting` or `interrupted` is unresolved.
-pub type Status = unused | canceled | cutting | interrupted | finished
+pub type Status = unused | canceled | cutting | interrupted | finished | destroyed
 
 pub type Permission {
   pub readonly customer: Name,
@@ -48,6 +49,7 @@ pub fn Permission.status(self, sessions: Sessions) -> Status {
     :started(_, session) => if sessions.has_ended(session) { :interrupted } else { :cutting }
     :aborted(_) => :interrupted
     :finished(_, _) => :finished
+    :destroyed(_, _) => :destroyed
   }
 }
 
@@ -57,7 +59,7 @@ pub fn Permission.start(edit self, stamp: Stamp, session: SessionId) {
   match @stage {
     :unused => @stage = :started(stamp, session)
     :canceled(_) => fail Refusal.canceled
-    :started(_, _) | :aborted(_) | :finished(_, _) => fail Refusal.already_used
+    :started(_, _) | :aborted(_) | :finished(_, _) | :destroyed(_, _) => fail Refusal.already_used
   }
 }
 
@@ -67,7 +69,7 @@ pub fn Permission.cancel(edit self, stamp: Stamp) {
   match @stage {
     :unused => @stage = :canceled(stamp)
     :canceled(_) => {}
-    :started(_, _) | :aborted(_) | :finished(_, _) => fail Refusal.already_used
+    :started(_, _) | :aborted(_) | :finished(_, _) | :destroyed(_, _) => fail Refusal.already_used
   }
 }
 
@@ -80,6 +82,7 @@ pub fn Permission.confirm(edit self, stamp: Stamp) {
     :finished(_, _) => {}
     :unused => fail Refusal.not_started
     :canceled(_) => fail Refusal.canceled
+    :destroyed(_, _) => fail Refusal.destroyed
   }
 }
 
@@ -89,6 +92,18 @@ pub fn Permission.abort(edit self, station: Name) {
   match @stage {
     :started(start, _) => @stage = :aborted(start)
     :aborted(_) => {}
+    :unused => fail Refusal.not_started
+    :canceled(_) => fail Refusal.canceled
+    :finished(_, _) => fail Refusal.finished
+    :destroyed(_, _) => fail Refusal.destroyed
+  }
+}
+
+pub fn Permission.destroy(edit self, stamp: Stamp, sessions: Sessions) {
+  match @stage {
+    :started(_, session) if not sessions.has_ended(session) => fail Refusal.still_cutting
+    :started(start, _) | :aborted(start) => @stage = :destroyed(start, stamp)
+    :destroyed(_, _) => {}
     :unused => fail Refusal.not_started
     :canceled(_) => fail Refusal.canceled
     :finished(_, _) => fail Refusal.finished

@@ -13,6 +13,7 @@ pub type Command =
   | start(PermissionId)
   | confirm(PermissionId)
   | abort(PermissionId)
+  | destroy(PermissionId)
 
 // A request that only reads.
 pub type Query = ping | balance(customer: Name) | show(PermissionId)
@@ -34,6 +35,7 @@ pub fn parse(line: [u8]) -> Request {
     ["START", id] => :command(:start(parse_id(id)))
     ["CONFIRM", id] => :command(:confirm(parse_id(id)))
     ["ABORT", id] => :command(:abort(parse_id(id)))
+    ["DESTROY", id] => :command(:destroy(parse_id(id)))
     ["PING"] => :query(:ping)
     ["BALANCE", customer] => :query(:balance(parse_name(customer)))
     ["SHOW", id] => :query(:show(parse_id(id)))
@@ -43,7 +45,7 @@ pub fn parse(line: [u8]) -> Request {
 }
 
 fn is_verb(word: Str) -> Bool {
-  word is "ALLOW" | "REQUEST" | "CANCEL" | "START" | "CONFIRM" | "ABORT"
+  word is "ALLOW" | "REQUEST" | "CANCEL" | "START" | "CONFIRM" | "ABORT" | "DESTROY"
     or word is "PING" | "BALANCE" | "SHOW"
 }
 

@@ -27,6 +27,7 @@ fn describe(id: PermissionId, permission: Permission, sessions: Sessions) -> Tex
     :canceled(cancellation) => step("canceled", cancellation)
     :started(start, _) | :aborted(start) => step("started", start)
     :finished(start, confirmation) => step("started", start) + step("confirmed", confirmation)
+    :destroyed(start, destruction) => step("started", start) + step("destroyed", destruction)
   }
 
   summary = "{id} {permission.status(sessions).name} {permission.customer} {permission.key}"

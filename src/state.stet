@@ -23,7 +23,7 @@ pub PermissionIndexes is store.Indexes<PermissionId, Permission> {
       :unused => @unused.add(permission.customer)
       :started(_, _) | :aborted(_) => @unresolved.add(permission.customer)
       :finished(_, _) => @finished.add(permission.customer)
-      :canceled(_) => {}
+      :canceled(_) | :destroyed(_, _) => {}
     }
   }
 }

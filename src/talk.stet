@@ -63,18 +63,25 @@ fn serve_requests(edit connection: listener.Connection, caller: Caller) {
 }
 
 fn respond(line: [u8], caller: Caller, session: SessionId) -> Text {
-  sessions = LiveSessions.snapshot()
   match protocol.parse(line) {
-    :query(query) => queries.run(database.state(), sessions, query)
-    :command(command) => database.change(rules.no_caller(), (state, tx) => {
-      commands.run(edit state, command, Context {
-        caller,
-        session,
-        now: tx.now,
-        new_id: tx.new_id(),
-      })
-    })
+    :query(query) => queries.run(database.state(), LiveSessions.snapshot(), query)
+    :command(command) => save(command, caller, session) catch Refusal(reason) {
+      if command is :confirm(id) and reason is :destroyed {
+        Log.line("warning: {caller.name} confirmed {id}, whose blank is recorded as destroyed")
+      }
+
+      fail reason
+    }
   }
+}
+
+// Checks and carries out the command in one change, so that nothing can come between the two.
+fn save(command: protocol.Command, caller: Caller, session: SessionId) -> Text {
+  sessions = LiveSessions.snapshot()
+  database.change(rules.no_caller(), (state, tx) => {
+    context = Context { caller, session, sessions, now: tx.now, new_id: tx.new_id() }
+    commands.run(edit state, command, context)
+  })
 }
 
 pub fn send_goodbye(socket: net.Conn, reason: listener.EndReason) {
