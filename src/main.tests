@@ -259,6 +259,45 @@ test "a cut that's confirmed and destroyed together ends up as just one of those
   })
 }
 
+// ## Listings
+
+// Returns a reply's lines without their times, so that "issued=front@…" is "issued=front".
+fn listing(query: Str) -> List<Text> {
+  send("lou", query).lines().map(line => line.words().map(word => copy word.cut('@').0).join(" "))
+}
+
+test "a review has the unresolved cuts, and a history says who took each step" {
+  with_shop(9, () => {
+    finished = start_cut("back")
+    destroyed = start_cut("front")
+    interrupted = start_cut("front")
+    cutting = request("front")
+    canceled = request("back")
+    unused = request("back")
+    interrupt(interrupted, :disconnect)
+    expect send("back", "CONFIRM {finished}") == "OK"
+    expect send("lou", "DESTROY {destroyed}") == "OK"
+    expect send("back", "START {cutting}") == "OK"
+    expect send("lou", "CANCEL {canceled}") == "OK"
+
+    history: List<Text> = [
+      "{finished} finished ada door issued=back started=back confirmed=back",
+      "{destroyed} destroyed ada door issued=front started=front destroyed=lou",
+      "{interrupted} interrupted ada door issued=front started=front",
+      "{cutting} cutting ada door issued=front started=back",
+      "{canceled} canceled ada door issued=back canceled=lou",
+      "{unused} unused ada door issued=back",
+    ]
+    expect listing("HISTORY ada") == ["OK 6 end"] + history
+    expect listing("REVIEW") == ["OK 2 end", history[2], history[3]]
+    expect listing("REVIEW {interrupted}") == ["OK 1 end", history[3]]
+
+    expect listing("HISTORY bo") == ["ERR unknown_customer"]
+    expect send("lou", "ALLOW bo 1") == "OK"
+    expect listing("HISTORY bo") == ["OK 0 end"]
+  })
+}
+
 // ## Logging in
 
 test "a connection is closed unless it begins with the right token for its role" {

@@ -16,7 +16,12 @@ pub type Command =
   | destroy(PermissionId)
 
 // A request that only reads.
-pub type Query = ping | balance(customer: Name) | show(PermissionId)
+pub type Query =
+  | ping
+  | balance(customer: Name)
+  | show(PermissionId)
+  | history(customer: Name, after: PermissionId?)
+  | review(after: PermissionId?)
 
 pub type Request = command(Command) | query(Query)
 
@@ -39,6 +44,10 @@ pub fn parse(line: [u8]) -> Request {
     ["PING"] => :query(:ping)
     ["BALANCE", customer] => :query(:balance(parse_name(customer)))
     ["SHOW", id] => :query(:show(parse_id(id)))
+    ["HISTORY", customer] => :query(:history(parse_name(customer), none))
+    ["HISTORY", customer, after] => :query(:history(parse_name(customer), parse_id(after)))
+    ["REVIEW"] => :query(:review(none))
+    ["REVIEW", after] => :query(:review(parse_id(after)))
     [verb, ..] if is_verb(verb) => fail Refusal.bad_arguments
     else => fail Refusal.unknown_command
   }
@@ -46,7 +55,7 @@ pub fn parse(line: [u8]) -> Request {
 
 fn is_verb(word: Str) -> Bool {
   word is "ALLOW" | "REQUEST" | "CANCEL" | "START" | "CONFIRM" | "ABORT" | "DESTROY"
-    or word is "PING" | "BALANCE" | "SHOW"
+    or word is "PING" | "BALANCE" | "SHOW" | "HISTORY" | "REVIEW"
 }
 
 fn parse_name(word: Str) -> Name { Name.of(word) else fail Refusal.bad_arguments }

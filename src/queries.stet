@@ -2,8 +2,11 @@
 import ./names { Name }
 import ./permissions { Permission, PermissionId, Stamp }
 import ./protocol { Query }
+import ./refusal { Refusal }
 import ./sessions { Sessions }
 import ./state { State }
+
+const page_size = 100
 
 // Returns the reply.
 pub fn run(state: State, sessions: Sessions, query: Query) -> Text {
@@ -11,6 +14,15 @@ pub fn run(state: State, sessions: Sessions, query: Query) -> Text {
     :ping => "OK"
     :balance(customer) => balance(state, customer)
     :show(id) => "OK {describe(id, state.permission(id), sessions)}"
+    :history(customer, after) => {
+      if not state.customers.has(customer) { fail Refusal.unknown_customer }
+      rows = state.permissions.all_with_key(it => it.customer, customer).after(after)
+      page(rows.limit(page_size + 1).to_list(), sessions)
+    }
+    :review(after) => {
+      rows = state.permissions.all_by(it => it.to_review).after(after)
+      page(rows.limit(page_size + 1).to_list(), sessions)
+    }
   }
 }
 
@@ -19,6 +31,14 @@ fn balance(state: State, customer: Name) -> Text {
   usage = state.usage(customer)
   counts = "finished={usage.finished} unresolved={usage.unresolved} unused={usage.unused}"
   "OK allowance={allowance} {counts} available={allowance - usage.total()}"
+}
+
+// A row beyond the page's size isn't sent, and only shows that there are more.
+fn page(rows: [(PermissionId, Permission)], sessions: Sessions) -> Text {
+  shown = rows.first_items(page_size)
+  var reply = "OK {shown.size} {if rows.size > page_size { "more" } else { "end" }}"
+  for (id, permission) in shown { reply.add("\n{describe(id, permission, sessions)}") }
+  reply
 }
 
 fn describe(id: PermissionId, permission: Permission, sessions: Sessions) -> Text {

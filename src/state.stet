@@ -9,19 +9,26 @@ pub type Allowance = Int where 0 <= it <= 1_000_000_000
 
 pub data Customer { allowance: Allowance }
 
-// Each of these finds a customer's permissions of one kind. Copies are counted from them, so
-// there's no separate counter to keep in step.
 pub data PermissionIndexes {
+  // These find a customer's permissions of one kind. Copies are counted from them, so there's no
+  // separate counter to keep in step.
   unused: store.Index<Name>,
   unresolved: store.Index<Name>,
   finished: store.Index<Name>,
+
+  customer: store.Index<Name>,           // all of a customer's permissions
+  to_review: store.Index<PermissionId>,  // every customer's unresolved cuts
 }
 
 pub PermissionIndexes is store.Indexes<PermissionId, Permission> {
-  fn add_keys(edit self, _id: PermissionId, permission: Permission) {
+  fn add_keys(edit self, id: PermissionId, permission: Permission) {
+    @customer.add(permission.customer)
     match permission.stage {
       :unused => @unused.add(permission.customer)
-      :started(_, _) | :aborted(_) => @unresolved.add(permission.customer)
+      :started(_, _) | :aborted(_) => {
+        @unresolved.add(permission.customer)
+        @to_review.add(id)
+      }
       :finished(_, _) => @finished.add(permission.customer)
       :canceled(_) | :destroyed(_, _) => {}
     }
@@ -36,6 +43,8 @@ pub type State {
 }
 
 pub State is store.Tables
+
+pub fn State.new() -> State { State {} }
 
 pub const database = saved_state.Database<State>.new()
 
