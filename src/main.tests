@@ -298,6 +298,63 @@ test "a review has the unresolved cuts, and a history says who took each step" {
   })
 }
 
+// ## Faults
+// Each of these runs many times, with a crash, a power loss or a bad disk at a different point.
+
+test "whatever fails, a permission starts one cut at most, and that cut counts" {
+  with_shop(1, () => {
+    id = request("front")
+    var replies = simulate(() => {
+      tasks.map(["front", "back"], station => send(station, "START {id}"))
+    })
+
+    reconnect()
+    replies.push(send("back", "START {id}"))
+    expect replies.count(reply => reply == "OK") <= 1
+
+    restart(power_loss)
+    expect send("front", "START {id}") == "ERR already_used"
+    expect balance() == "allowance=1 finished=0 unresolved=1 unused=0 available=0"
+  })
+}
+
+test "whatever fails, the last copy isn't given out twice" {
+  with_shop(1, () => {
+    first = simulate(() => send("front", "REQUEST ada door"))
+
+    reconnect()
+    second = send("back", "REQUEST ada door")
+    if first.starts_with("OK") { expect second == "ERR allowance_full" }
+    if first == "ERR not_saved" { expect second.starts_with("OK") }
+    expect balance() == "allowance=1 finished=0 unresolved=0 unused=1 available=0"
+  })
+}
+
+test "whatever fails, a cut's acknowledged ending is kept, and can safely be sent again" {
+  is_destroyed = each(true, false)
+  (caller, verb, ending) = if is_destroyed {
+    ("lou", "DESTROY", "destroyed")
+  } else {
+    ("front", "CONFIRM", "finished")
+  }
+
+  with_shop(1, () => {
+    id = start_cut("front")
+    interrupt(id, :disconnect)
+    reply = simulate(() => send(caller, "{verb} {id}"))
+
+    reconnect()
+    match reply {
+      "OK" => expect status(id) == ending
+      "ERR not_saved" => expect status(id) == "interrupted"
+      else => expect status(id) == ending or status(id) == "interrupted"
+    }
+
+    expect send(caller, "{verb} {id}") == "OK"
+    expect status(id) == ending
+  })
+}
+
 // ## Logging in
 
 test "a connection is closed unless it begins with the right token for its role" {

@@ -21,3 +21,8 @@ test "an id is 32 hex digits" {
   expect parse("CANCEL {"0f".repeat(16)}") == :command(:cancel("0f".repeat(16)))
   expect parse("CANCEL {each("0".repeat(31), "0".repeat(33), "g".repeat(32))}") fails :bad_arguments
 }
+
+test "no line makes the parser panic" (line: List<u8>) {
+  _ = parse_login(line)
+  _ = parse(concat([each("", "ALLOW ada ", "START ", "HISTORY "), line])) catch _ {}
+}
