@@ -1,10 +1,9 @@
 // Answers the requests that only read. Both roles may make them.
-import ./names { Name }
 import ./permissions { Permission, PermissionId, Stamp }
 import ./protocol { Query }
 import ./refusal { Refusal }
 import ./sessions { Sessions }
-import ./state { State }
+import ./state { Customer, State }
 
 const page_size = 100
 
@@ -12,7 +11,7 @@ const page_size = 100
 pub fn run(state: State, sessions: Sessions, query: Query) -> Text {
   match query {
     :ping => "OK"
-    :balance(customer) => balance(state, customer)
+    :balance(customer) => balance(state.customer(customer))
     :show(id) => "OK {describe(id, state.permission(id), sessions)}"
     :history(customer, after) => {
       if not state.customers.has(customer) { fail Refusal.unknown_customer }
@@ -20,15 +19,14 @@ pub fn run(state: State, sessions: Sessions, query: Query) -> Text {
       page(rows.limit(page_size + 1).to_list(), sessions)
     }
     :review(after) => {
-      rows = state.permissions.all_by(it => it.to_review).after(after)
+      rows = state.permissions.all_by(it => it.unresolved).after(after)
       page(rows.limit(page_size + 1).to_list(), sessions)
     }
   }
 }
 
-fn balance(state: State, customer: Name) -> Text {
-  allowance = state.allowance(customer)
-  usage = state.usage(customer)
+fn balance(customer: Customer) -> Text {
+  Customer { allowance, usage } = customer
   counts = "finished={usage.finished} unresolved={usage.unresolved} unused={usage.unused}"
   "OK allowance={allowance} {counts} available={allowance - usage.total()}"
 }

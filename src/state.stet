@@ -2,36 +2,34 @@
 import server/saved_state
 import server/store
 import ./names { Name }
-import ./permissions { Permission, PermissionId, Stamp }
+import ./permissions { Permission, PermissionId, Stage, Stamp }
 import ./refusal { Refusal }
 
 pub type Allowance = Int where 0 <= it <= 1_000_000_000
 
-pub data Customer { allowance: Allowance }
+// What counts against a customer's allowance.
+pub data Usage { finished: Int = 0, unresolved: Int = 0, unused: Int = 0 }
 
-pub data PermissionIndexes {
-  // These find a customer's permissions of one kind. Copies are counted from them, so there's no
-  // separate counter to keep in step.
-  unused: store.Index<Name>,
-  unresolved: store.Index<Name>,
-  finished: store.Index<Name>,
+pub fn Usage.total(self) -> Int { @finished + @unresolved + @unused }
 
-  customer: store.Index<Name>,           // all of a customer's permissions
-  to_review: store.Index<PermissionId>,  // every customer's unresolved cuts
+// Adds `change` to the count that permissions at this stage belong to, if there is one.
+fn Usage.adjust(edit self, stage: Stage, change: Int) {
+  match stage {
+    :unused => @unused += change
+    :started(_, _) | :aborted(_) => @unresolved += change
+    :finished(_, _) => @finished += change
+    :canceled(_) | :destroyed(_, _) => {}
+  }
 }
+
+pub data Customer { allowance: Allowance, usage: Usage }
+
+pub data PermissionIndexes { customer: store.Index<Name>, unresolved: store.Index<PermissionId> }
 
 pub PermissionIndexes is store.Indexes<PermissionId, Permission> {
   fn add_keys(edit self, id: PermissionId, permission: Permission) {
     @customer.add(permission.customer)
-    match permission.stage {
-      :unused => @unused.add(permission.customer)
-      :started(_, _) | :aborted(_) => {
-        @unresolved.add(permission.customer)
-        @to_review.add(id)
-      }
-      :finished(_, _) => @finished.add(permission.customer)
-      :canceled(_) | :destroyed(_, _) => {}
-    }
+    if permission.stage is :started(_, _) | :aborted(_) { @unresolved.add(id) }
   }
 }
 
@@ -48,33 +46,97 @@ pub fn State.new() -> State { State {} }
 
 pub const database = saved_state.Database<State>.new()
 
+// ## Rules
+
 pub State is saved_state.Stored {
-  fn rules(_before: State, _after: State, edit _tx: saved_state.Tx) {}
-}
+  // This runs after every change, and nothing is saved if a rule is broken. Each `proved require`
+  // also has to be proved of every change that the program can make.
+  fn rules(before: State, after: State, edit tx: saved_state.Tx) {
+    moves_forward = after.permissions.all_changes(
+      before.permissions,
+      (_, earlier, later) => is_step_forward(earlier, later),
+    )
+    kept_moving_forward = tx.keeps_rule("a permission only moves forward", moves_forward)
+    proved require kept_moving_forward
 
-// ## Customers
+    all_fit = after.customers.all_changes(
+      before.customers,
+      (_, _, later) => later is some(customer) and customer.usage.total() <= customer.allowance,
+    )
+    tx.guard_rule("nobody is over their allowance", all_fit)
 
-pub fn State.allowance(self, customer: Name) -> Allowance {
-  @customers.get(customer)?.allowance else fail Refusal.unknown_customer
-}
+    usage_adds_up = after.permissions.totals_match(
+      before.permissions,
+      key: permission => permission.customer,
+      amount: copies_counted,
+      totals: after.customers,
+      totals_before: before.customers,
+      total: customer => customer.usage.total(),
+    )
+    kept_usage = tx.keeps_rule("a customer's usage matches their permissions", usage_adds_up)
+    proved require kept_usage
 
-// What counts against a customer's allowance.
-pub data Usage { finished: Int, unresolved: Int, unused: Int }
-
-pub fn Usage.total(self) -> Int { @finished + @unresolved + @unused }
-
-pub fn State.usage(self, customer: Name) -> Usage {
-  Usage {
-    finished: @permissions.count_by(it => it.finished, customer),
-    unresolved: @permissions.count_by(it => it.unresolved, customer),
-    unused: @permissions.count_by(it => it.unused, customer),
+    if not tx.skips_proof {
+      proved require if before.is_valid() { after.is_valid() }
+      proved require if before.is_valid() { all_fit }
+    }
   }
 }
 
+// A permission begins unused, is never removed, and keeps its customer and its cut's record.
+fn is_step_forward(earlier: Permission?, later: Permission?) -> Bool {
+  to = later else return earlier is none
+  from = earlier else return to.stage is :unused
+  to.customer == from.customer
+    and (from.stage.start() is none or to.stage.start() == from.stage.start())
+    and (to.stage == from.stage or can_follow(from.stage, to.stage))
+}
+
+table can_follow(from: Stage, to: Stage) -> Bool {
+  :unused                       | :canceled(_) or :started(_, _)      => true
+  :started(_, _)                | :aborted(_)                         => true
+  :started(_, _) or :aborted(_) | :finished(_, _) or :destroyed(_, _) => true
+  _                             | _                                   => false
+}
+
+fn copies_counted(permission: Permission) -> Int {
+  if permission.stage is :canceled(_) | :destroyed(_, _) { 0 } else { 1 }
+}
+
+// A customer's finished keys, unresolved cuts and unused permissions, counted one by one.
+pub spec fn State.counted(self, name: Name) -> Int {
+  @permissions.sum(permission => if permission.customer == name {
+    copies_counted(permission)
+  } else {
+    0
+  })
+}
+
+// Nobody is over their allowance, and the saved usage leaves nothing out.
+pub spec fn State.is_valid(self) -> Bool {
+  every name: Name {
+    match @customers.row(name) {
+      some(customer) => @counted(name) <= customer.allowance
+        and @counted(name)
+          == customer.usage.finished + customer.usage.unresolved + customer.usage.unused
+      none => @counted(name) == 0
+    }
+  }
+}
+
+pub proof fn new_state_is_valid() { claim State {}.is_valid() }
+
+// ## Customers
+
+pub fn State.customer(self, name: Name) -> Customer {
+  @customers.get(name) else fail Refusal.unknown_customer
+}
+
 // Adds the customer if they're new.
-pub fn State.set_allowance(edit self, customer: Name, allowance: Allowance) {
-  if allowance < @usage(customer).total() { fail Refusal.below_usage }
-  @customers.put(customer, Customer { allowance })
+pub fn State.set_allowance(edit self, name: Name, allowance: Allowance) {
+  usage = @customers.get(name)?.usage else Usage {}
+  if allowance < usage.total() { fail Refusal.below_usage }
+  @customers.put(name, Customer { allowance, usage })
 }
 
 // ## Permissions
@@ -84,13 +146,21 @@ pub fn State.permission(self, id: PermissionId) -> Permission {
 }
 
 // `id` has to be new.
-pub fn State.issue(edit self, id: PermissionId, customer: Name, key: Name, stamp: Stamp) {
-  if @usage(customer).total() >= @allowance(customer) { fail Refusal.allowance_full }
-  @permissions.insert(id, Permission(customer, key, stamp))
+pub fn State.issue(edit self, id: PermissionId, name: Name, key: Name, stamp: Stamp) {
+  var customer = @customer(name)
+  if customer.usage.total() >= customer.allowance { fail Refusal.allowance_full }
+  customer.usage.unused += 1
+  @customers.put(name, customer)
+  @permissions.insert(id, Permission(name, key, stamp))
 }
 
+// Takes a permission through one step, and brings its customer's usage up to date.
 pub fn State.advance(edit self, id: PermissionId, step: fn(edit Permission) fails Refusal) {
   var permission = @permission(id)
+  var customer = @customers.get(permission.customer) else panic("customers are never removed")
+  customer.usage.adjust(permission.stage, -1)
   step(edit permission)
+  customer.usage.adjust(permission.stage, 1)
+  @customers.put(permission.customer, customer)
   @permissions.put(id, permission)
 }
