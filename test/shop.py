@@ -1,0 +1,124 @@
+#!/usr/bin/env python3
+"""Runs the built server with real sockets and a real disk: races, a kill, and the largest replies.
+
+The test runner sets PROGRAM and PORT. Set CUTS to try a larger shop.
+"""
+import os
+import socket
+import subprocess
+
+PORT = int(os.environ["PORT"])
+COMMAND = [os.environ["PROGRAM"], "--listen", f"127.0.0.1:{PORT}"]
+STATIONS = [f"station-{n}".ljust(64, "x") for n in range(100)]
+ROUNDS = int(os.environ.get("CUTS", 10_000)) // len(STATIONS)
+CUTS = ROUNDS * len(STATIONS)
+CUSTOMER, KEY = "c" * 64, "k" * 64
+ENVIRONMENT = {
+    **os.environ,
+    "DATA": "data",
+    "STATION_TOKENS": ",".join(f"{name}:test-token-for-{name}" for name in STATIONS),
+    "LOCKSMITH_TOKENS": "lou:test-token-for-lou",
+}
+servers = []
+
+
+def start_server():
+    server = subprocess.Popen(COMMAND, env=ENVIRONMENT, stdout=subprocess.PIPE)
+    servers.append(server)
+    assert server.stdout.readline().startswith(b"listening on ")
+    return server
+
+
+class Client:
+    def __init__(self, role, name):
+        self.socket = socket.create_connection(("127.0.0.1", PORT), timeout=60)
+        self.replies = self.socket.makefile()
+        assert self.ask(f"LOGIN {role} test-token-for-{name}") == f"OK {name}"
+
+    def send(self, line):
+        self.socket.sendall(f"{line}\n".encode())
+
+    def read(self):
+        return self.replies.readline().rstrip("\n")
+
+    def ask(self, line):
+        self.send(line)
+        return self.read()
+
+
+def together(clients, lines):
+    """Has every client send its line before any reads a reply."""
+    for client, line in zip(clients, lines):
+        client.send(line)
+    return [client.read() for client in clients]
+
+
+def list_all(client, query):
+    """Follows a listing through its pages, and returns the words of each line."""
+    rows, ending = [], "more"
+    while ending == "more":
+        _, count, ending = client.ask(f"{query} {rows[-1][0] if rows else ''}").split()
+        rows += [client.read().split() for _ in range(int(count))]
+    return rows
+
+
+def check_races(lou, stations):
+    assert lou.ask("ALLOW ada 3") == "OK"
+    replies = together(stations, ["REQUEST ada door"] * len(stations))
+    ids = [reply[3:] for reply in replies if reply.startswith("OK ")]
+    assert len(ids) == 3 and replies.count("ERR allowance_full") == len(stations) - 3, replies
+
+    for permission in ids:
+        replies = together(stations, [f"START {permission}"] * len(stations))
+        assert sorted(replies) == ["ERR already_used"] * (len(stations) - 1) + ["OK"], replies
+        assert stations[replies.index("OK")].ask(f"CONFIRM {permission}") == "OK"
+
+
+def start_many_cuts(lou, stations):
+    assert lou.ask(f"ALLOW {CUSTOMER} {CUTS}") == "OK"
+    started = []
+    for _ in range(ROUNDS):
+        replies = together(stations, [f"REQUEST {CUSTOMER} {KEY}"] * len(stations))
+        ids = [reply[3:] for reply in replies]
+        assert set(together(stations, [f"START {permission}" for permission in ids])) == {"OK"}
+        started += ids
+    return sorted(started)
+
+
+def check_recovery(started):
+    lou, station = Client("locksmith", "lou"), Client("station", STATIONS[0])
+    assert lou.ask("BALANCE ada") == "OK allowance=3 finished=3 unresolved=0 unused=0 available=0"
+    for query in ["REVIEW", f"HISTORY {CUSTOMER}"]:
+        listed = [row[:4] for row in list_all(lou, query)]
+        assert listed == [[permission, "interrupted", CUSTOMER, KEY] for permission in started]
+
+    assert station.ask(f"REQUEST {CUSTOMER} {KEY}") == "ERR allowance_full"
+    assert lou.ask(f"DESTROY {started[0]}") == "OK"
+    assert station.ask(f"REQUEST {CUSTOMER} {KEY}").startswith("OK ")
+
+
+def main():
+    server = start_server()
+    lou = Client("locksmith", "lou")
+    stations = [Client("station", name) for name in STATIONS]
+    check_races(lou, stations)
+    started = start_many_cuts(lou, stations)
+    assert lou.ask(f"DESTROY {started[0]}") == "ERR still_cutting"
+
+    # A second server on the same records could start each permission again.
+    second = subprocess.run(COMMAND[:2] + [f"127.0.0.1:{PORT + 1}"], env=ENVIRONMENT, timeout=60)
+    assert second.returncode == 3, second.returncode
+
+    server.kill()
+    server.wait()
+    server = start_server()
+    check_recovery(started)
+    server.terminate()
+    assert server.wait(timeout=30) == 0
+
+
+try:
+    main()
+finally:
+    for each in servers:
+        each.kill()
