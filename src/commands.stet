@@ -55,6 +55,12 @@ pub fn run(edit state: State, command: Command, context: Context) -> Text {
     succeeds == (is_station and (old state).counted(name) < allowance_of(old state, name))
   }
 
+  // That permission is recorded against the customer who was named.
+  claim if command is :request(name, _) and succeeds {
+    state.permissions.row(context.new_id)?.customer == name
+      and stage_of(state, context.new_id) is some(:unused)
+  }
+
   // A station may start a cut exactly when the permission is unused, and that uses it up.
   claim if command is :start(id) {
     succeeds == (is_station and stage_of(old state, id) is some(:unused))
