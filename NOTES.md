@@ -10,5 +10,12 @@
 2. A permission starts one cut at most, even if two stations present it together.
 3. A cut that has started keeps counting until a locksmith records its blank as destroyed. A finished key counts for good.
 4. Only a locksmith can record a blank as destroyed or change an allowance, and a stranger can do nothing.
-5. A blank can't be written off while a station is still cutting it.
+5. A blank can't be written off while the station that's cutting it is still connected and hasn't given up.
 6. Whatever the server has answered with OK survives a disconnect, a restart or a power failure.
+
+## Other rules
+- An allowance is a total for all time, and doesn't renew. Customers can't be removed, so to stop one's copies, cancel their unused permissions and lower their allowance to what counts.
+- A station may have several connections, and several cuts under way on each.
+- A station that loses power without closing its connection shows as `cutting` until it's dropped as idle, or logs in again and aborts.
+- Repeating CONFIRM, CANCEL or DESTROY keeps the first one's name and time.
+- The server exits with 2 if a token is in both roles or its name isn't a valid name, and with 3 if another server has the records.
