@@ -13,10 +13,39 @@ type Step =
   | reconnect(Person)
   | restart
 
+// The id of the permission that was issued in this position, counting from 0.
+fn id_at(position: Int) -> Text {
+  if position < 0 { "f".repeat(32) } else { position.zero_pad(32) }
+}
+
 // ## The model
 
-type Slip { client: Client, status: Text = "unused", station: Person? = none }
+// `steps` is the end of the permission's record, which says who did what and when.
+type Slip {
+  id: Text,
+  client: Client,
+  steps: Text,
+  status: Text = "unused",
+  station: Person? = none,
+}
+
 type Model { allowances: Map<Client, Int> = Map(), slips: List<Slip> = [] }
+
+// What each verb does to a permission with each status, when the caller is one who may use it. This
+// is either the new status or the refusal.
+table outcome(verb: Verb, status: Str) -> Str {
+  :start             | "unused"                                 => "cutting"
+  :cancel            | "unused" or "canceled"                   => "canceled"
+  _                  | "canceled"                               => "ERR canceled"
+  :start or :cancel  | _                                        => "ERR already_used"
+  _                  | "unused"                                 => "ERR not_started"
+  :confirm           | "cutting" or "interrupted" or "finished" => "finished"
+  :abort             | "cutting" or "interrupted"               => "interrupted"
+  :destroy           | "interrupted" or "destroyed"             => "destroyed"
+  :destroy           | "cutting"                                => "ERR still_cutting"
+  :abort or :destroy | "finished"                               => "ERR finished"
+  _                  | _                                        => "ERR destroyed"
+}
 
 fn Model.count(self, client: Client, statuses: [Str]) -> Int {
   @slips.count(slip => slip.client == client and statuses.has(slip.status))
@@ -26,40 +55,76 @@ fn Model.used(self, client: Client) -> Int {
   @count(client, ["finished", "cutting", "interrupted", "unused"])
 }
 
-// Returns whether the step is accepted.
-fn Model.apply(edit self, step: Step) -> Bool {
+// Returns the reply, which is empty if the step isn't a request.
+fn Model.apply(edit self, step: Step, now: Moment) -> Text {
   match step {
     :allow(person, client, copies) => {
-      if person != :lou or copies < @used(client) { return false }
+      if person != :lou { return "ERR forbidden" }
+      if copies < @used(client) { return "ERR below_usage" }
       @allowances[client] = copies
+      "OK"
     }
     :request(person, client) => {
-      allowance = @allowances.get(client) else return false
-      if person == :lou or @used(client) >= allowance { return false }
-      @slips.push(Slip { client })
+      if person == :lou { return "ERR forbidden" }
+      allowance = @allowances.get(client) else return "ERR unknown_customer"
+      if @used(client) >= allowance { return "ERR allowance_full" }
+      id = id_at(@slips.size)
+      @slips.push(Slip { id, client, steps: "issued={person.name}@{now}" })
+      "OK {id}"
     }
     :present(person, verb, age) => {
-      if age >= @slips.size { return false }
-      edit slip = @slips[@slips.size - 1 - age]
-      is_own = slip.station == person
-      slip.status = match verb {
-        :start if person != :lou and slip.status == "unused" => "cutting"
-        :cancel if slip.status is "unused" | "canceled" => "canceled"
-        :confirm if is_own and slip.status != "destroyed" => "finished"
-        :abort if is_own and slip.status is "cutting" | "interrupted" => "interrupted"
-        :destroy if person == :lou and slip.status is "interrupted" | "destroyed" => "destroyed"
-        else => return false
+      if verb != :cancel and (person == :lou) != (verb == :destroy) { return "ERR forbidden" }
+      if age >= @slips.size { return "ERR unknown_permission" }
+      @slips[@slips.size - 1 - age].present(person, verb, now)
+    }
+    :reconnect(_) | :restart => {
+      for edit slip in @slips {
+        is_affected = if step is :reconnect(person) { slip.station == person } else { true }
+        if is_affected and slip.status == "cutting" { slip.status = "interrupted" }
       }
 
-      if verb is :start { slip.station = person }
-    }
-    :reconnect(_) | :restart => for edit slip in @slips {
-      is_affected = if step is :reconnect(person) { slip.station == person } else { true }
-      if is_affected and slip.status == "cutting" { slip.status = "interrupted" }
+      ""
     }
   }
+}
 
-  true
+fn Slip.present(edit self, person: Person, verb: Verb, now: Moment) -> Text {
+  is_anothers = @station is some(station) and station != person
+  if verb is :confirm | :abort and is_anothers { return "ERR other_station" }
+
+  status = copy outcome(verb, @status)
+  if status.starts_with("ERR") { return status }
+  if status == @status { return "OK" }
+
+  @status = status
+  signature = "{person.name}@{now}"
+  match verb {
+    :start => {
+      @station = person
+      @steps.add(" started={signature}")
+    }
+    :confirm => @steps.add(" confirmed={signature}")
+    :cancel => @steps.add(" canceled={signature}")
+    :destroy => @steps.add(" destroyed={signature}")
+    :abort => {}
+  }
+
+  "OK"
+}
+
+fn Slip.record(self) -> Text { "{@id} {@status} {@client.name} door {@steps}" }
+
+fn listing(slips: [Slip]) -> Text {
+  "OK {slips.size} end" + slips.map(slip => "\n{slip.record()}").join("")
+}
+
+fn Model.review(self) -> Text {
+  listing(@slips.filter(slip => slip.status is "cutting" | "interrupted"))
+}
+
+fn Model.history(self, client: Client) -> Text {
+  if not @allowances.has(client) { return "ERR unknown_customer" }
+  listing(@slips.filter(slip => slip.client == client))
 }
 
 fn Model.balance(self, client: Client) -> Text {
@@ -76,10 +141,7 @@ type Server {
   sessions: Sessions = Sessions("0"),
   connections: Map<Person, SessionId> = Map(),
   restarts: Int = 0,
-}
-
-fn id_at(position: Int) -> Text {
-  if position < 0 { "f".repeat(32) } else { position.zero_pad(32) }
+  now: Moment = Moment.epoch(),
 }
 
 fn Server.send(edit self, person: Person, line: Str) -> Text {
@@ -88,7 +150,7 @@ fn Server.send(edit self, person: Person, line: Str) -> Text {
     caller: Caller { role: if person == :lou { :locksmith } else { :station }, name: person.name },
     session: @connections[person],
     sessions: @sessions,
-    now: Moment.epoch(),
+    now: @now,
     new_id: id_at(@state.permissions.size()),
   }
 
@@ -100,8 +162,8 @@ fn Server.send(edit self, person: Person, line: Str) -> Text {
   }
 }
 
-fn Server.apply(edit self, step: Step) -> Bool {
-  reply = match step {
+fn Server.apply(edit self, step: Step) -> Text {
+  match step {
     :allow(person, client, copies) => @send(person, "ALLOW {client.name} {copies}")
     :request(person, client) => @send(person, "REQUEST {client.name} door")
     :present(person, verb, age) => {
@@ -109,17 +171,15 @@ fn Server.apply(edit self, step: Step) -> Bool {
     }
     :reconnect(person) => {
       if @connections.swap_remove(person) is some(session) { @sessions.end(session) }
-      return true
+      ""
     }
     :restart => {
       @restarts += 1
       @sessions = Sessions("{@restarts}")
       @connections.clear()
-      return true
+      ""
     }
   }
-
-  reply.starts_with("OK")
 }
 
 // ## Tests
@@ -127,14 +187,18 @@ fn Server.apply(edit self, step: Step) -> Bool {
 fn expect_agreement(steps: [Step]) {
   var server = Server {}, model = Model {}
   for step in steps {
-    expect server.apply(step) == model.apply(step)
+    server.now += 1s  // so that no two steps have the same time
+    expect server.apply(step) == model.apply(step, server.now)
+
+    reader: Person = if model.slips.size % 2 == 0 { :lou } else { :back }  // Either role may read.
+    expect server.send(reader, "REVIEW") == model.review()
     for client in Client.all {
-      expect server.send(:lou, "BALANCE {client.name}") == model.balance(client)
+      expect server.send(reader, "BALANCE {client.name}") == model.balance(client)
+      expect server.send(reader, "HISTORY {client.name}") == model.history(client)
     }
 
-    for position, slip in model.slips {
-      id = id_at(position)
-      expect server.send(:lou, "SHOW {id}").starts_with("OK {id} {slip.status} {slip.client.name} ")
+    for slip in model.slips {
+      expect server.send(reader, "SHOW {slip.id}") == "OK {slip.record()}"
     }
   }
 }
@@ -151,19 +215,24 @@ test "any steps in a busy shop agree with the model" (steps: List<Step>) {
 
 test "each command from each caller agrees with the model, at each stage of a permission" {
   start: Step = :present(:front, :start, 0)
+  abort: Step = :present(:front, :abort, 0)
   paths: List<List<Step>> = [
     [],
     [:present(:lou, :cancel, 0)],
     [start],
     [start, :restart],
-    [start, :present(:front, :abort, 0)],
+    [start, abort],
+    [start, abort, :present(:front, :confirm, 0)],
+    [start, abort, :present(:lou, :destroy, 0)],
     [start, :present(:front, :confirm, 0)],
     [start, :reconnect(:front), :present(:lou, :destroy, 0)],
   ]
 
   var steps: List<Step> = [:allow(:lou, :ada, 1), :request(:back, :ada)]
   steps.extend(paths[each(0..paths.size)])
-  steps.push(:present(each(Person.all), each(Verb.all), 0))
+
+  // No permission has the age 1.
+  steps.push(:present(each(Person.all), each(Verb.all), each(0, 1)))
   steps.push(:request(:back, :ada))
   expect_agreement(steps)
 }
