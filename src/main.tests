@@ -1,7 +1,9 @@
 // These tests run the real main on a simulated network, disk and clock.
 import tasks
+import time
 import server/scenarios {
-  checkpoint, close, kill, power_loss, send_sigterm, set_disk_fault, start, wait, write_bytes,
+  checkpoint, close, kill, move_clock, power_loss, send_sigterm, set_disk_fault, start, wait,
+  write_bytes,
 }
 
 with scenarios
@@ -295,6 +297,82 @@ test "a review has the unresolved cuts, and a history says who took each step" {
     expect listing("HISTORY bo") == ["ERR unknown_customer"]
     expect send("lou", "ALLOW bo 1") == "OK"
     expect listing("HISTORY bo") == ["OK 0 end"]
+  })
+}
+
+// ## Times
+
+// Returns the time of a step in a permission's record.
+fn time_of(id: Str, step: Str) -> Moment {
+  word = send("lou", "SHOW {id}").words().first_where(word => word.starts_with("{step}="))
+    else panic("the record doesn't have that step")
+  time.parse(word.cut('@').1 else "") else panic("the step has no time")
+}
+
+// Takes a step a little later, and expects the record to have a time from while it was under way.
+// `act` returns the permission's id.
+fn expect_timed(step: Str, act: fn() -> Text) -> Text {
+  wait(10s)
+  earliest = Clock.now()
+  id = act()
+  latest = Clock.now()
+  expect earliest <= time_of(id, step) <= latest
+  id
+}
+
+fn present(caller: Str, verb: Str, id: Str) -> Text {
+  expect send(caller, "{verb} {id}") == "OK"
+  id
+}
+
+test "each step has the time that it was taken, which a repeat or a restart doesn't change" {
+  (caller, verb, step) = each(
+    ("lou", "CANCEL", "canceled"),
+    ("front", "CONFIRM", "confirmed"),
+    ("lou", "DESTROY", "destroyed"),
+  )
+
+  with_shop(1, () => {
+    id = expect_timed("issued", () => request("back"))
+    if verb != "CANCEL" {
+      _ = expect_timed("started", () => present("front", "START", id))
+      interrupt(id, :abort)
+    }
+
+    _ = expect_timed(step, () => present(caller, verb, id))
+    record = send("lou", "SHOW {id}")
+
+    restart(power_loss)
+    expect send(caller, "{verb} {id}") == "OK"
+    expect send("lou", "SHOW {id}") == record
+  })
+}
+
+test "a permission doesn't expire, and an interrupted cut counts, however much time passes" {
+  with_shop(2, () => {
+    cut = start_cut("front")
+    unused = request("front")
+    move_clock(24h * 3_650)
+    restart(kill)
+
+    expect send("back", "REQUEST ada door") == "ERR allowance_full"
+    expect status(cut) == "interrupted"
+    expect send("back", "START {unused}") == "OK"
+  })
+}
+
+test "listings keep the order of issue when the clock is set back" {
+  with_shop(3, () => {
+    first = start_cut("front")
+    move_clock(-24h)
+    second = start_cut("front")
+    move_clock(-24h)
+    restart(power_loss)
+    third = start_cut("front")
+
+    for query in ["REVIEW", "HISTORY ada"] {
+      expect listing(query)[1..].map(line => copy line.cut(' ').0) == [first, second, third]
+    }
   })
 }
 
