@@ -2,15 +2,24 @@
 import ./queries
 
 type Person = front | back | lou
+
+// The front station has two connections.
+table Connection | person: Person {
+  front          | :front
+  front_too      | :front
+  back           | :back
+  lou            | :lou
+}
+
 type Client = ada | bo
 type Verb = start | confirm | abort | cancel | destroy
 type Small = Int where 0 <= it <= 3
 
 type Step =
-  | allow(Person, Client, Small)
-  | request(Person, Client)
-  | present(Person, Verb, Small)  // The number counts back from the latest permission.
-  | reconnect(Person)
+  | allow(Connection, Client, Small)
+  | request(Connection, Client)
+  | present(Connection, Verb, Small)  // The number counts back from the latest permission.
+  | reconnect(Connection)
   | restart
 
 // The id of the permission that was issued in this position, counting from 0.
@@ -26,7 +35,7 @@ type Slip {
   client: Client,
   steps: Text,
   status: Text = "unused",
-  station: Person? = none,
+  started_on: Connection? = none,
 }
 
 type Model { allowances: Map<Client, Int> = Map(), slips: List<Slip> = [] }
@@ -58,28 +67,29 @@ fn Model.used(self, client: Client) -> Int {
 // Returns the reply, which is empty if the step isn't a request.
 fn Model.apply(edit self, step: Step, now: Moment) -> Text {
   match step {
-    :allow(person, client, copies) => {
-      if person != :lou { return "ERR forbidden" }
+    :allow(connection, client, copies) => {
+      if connection.person != :lou { return "ERR forbidden" }
       if copies < @used(client) { return "ERR below_usage" }
       @allowances[client] = copies
       "OK"
     }
-    :request(person, client) => {
-      if person == :lou { return "ERR forbidden" }
+    :request(connection, client) => {
+      if connection.person == :lou { return "ERR forbidden" }
       allowance = @allowances.get(client) else return "ERR unknown_customer"
       if @used(client) >= allowance { return "ERR allowance_full" }
       id = id_at(@slips.size)
-      @slips.push(Slip { id, client, steps: "issued={person.name}@{now}" })
+      @slips.push(Slip { id, client, steps: "issued={connection.person.name}@{now}" })
       "OK {id}"
     }
-    :present(person, verb, age) => {
-      if verb != :cancel and (person == :lou) != (verb == :destroy) { return "ERR forbidden" }
+    :present(connection, verb, age) => {
+      is_lou = connection.person == :lou
+      if verb != :cancel and is_lou != (verb == :destroy) { return "ERR forbidden" }
       if age >= @slips.size { return "ERR unknown_permission" }
-      @slips[@slips.size - 1 - age].present(person, verb, now)
+      @slips[@slips.size - 1 - age].present(connection, verb, now)
     }
     :reconnect(_) | :restart => {
       for edit slip in @slips {
-        is_affected = if step is :reconnect(person) { slip.station == person } else { true }
+        is_affected = if step is :reconnect(ended) { slip.started_on == ended } else { true }
         if is_affected and slip.status == "cutting" { slip.status = "interrupted" }
       }
 
@@ -88,8 +98,9 @@ fn Model.apply(edit self, step: Step, now: Moment) -> Text {
   }
 }
 
-fn Slip.present(edit self, person: Person, verb: Verb, now: Moment) -> Text {
-  is_anothers = @station is some(station) and station != person
+fn Slip.present(edit self, connection: Connection, verb: Verb, now: Moment) -> Text {
+  person = connection.person
+  is_anothers = @started_on is some(first) and first.person != person
   if verb is :confirm | :abort and is_anothers { return "ERR other_station" }
 
   status = copy outcome(verb, @status)
@@ -100,7 +111,7 @@ fn Slip.present(edit self, person: Person, verb: Verb, now: Moment) -> Text {
   signature = "{person.name}@{now}"
   match verb {
     :start => {
-      @station = person
+      @started_on = connection
       @steps.add(" started={signature}")
     }
     :confirm => @steps.add(" confirmed={signature}")
@@ -139,16 +150,17 @@ fn Model.balance(self, client: Client) -> Text {
 type Server {
   state: State = State.new(),
   sessions: Sessions = Sessions("0"),
-  connections: Map<Person, SessionId> = Map(),
+  connections: Map<Connection, SessionId> = Map(),
   restarts: Int = 0,
   now: Moment = Moment.epoch(),
 }
 
-fn Server.send(edit self, person: Person, line: Str) -> Text {
-  if not @connections.has(person) { @connections[person] = @sessions.begin() }
+fn Server.send(edit self, connection: Connection, line: Str) -> Text {
+  person = connection.person
+  if not @connections.has(connection) { @connections[connection] = @sessions.begin() }
   context = Context {
     caller: Caller { role: if person == :lou { :locksmith } else { :station }, name: person.name },
-    session: @connections[person],
+    session: @connections[connection],
     sessions: @sessions,
     now: @now,
     new_id: id_at(@state.permissions.size()),
@@ -164,13 +176,13 @@ fn Server.send(edit self, person: Person, line: Str) -> Text {
 
 fn Server.apply(edit self, step: Step) -> Text {
   match step {
-    :allow(person, client, copies) => @send(person, "ALLOW {client.name} {copies}")
-    :request(person, client) => @send(person, "REQUEST {client.name} door")
-    :present(person, verb, age) => {
-      @send(person, "{verb.name.upper_ascii()} {id_at(@state.permissions.size() - 1 - age)}")
+    :allow(connection, client, copies) => @send(connection, "ALLOW {client.name} {copies}")
+    :request(connection, client) => @send(connection, "REQUEST {client.name} door")
+    :present(connection, verb, age) => {
+      @send(connection, "{verb.name.upper_ascii()} {id_at(@state.permissions.size() - 1 - age)}")
     }
-    :reconnect(person) => {
-      if @connections.swap_remove(person) is some(session) { @sessions.end(session) }
+    :reconnect(connection) => {
+      if @connections.swap_remove(connection) is some(session) { @sessions.end(session) }
       ""
     }
     :restart => {
@@ -190,7 +202,8 @@ fn expect_agreement(steps: [Step]) {
     server.now += 1s  // so that no two steps have the same time
     expect server.apply(step) == model.apply(step, server.now)
 
-    reader: Person = if model.slips.size % 2 == 0 { :lou } else { :back }  // Either role may read.
+    // Either role may read.
+    reader: Connection = if model.slips.size % 2 == 0 { :lou } else { :back }
     expect server.send(reader, "REVIEW") == model.review()
     for client in Client.all {
       expect server.send(reader, "BALANCE {client.name}") == model.balance(client)
@@ -221,6 +234,9 @@ test "each command from each caller agrees with the model, at each stage of a pe
     [:present(:lou, :cancel, 0)],
     [start],
     [start, :restart],
+    [start, :request(:front_too, :ada), :reconnect(:front_too)],
+    [start, :request(:front_too, :ada), :reconnect(:front)],
+    [start, :present(:front_too, :abort, 0)],
     [start, abort],
     [start, abort, :present(:front, :confirm, 0)],
     [start, abort, :present(:lou, :destroy, 0)],
@@ -232,7 +248,7 @@ test "each command from each caller agrees with the model, at each stage of a pe
   steps.extend(paths[each(0..paths.size)])
 
   // No permission has the age 1.
-  steps.push(:present(each(Person.all), each(Verb.all), each(0, 1)))
+  steps.push(:present(each(Connection.all), each(Verb.all), each(0, 1)))
   steps.push(:request(:back, :ada))
   expect_agreement(steps)
 }

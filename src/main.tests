@@ -25,10 +25,11 @@ fn with_server(scenario: fn()) {
   )
 }
 
-// Logs in on a connection that has the caller's name.
-fn log_in(name: Str) {
+// Logs in on a connection that has the caller's name, or a name such as "front 2" for another one.
+fn log_in(connection: Str) {
+  name = connection.cut(' ').0
   role = if name == "lou" { "locksmith" } else { "station" }
-  expect send(name, "LOGIN {role} test-token-for-{name}") == "OK {name}"
+  expect send(connection, "LOGIN {role} test-token-for-{name}") == "OK {name}"
 }
 
 // Sends a request on the named connection, which stays open. The reply is empty if there wasn't
@@ -158,12 +159,27 @@ test "a permission that's started and canceled together ends up as just one of t
 
 // ## Interrupted cuts
 
-type Interruption = abort | disconnect | silence | shutdown | crash | power_failure
+type Interruption =
+  | abort
+  | disconnect
+  | bad_line
+  | long_line
+  | silence
+  | shutdown
+  | crash
+  | power_failure
 
 fn interrupt(id: Str, interruption: Interruption) {
   match interruption {
     :abort => expect send("front", "ABORT {id}") == "OK"
     :disconnect => {
+      close("front")
+      log_in("front")
+    }
+    :bad_line | :long_line => {
+      line = if interruption is :bad_line { "HELLO" } else { "a".repeat(2_000) }
+      expect write_bytes("front", "{line}\n", 1s).is_closed()
+      expect status(id) == "interrupted"
       close("front")
       log_in("front")
     }
@@ -219,6 +235,104 @@ test "one station can't interrupt another's cut" {
   })
 }
 
+test "a station that keeps pinging is still cutting, long after an idle one would be dropped" {
+  with_shop(1, () => {
+    id = start_cut("front")
+    for _ in 0..4 {
+      wait(4m)
+      for name in ["lou", "front"] { expect send(name, "PING") == "OK" }
+    }
+
+    expect send("lou", "DESTROY {id}") == "ERR still_cutting"
+  })
+}
+
+// ## A station with two connections
+
+test "closing one of a station's connections interrupts just the cuts that were started on it" {
+  (closed, open) = each(("front", "front 2"), ("front 2", "front"))
+  with_shop(4, () => {
+    log_in("front 2")
+    interrupted = [start_cut(closed), start_cut(closed)]
+    cutting = [start_cut(open), request(closed)]
+    expect send(open, "START {cutting[1]}") == "OK"
+
+    // A start that's refused doesn't move the cut to that connection.
+    expect send(closed, "START {cutting[0]}") == "ERR already_used"
+    expect send(open, "START {interrupted[0]}") == "ERR already_used"
+    for id in interrupted { expect status(id) == "cutting" }
+
+    close(closed)
+    log_in(closed)
+    for id in cutting { expect send("lou", "DESTROY {id}") == "ERR still_cutting" }
+    for id in interrupted { expect send("lou", "DESTROY {id}") == "OK" }
+    expect balance() == "allowance=4 finished=0 unresolved=2 unused=0 available=2"
+  })
+}
+
+test "a station can abort from a new connection while its old one is still open" {
+  with_shop(2, () => {
+    aborted = start_cut("front")
+    other = start_cut("front")
+    log_in("front 2")
+    expect send("lou", "DESTROY {aborted}") == "ERR still_cutting"
+
+    expect send("front 2", "ABORT {aborted}") == "OK"
+    expect listing("REVIEW") == [
+      "OK 2 end",
+      "{aborted} interrupted ada door issued=front started=front",
+      "{other} cutting ada door issued=front started=front",
+    ]
+    expect send("lou", "DESTROY {aborted}") == "OK"
+    expect send("front", "CONFIRM {aborted}") == "ERR destroyed"
+
+    expect send("lou", "DESTROY {other}") == "ERR still_cutting"
+    expect send("front 2", "CONFIRM {other}") == "OK"
+    expect send("front", "ABORT {other}") == "ERR finished"
+  })
+}
+
+test "when a station presents a permission on two connections together, the winner has the cut" {
+  with_shop(1, () => {
+    log_in("front 2")
+    id = request("front")
+    replies = simulate(only: [], () => {
+      tasks.map(["front", "front 2"], connection => send(connection, "START {id}"))
+    })
+
+    expect replies.sorted() == ["ERR already_used", "OK"]
+    (winner, loser) = if replies[0] == "OK" { ("front", "front 2") } else { ("front 2", "front") }
+    close(loser)
+    wait(1s)
+    expect status(id) == "cutting"
+    close(winner)
+    wait(1s)
+    expect status(id) == "interrupted"
+  })
+}
+
+test "a cut that's confirmed, aborted and destroyed together has one ending" {
+  with_shop(1, () => {
+    log_in("front 2")
+    id = start_cut("front")
+    replies = simulate(
+      only: [],
+      () => tasks.all(
+        () => send("front", "CONFIRM {id}"),
+        () => send("front 2", "ABORT {id}"),
+        () => send("lou", "DESTROY {id}"),
+      ),
+    )
+
+    if status(id) == "destroyed" {
+      expect replies == ("ERR destroyed", "OK", "OK")
+    } else {
+      expect status(id) == "finished"
+      expect replies is ("OK", "OK" | "ERR finished", "ERR finished" | "ERR still_cutting")
+    }
+  })
+}
+
 // ## Destroyed blanks
 
 test "only a locksmith can free a cut's copy, and only once the cut is interrupted" {
@@ -258,6 +372,27 @@ test "a cut that's confirmed and destroyed together ends up as just one of those
     })
 
     expect replies is ("OK", "ERR finished") | ("ERR destroyed", "OK")
+  })
+}
+
+test "a blank can't be destroyed by a request that races with its station's login and start" {
+  with_shop(1, () => {
+    id = request("back")
+
+    // Changes wait in line, each with an older view of who's connected.
+    set_disk_fault(:slow(50ms))
+    (_, start_replies, destroy_reply) = simulate(
+      only: [],
+      () => tasks.all(
+        () => send("lou", "ALLOW bo 1"),
+        () => send("front 2", "LOGIN station test-token-for-front\nSTART {id}"),
+        () => send("lou 2", "LOGIN locksmith test-token-for-lou\nDESTROY {id}"),
+      ),
+    )
+
+    expect start_replies == "OK front\nOK"
+    expect destroy_reply is "OK lou\nERR not_started" | "OK lou\nERR still_cutting"
+    expect status(id) == "cutting"
   })
 }
 
