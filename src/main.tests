@@ -2,8 +2,8 @@
 import tasks
 import time
 import server/scenarios {
-  checkpoint, close, kill, move_clock, power_loss, send_sigterm, set_disk_fault, start, wait,
-  write_bytes,
+  checkpoint, close, kill, move_clock, power_loss, send_sigterm, set_disk_fault, start, stored_rows,
+  wait, write_bytes,
 }
 
 with scenarios
@@ -565,6 +565,113 @@ test "whatever fails, a cut's acknowledged ending is kept, and can safely be sen
 
     expect send(caller, "{verb} {id}") == "OK"
     expect status(id) == ending
+  })
+}
+
+// Expects what's seen after a fault to be what the reply promised.
+fn expect_promise_kept(reply: Str, seen: Str, before: Str, after: Str) {
+  match reply {
+    "OK" => expect seen == after
+    "ERR not_saved" => expect seen == before
+    "ERR maybe_saved" | "BYE stopping" | "" => expect seen == before or seen == after
+    else => panic("no fault explains that reply")
+  }
+}
+
+test "whatever fails, an acknowledged cancellation is kept, and frees one copy" {
+  with_shop(1, () => {
+    id = request("front")
+    reply = simulate(() => send("front", "CANCEL {id}"))
+
+    reconnect()
+    expect_promise_kept(reply, status(id), before: "unused", after: "canceled")
+
+    expect send("front", "CANCEL {id}") == "OK"
+    restart(power_loss)
+    expect send("back", "START {id}") == "ERR canceled"
+    expect balance() == "allowance=1 finished=0 unresolved=0 unused=0 available=1"
+  })
+}
+
+// After a restart, every unresolved cut shows as interrupted. So this reads the saved row.
+fn saved_stage() -> Text {
+  [row] = stored_rows("permissions") else panic("there should be one permission")
+  if row.value.contains("aborted") { "aborted" } else { "started" }
+}
+
+test "whatever fails, an acknowledged abort is kept, and its cut still counts" {
+  with_shop(1, () => {
+    id = start_cut("front")
+    reply = simulate(() => send("front", "ABORT {id}"))
+
+    reconnect()
+    expect_promise_kept(reply, saved_stage(), before: "started", after: "aborted")
+    expect send("back", "REQUEST ada door") == "ERR allowance_full"
+
+    expect send("front", "ABORT {id}") == "OK"
+    restart(power_loss)
+    expect saved_stage() == "aborted"
+    expect listing("REVIEW") == ["OK 1 end", "{id} interrupted ada door issued=front started=front"]
+    expect balance() == "allowance=1 finished=0 unresolved=1 unused=0 available=0"
+  })
+}
+
+test "whatever fails, an acknowledged lowering of an allowance is kept" {
+  with_shop(3, () => {
+    _ = request("front")
+    reply = simulate(() => send("lou", "ALLOW ada 1"))
+
+    reconnect()
+    expect_promise_kept(
+      reply,
+      balance(),
+      before: "allowance=3 finished=0 unresolved=0 unused=1 available=2",
+      after: "allowance=1 finished=0 unresolved=0 unused=1 available=0",
+    )
+
+    expect send("lou", "ALLOW ada 1") == "OK"
+    restart(power_loss)
+    expect send("front", "REQUEST ada door") == "ERR allowance_full"
+  })
+}
+
+test "whatever fails, the last copy isn't both given out and taken away" {
+  with_shop(1, () => {
+    (lowered, requested) = simulate(() => {
+      tasks.all(() => send("lou", "ALLOW ada 0"), () => send("front", "REQUEST ada door"))
+    })
+
+    reconnect()
+    taken_away = "allowance=0 finished=0 unresolved=0 unused=0 available=0"
+    given_out = "allowance=1 finished=0 unresolved=0 unused=1 available=0"
+    untouched = "allowance=1 finished=0 unresolved=0 unused=0 available=1"
+    seen = balance()
+    if lowered == "OK" { expect seen == taken_away }
+    if requested.starts_with("OK") { expect seen == given_out }
+    expect seen == taken_away or seen == given_out or seen == untouched
+  })
+}
+
+// A repeat and a query write nothing, so they could be answered before the first request is saved.
+test "whatever fails, nobody is told of a change that's then lost" {
+  with_shop(1, () => {
+    id = request("front")
+    set_disk_fault(:slow(50ms))
+    (first, second, shown) = simulate(() => {
+      tasks.all(
+        () => send("front", "CANCEL {id}"),
+        () => send("back", "CANCEL {id}"),
+        () => {
+          wait(20ms)
+          send("lou", "SHOW {id}")
+        },
+      )
+    })
+
+    restart(power_loss)
+    if first == "OK" or second == "OK" or shown.starts_with("OK {id} canceled") {
+      expect status(id) == "canceled"
+    }
   })
 }
 
