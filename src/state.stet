@@ -83,11 +83,13 @@ pub State is saved_state.Stored {
   }
 }
 
-// A permission begins unused, is never removed, and keeps its customer and its cut's record.
+// A permission begins unused, is never removed, and keeps all that's been recorded about it.
 fn is_step_forward(earlier: Permission?, later: Permission?) -> Bool {
   to = later else return earlier is none
   from = earlier else return to.stage is :unused
   to.customer == from.customer
+    and to.key == from.key
+    and to.issued == from.issued
     and (from.stage.start() is none or to.stage.start() == from.stage.start())
     and (to.stage == from.stage or can_follow(from.stage, to.stage))
 }

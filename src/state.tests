@@ -1,7 +1,7 @@
 // These tests break each rule in `State.rules` on purpose, which the commands never do.
-import ./sessions { SessionId }
+import ./sessions { SessionId, Sessions }
 
-fn stamp(by: Name) -> Stamp { Stamp { by, at: Moment.epoch() } }
+fn stamp(by: Name, after: Duration = 0s) -> Stamp { Stamp { by, at: Moment.epoch() + after } }
 
 fn started_by(station: Name) -> Permission {
   var permission = Permission("ada", "door", stamp("front"))
@@ -32,6 +32,71 @@ test "a cut can't be undone, started again or removed" {
   expect broken_by(state => state.permissions.put("cut", unused)) == rule
   expect broken_by(state => state.permissions.put("cut", started_by("back"))) == rule
   expect broken_by(state => state.permissions.remove("cut")) == rule
+}
+
+test "a permission's customer, key and issue can't be rewritten" {
+  var forgery = each(
+    Permission("bo", "door", stamp("front")),
+    Permission("ada", "safe", stamp("front")),
+    Permission("ada", "door", stamp("back")),
+    Permission("ada", "door", stamp("front", after: 1ms)),
+  )
+  forgery.start(stamp("front"), SessionId { run: "", number: 0 })
+  if each(false, true) { forgery.confirm(stamp("front")) }  // nor along with a fair step
+
+  expect broken_by(state => state.permissions.put("cut", forgery))
+    == "a permission only moves forward"
+}
+
+// Returns a permission that has taken these steps. One with a * is a second later, and `start#` is
+// on another connection.
+fn after_steps(steps: Str) -> Permission {
+  var permission = Permission("ada", "door", stamp("front"))
+  for step in steps.words() {
+    signed = stamp("front", after: if step.ends_with("*") { 1s } else { 0s })
+    match step.trim_suffix("*") {
+      "cancel" => permission.cancel(signed)
+      "start" => permission.start(signed, SessionId { run: "old", number: 0 })
+      "start#" => permission.start(signed, SessionId { run: "old", number: 1 })
+      "abort" => permission.abort("front")
+      "confirm" => permission.confirm(signed)
+      "destroy" => permission.destroy(signed, Sessions("new"))
+      else => panic("there's no such step")
+    }
+  }
+
+  permission
+}
+
+test "these are the only ways for a permission to move" {
+  // Each history is followed by those that may replace it.
+  moves: List<(Text, List<Text>)> = [
+    ("", ["cancel", "cancel*", "start", "start*", "start#"]),
+    ("cancel", []),
+    ("cancel*", []),
+    (
+      "start",
+      ["start abort", "start confirm", "start confirm*", "start destroy", "start destroy*"],
+    ),
+    (
+      "start#",
+      ["start abort", "start confirm", "start confirm*", "start destroy", "start destroy*"],
+    ),
+    ("start*", ["start* confirm"]),
+    ("start abort", ["start confirm", "start confirm*", "start destroy", "start destroy*"]),
+    ("start confirm", []),
+    ("start confirm*", []),
+    ("start* confirm", []),
+    ("start destroy", []),
+    ("start destroy*", []),
+  ]
+  for (from, allowed) in moves {
+    expect is_step_forward(none, after_steps(from)) == from.is_empty()
+    expect not is_step_forward(after_steps(from), none)
+    for (to, _) in moves {
+      expect is_step_forward(after_steps(from), after_steps(to)) == (to == from or allowed.has(to))
+    }
+  }
 }
 
 test "an allowance can't drop below what's in use" {
