@@ -6,3 +6,6 @@ limits src/main.stet
   may read $BACKUP_SENT
   may edit $DATA, data
   nobody may use saved_state.Tx.skip_proof
+
+  // A session ends only when its connection's task lets go of it.
+  only src/sessions may use src/sessions.LiveSessions.end

@@ -18,3 +18,10 @@ test "a snapshot doesn't take a newer session for one that has ended" {
   snapshot = sessions.snapshot()
   expect not snapshot.has_ended(sessions.begin())
 }
+
+test "ending a session from before a restart leaves the one with its number open" {
+  var earlier = Sessions("monday"), later = Sessions("tuesday")
+  id = later.begin()
+  later.end(earlier.begin())
+  expect not later.has_ended(id)
+}
