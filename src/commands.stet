@@ -1,6 +1,6 @@
 // Carries out the requests that change the records, and decides who may make each.
 import ./names { Name }
-import ./permissions { PermissionId, Stage, Stamp }
+import ./permissions { Permission, PermissionId, Stage, Stamp }
 import ./protocol { Command }
 import ./refusal { Refusal }
 import ./sessions { SessionId, Sessions }
@@ -45,6 +45,52 @@ spec fn may_have_made_a_key(stage: Stage?) -> Bool {
   stage is some(:started(_, _) | :aborted(_) | :finished(_, _))
 }
 
+// The permission that a command is about.
+spec fn subject_of(command: Command, context: Context) -> PermissionId? {
+  match command {
+    :allow(_, _) => none
+    :request(_, _) => context.new_id
+    :cancel(id) | :start(id) | :confirm(id) | :abort(id) | :destroy(id) => id
+  }
+}
+
+// Whether the caller is the station that started this cut.
+spec fn is_own_cut(stage: Stage?, caller: Caller) -> Bool {
+  match stage {
+    some(:started(start, _) | :aborted(start) | :finished(start, _) | :destroyed(start, _)) => {
+      caller.role is :station and start.by == caller.name
+    }
+    else => false
+  }
+}
+
+spec fn is_signed(stamp: Stamp, context: Context) -> Bool {
+  stamp.by == context.caller.name and stamp.at == context.now
+}
+
+// Whether a permission at this stage shows that the command has been carried out.
+spec fn is_carried_out(command: Command, stage: Stage?) -> Bool {
+  match command {
+    :allow(_, _) => false
+    :request(_, _) => stage is some(:unused)
+    :cancel(_) => stage is some(:canceled(_))
+    :start(_) => stage is some(:started(_, _))
+    :confirm(_) => stage is some(:finished(_, _))
+    :abort(_) => stage is some(:aborted(_))
+    :destroy(_) => stage is some(:destroyed(_, _))
+  }
+}
+
+// Whether the step that brought a permission to its stage has this caller's name and time.
+spec fn is_last_step_signed(permission: Permission, context: Context) -> Bool {
+  match permission.stage {
+    :unused => is_signed(permission.issued, context)
+    :started(start, session) => is_signed(start, context) and session == context.session
+    :canceled(stamp) | :finished(_, stamp) | :destroyed(_, stamp) => is_signed(stamp, context)
+    :aborted(_) => true  // Giving up isn't a step in the record.
+  }
+}
+
 // Returns the reply.
 pub fn run(edit state: State, command: Command, context: Context) -> Text {
   spec is_station = context.caller.role is :station
@@ -55,9 +101,11 @@ pub fn run(edit state: State, command: Command, context: Context) -> Text {
     succeeds == (is_station and (old state).counted(name) < allowance_of(old state, name))
   }
 
-  // That permission is recorded against the customer who was named.
-  claim if command is :request(name, _) and succeeds {
-    state.permissions.row(context.new_id)?.customer == name
+  // That permission is new, and is recorded against the customer and the key that were named.
+  claim if command is :request(name, key) and succeeds {
+    (old state).permissions.row(context.new_id) is none
+      and state.permissions.row(context.new_id)?.customer == name
+      and state.permissions.row(context.new_id)?.key == key
       and stage_of(state, context.new_id) is some(:unused)
   }
 
@@ -88,6 +136,52 @@ pub fn run(edit state: State, command: Command, context: Context) -> Text {
   claim if not is_locksmith {
     every name: Name { allowance_of(state, name) == allowance_of(old state, name) }
   }
+
+  // A locksmith can set an allowance to anything that covers what already counts.
+  claim if command is :allow(name, allowance) and (old state).is_valid() {
+    succeeds == (is_locksmith and (old state).counted(name) <= allowance)
+      and (fails or allowance_of(state, name) == allowance)
+  }
+
+  // No other command changes it.
+  claim every name: Name {
+    allowance_of(state, name) == allowance_of(old state, name)
+      or (command is :allow(named, _) and named == name)
+  }
+
+  // Either role can cancel a permission, unless it has started a cut.
+  claim if command is :cancel(id) {
+    succeeds == (stage_of(old state, id) is some(:unused | :canceled(_)))
+  }
+
+  // Only its own station confirms a cut, and always can unless the blank was destroyed.
+  claim if command is :confirm(id) {
+    succeeds
+      == (is_own_cut(stage_of(old state, id), context.caller)
+        and stage_of(old state, id) is not some(:destroyed(_, _)))
+  }
+
+  // Only its own station gives up on a cut, and always can while it's unresolved.
+  claim if command is :abort(id) {
+    succeeds
+      == (is_own_cut(stage_of(old state, id), context.caller)
+        and stage_of(old state, id) is some(:started(_, _) | :aborted(_)))
+  }
+
+  // A command that's accepted has been carried out.
+  claim if succeeds and subject_of(command, context) is some(id) {
+    is_carried_out(command, stage_of(state, id))
+  }
+
+  // It touches no other permission, and a step that it records has the caller's name and the time.
+  claim every id: PermissionId {
+    state.permissions.row(id) == (old state).permissions.row(id)
+      or (subject_of(command, context) == id
+        and state.permissions.row(id) is some(permission)
+        and is_last_step_signed(permission, context))
+  }
+
+  claim if fails { identical(state, old state) }
 
   if not may_run(command, context.caller.role) { fail Refusal.forbidden }
 
