@@ -91,6 +91,32 @@ spec fn is_last_step_signed(permission: Permission, context: Context) -> Bool {
   }
 }
 
+// Whether a refusal's reason is true, as refusal.stet words it. This leaves out which reason is
+// given when several are true.
+spec fn is_true_reason(reason: Refusal, state: State, command: Command, context: Context) -> Bool {
+  stage = if subject_of(command, context) is some(id) { stage_of(state, id) } else { none }
+  match reason {
+    :forbidden => match context.caller.role {
+      :station => command is :allow(_, _) | :destroy(_)
+      :locksmith => command is :request(_, _) | :start(_) | :confirm(_) | :abort(_)
+    }
+    :unknown_customer => command is :request(name, _) and state.customers.row(name) is none
+    :allowance_full => {
+      command is :request(name, _) and state.counted(name) >= allowance_of(state, name)
+    }
+    :below_usage => command is :allow(name, allowance) and allowance < state.counted(name)
+    :unknown_permission => stage is none and command is not :allow(_, _) | :request(_, _)
+    :already_used => may_have_made_a_key(stage) or stage is some(:destroyed(_, _))
+    :canceled => stage is some(:canceled(_))
+    :not_started => stage is some(:unused)
+    :other_station => stage?.start() is some(start) and start.by != context.caller.name
+    :finished => stage is some(:finished(_, _))
+    :still_cutting => stage is some(:started(_, _)) and not is_interrupted(stage, context.sessions)
+    :destroyed => stage is some(:destroyed(_, _))
+    :login_required | :bad_token | :try_later | :unknown_command | :bad_arguments => false
+  }
+}
+
 // Returns the reply.
 pub fn run(edit state: State, command: Command, context: Context) -> Text {
   spec is_station = context.caller.role is :station
@@ -181,7 +207,11 @@ pub fn run(edit state: State, command: Command, context: Context) -> Text {
         and is_last_step_signed(permission, context))
   }
 
+  // A refusal changes nothing, and gives a true reason, since a station acts on it.
   claim if fails { identical(state, old state) }
+  claim if fails Refusal(reason) and (old state).is_valid() {
+    is_true_reason(reason, old state, command, context)
+  }
 
   if not may_run(command, context.caller.role) { fail Refusal.forbidden }
 
