@@ -9,10 +9,26 @@ import tasks
 import uuid
 import server/listener
 import server/saved_state
-import ./sessions { LiveSessions, Sessions }
+import ./commands
+import ./sessions { LiveSessions, Session, Sessions }
 import ./staff { Staff }
 import ./state { database }
 import ./talk
+
+// A stranger can neither read the records nor change them.
+claim before saved_state.Database.state(_) inside talk.handle_connection {
+  Staff.identify returned _
+}
+
+claim before saved_state.Database.change(_, _, _) inside talk.handle_connection {
+  Staff.identify returned _
+}
+
+// Each command is run for whoever logged in on its connection, and in that connection's session.
+claim before commands.run(_, _, context) inside talk.handle_connection {
+  Staff.identify returned context.caller
+    and any Session.new() returned session { session.id == context.session }
+}
 
 data Options is cli.Cli {
   listen: net.Address,  // where stations and locksmiths connect

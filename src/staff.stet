@@ -28,6 +28,16 @@ pub fn Staff.from_env() -> Staff {
 }
 
 pub fn Staff.identify(self, socket: net.Conn, role: Role, token: Str) -> Caller {
+  // A caller is whoever owns that token, among the tokens of the role that they get.
+  claim if succeeds {
+    result.role == role and any auth_throttle.verify_token_text(_, given, tokens) returned outcome {
+      given == token
+        and identical(tokens, if role is :locksmith { @locksmiths } else { @stations })
+        and outcome is :valid(name)
+        and name == result.name
+    }
+  }
+
   outcome = match role {
     :station => auth_throttle.verify_token_text(socket, token, @stations)
     :locksmith => auth_throttle.verify_token_text(socket, token, @locksmiths)
