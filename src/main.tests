@@ -2,8 +2,8 @@
 import tasks
 import time
 import server/scenarios {
-  checkpoint, close, kill, move_clock, power_loss, send_sigterm, set_disk_fault, start, stored_rows,
-  wait, write_bytes,
+  checkpoint, close, count_writes_containing, kill, move_clock, power_loss, send_sigterm,
+  set_disk_fault, start, stored_rows, wait, write_bytes,
 }
 
 with scenarios
@@ -692,6 +692,70 @@ test "a connection is closed unless it begins with the right token for its role"
       expect reply.bytes() == "ERR {reason}\n"
       expect reply.is_closed()
     }
+  })
+}
+
+test "a stranger gets the same reply whether or not what they name exists, and changes nothing" {
+  with_shop(2, () => {
+    cut = start_cut("front")
+    interrupt(cut, :abort)
+    unused = request("front")
+    records = send("lou", "HISTORY ada")
+
+    var lines: List<Text> = ["REVIEW", "PING"]
+    for name in ["ada", "bo"] {
+      lines += ["ALLOW {name} 9", "REQUEST {name} door", "BALANCE {name}", "HISTORY {name}"]
+    }
+
+    for id in [cut, unused, "f".repeat(32)] {
+      for verb in ["START", "CONFIRM", "ABORT", "DESTROY", "CANCEL", "SHOW"] {
+        lines.push("{verb} {id}")
+      }
+    }
+
+    for line in lines {
+      expect send("stranger", line) == "ERR login_required"
+      close("stranger")
+    }
+
+    expect send("lou", "HISTORY ada") == records
+    expect balance() == "allowance=2 finished=0 unresolved=1 unused=1 available=0"
+  })
+}
+
+test "a token that's nearly right is refused like any other, and no token is logged or saved" {
+  with_shop(1, () => {
+    since = checkpoint()
+    _ = start_cut("front")
+    for token in ["x", "test-token-for-lo", "test-token-for-louu", "TEST-TOKEN-FOR-LOU"] {
+      expect send(token, "LOGIN locksmith {token}") == "ERR bad_token"
+    }
+
+    expect send("stranger", "LOGIN station test-token-for-lou") == "ERR bad_token"
+    restart(send_sigterm)
+    expect not since.was_logged("test-token") and not since.output().contains("test-token")
+    expect count_writes_containing("test-token") == 0
+  })
+}
+
+test "a station can't become a locksmith by logging in again" {
+  with_shop(1, () => {
+    reply = write_bytes("front", "LOGIN locksmith test-token-for-lou\nALLOW ada 9\n", 1s)
+    expect reply.bytes() == "ERR unknown_command\n" and reply.is_closed()
+    expect balance() == "allowance=1 finished=0 unresolved=0 unused=0 available=1"
+  })
+}
+
+test "a withdrawn token is refused, and its station's cut still counts" {
+  with_shop(1, () => {
+    id = start_cut("front")
+    send_sigterm()
+    start(["STATION_TOKENS=back:test-token-for-back"])
+    for name in ["lou", "front"] { close(name) }
+    log_in("lou")
+
+    expect send("front", "LOGIN station test-token-for-front") == "ERR bad_token"
+    expect listing("REVIEW") == ["OK 1 end", "{id} interrupted ada door issued=front started=front"]
   })
 }
 
