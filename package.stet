@@ -7,5 +7,8 @@ limits src/main.stet
   may edit $DATA, data
   nobody may use saved_state.Tx.skip_proof
 
+  // These let a change succeed without being saved.
+  nobody may use saved_state.Tx.rollback, saved_state.Tx.dry_run
+
   // A session ends only when its connection's task lets go of it.
   only src/sessions may use src/sessions.LiveSessions.end

@@ -4,13 +4,14 @@ import net
 import tasks
 import server/listener
 import server/rules
+import server/saved_state
 import ./commands { Context }
 import ./protocol
 import ./queries
 import ./refusal { Refusal }
 import ./sessions { LiveSessions, Session, SessionId }
 import ./staff { Caller, Staff }
-import ./state { database }
+import ./state { database, State }
 
 const max_line_size = 1_024
 const login_timeout = 30s
@@ -42,6 +43,11 @@ fn log_in(edit connection: listener.Connection, staff: Staff) -> Caller {
 }
 
 fn serve_requests(edit connection: listener.Connection, caller: Caller) {
+  // A request is only answered with OK if `respond` succeeded, and then with just what it returned.
+  claim before listener.Connection.send(_, bytes) {
+    bytes.starts_with("ERR ") or (last respond returned reply and bytes == "{reply}\n".bytes)
+  }
+
   session = Session()
   loop {
     connection.mark_idle()  // A shutdown doesn't wait for a connection that is between requests.
@@ -63,6 +69,12 @@ fn serve_requests(edit connection: listener.Connection, caller: Caller) {
 }
 
 fn respond(line: [u8], caller: Caller, session: SessionId) -> Text {
+  // A command succeeds only if that very command was saved.
+  claim before save(command, _, _) { protocol.parse(line) returned :command(command) }
+  claim if succeeds {
+    after protocol.parse(_) returned :command(_) { save returned result }
+  }
+
   match protocol.parse(line) {
     :query(query) => queries.run(database.state(), LiveSessions.snapshot(), query)
     :command(command) => save(command, caller, session) catch Refusal(reason) {
@@ -77,8 +89,21 @@ fn respond(line: [u8], caller: Caller, session: SessionId) -> Text {
 
 // Checks and carries out the command in one change, so that nothing can come between the two.
 fn save(command: protocol.Command, caller: Caller, session: SessionId) -> Text {
+  // The reply is the command's own, and comes only once the store has said that it's on disk.
+  claim if succeeds {
+    saved_state.Database<State>.change<Text> returned result
+      and commands.run(_, command, _) returned result
+  }
+
+  // The command is told who is really connected.
+  claim before commands.run(_, _, context) {
+    any LiveSessions.snapshot() returned live { identical(live, context.sessions) }
+  }
+
   sessions = LiveSessions.snapshot()
   database.change(rules.no_caller(), (state, tx) => {
+    claim before commands.run(_, _, given) { given.now == old tx.now }
+
     context = Context { caller, session, sessions, now: tx.now, new_id: tx.new_id() }
     commands.run(edit state, command, context)
   })
