@@ -1,4 +1,5 @@
 // Answers the requests that only read. Both roles may make them.
+import ./names { Name }
 import ./permissions { Permission, PermissionId, Stamp }
 import ./protocol { Query }
 import ./refusal { Refusal }
@@ -6,6 +7,8 @@ import ./sessions { Sessions }
 import ./state { Customer, State }
 
 const page_size = 100
+
+type Row = (PermissionId, Permission)
 
 // Returns the reply.
 pub fn run(state: State, sessions: Sessions, query: Query) -> Text {
@@ -15,14 +18,54 @@ pub fn run(state: State, sessions: Sessions, query: Query) -> Text {
     :show(id) => "OK {describe(id, state.permission(id), sessions)}"
     :history(customer, after) => {
       if not state.customers.has(customer) { fail Refusal.unknown_customer }
-      rows = state.permissions.all_with_key(it => it.customer, customer).after(after)
-      page(rows.limit(page_size + 1).to_list(), sessions)
+      page(history_rows(state, customer, after), sessions)
     }
-    :review(after) => {
-      rows = state.permissions.all_by(it => it.unresolved).after(after)
-      page(rows.limit(page_size + 1).to_list(), sessions)
+    :review(after) => page(review_rows(state, after), sessions)
+  }
+}
+
+// Whether an id is in the stretch that a page's rows cover, which begins after `after`. It runs to
+// the end of the records, unless there are enough rows to show that there are more.
+spec fn is_covered(id: PermissionId, after: PermissionId?, rows: [Row]) -> Bool {
+  (after is none or (after is some(cursor) and id > cursor))
+    and (rows.size <= page_size or id <= rows[rows.size - 1].0)
+}
+
+spec fn is_unresolved(permission: Permission) -> Bool {
+  permission.stage is :started(_, _) | :aborted(_)
+}
+
+fn review_rows(state: State, after: PermissionId?) -> List<Row> {
+  // A review has only unresolved cuts, and hides none of them from the locksmith.
+  claim every row in result {
+    state.permissions.row(row.0) == row.1 and is_unresolved(row.1)
+  }
+
+  claim every id: PermissionId {
+    if state.permissions.row(id) is some(permission)
+        and is_unresolved(permission)
+        and is_covered(id, after, result) {
+      any row in result { row.0 == id }
     }
   }
+
+  state.permissions.all_by(it => it.unresolved).after(after).limit(page_size + 1).to_list()
+}
+
+fn history_rows(state: State, customer: Name, after: PermissionId?) -> List<Row> {
+  // A history has only that customer's permissions, and leaves none out.
+  claim every row in result {
+    state.permissions.row(row.0) == row.1 and row.1.customer == customer
+  }
+
+  claim every id: PermissionId {
+    if state.permissions.row(id)?.customer == customer and is_covered(id, after, result) {
+      any row in result { row.0 == id }
+    }
+  }
+
+  rows = state.permissions.all_with_key(it => it.customer, customer).after(after)
+  rows.limit(page_size + 1).to_list()
 }
 
 fn balance(customer: Customer) -> Text {
@@ -32,7 +75,7 @@ fn balance(customer: Customer) -> Text {
 }
 
 // A row beyond the page's size isn't sent, and only shows that there are more.
-fn page(rows: [(PermissionId, Permission)], sessions: Sessions) -> Text {
+fn page(rows: [Row], sessions: Sessions) -> Text {
   shown = rows.first_items(page_size)
   var reply = "OK {shown.size} {if rows.size > page_size { "more" } else { "end" }}"
   for (id, permission) in shown { reply.add("\n{describe(id, permission, sessions)}") }
