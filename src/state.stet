@@ -114,14 +114,25 @@ pub spec fn State.counted(self, name: Name) -> Int {
   })
 }
 
-// Nobody is over their allowance, and the saved usage leaves nothing out.
+spec fn State.finished_keys(self, name: Name) -> Int {
+  @permissions.sum(it => if it.customer == name and it.stage is :finished(_, _) { 1 } else { 0 })
+}
+
+spec fn State.unused_permissions(self, name: Name) -> Int {
+  @permissions.sum(it => if it.customer == name and it.stage is :unused { 1 } else { 0 })
+}
+
+// Nobody is over their allowance, and each figure in the saved usage is right. The unresolved cuts
+// are what's left of the total.
 pub spec fn State.is_valid(self) -> Bool {
   every name: Name {
     match @customers.row(name) {
       some(customer) => @counted(name) <= customer.allowance
         and @counted(name)
           == customer.usage.finished + customer.usage.unresolved + customer.usage.unused
-      none => @counted(name) == 0
+        and @finished_keys(name) == customer.usage.finished
+        and @unused_permissions(name) == customer.usage.unused
+      none => @counted(name) == 0 and @finished_keys(name) == 0 and @unused_permissions(name) == 0
     }
   }
 }
