@@ -1,11 +1,13 @@
 #!/usr/bin/env python3
-"""Runs the built server with real sockets and a real disk: races, a kill, and the largest replies.
+"""Runs the built server with real sockets and a real disk: races, hang-ups, a kill and long listings.
 
 The test runner sets PROGRAM and PORT. Set CUTS to try a larger shop.
 """
 import os
 import socket
+import struct
 import subprocess
+import time
 
 PORT = int(os.environ["PORT"])
 COMMAND = [os.environ["PROGRAM"], "--listen", f"127.0.0.1:{PORT}"]
@@ -74,6 +76,35 @@ def check_races(lou, stations):
         assert stations[replies.index("OK")].ask(f"CONFIRM {permission}") == "OK"
 
 
+def check_hang_ups(lou):
+    """Ends one of a station's two connections, in each way that a real socket can end."""
+    assert lou.ask("ALLOW bo 2") == "OK"
+    for way in ["close", "half-close", "reset"]:
+        leaving, staying = Client("station", STATIONS[0]), Client("station", STATIONS[0])
+        lost, kept = (client.ask("REQUEST bo door")[3:] for client in [leaving, staying])
+        assert together([leaving, staying], [f"START {lost}", f"START {kept}"]) == ["OK", "OK"]
+        assert lou.ask(f"DESTROY {lost}") == "ERR still_cutting"
+
+        # Half of a line must not run, though all its words have arrived.
+        leaving.socket.sendall(f"CONFIRM {lost}".encode())
+        if way == "half-close":
+            leaving.socket.shutdown(socket.SHUT_WR)
+        else:
+            if way == "reset":
+                leaving.socket.setsockopt(socket.SOL_SOCKET, socket.SO_LINGER, struct.pack("ii", 1, 0))
+            leaving.replies.close()
+            leaving.socket.close()
+
+        deadline = time.monotonic() + 20  # which is too soon for any of the server's timeouts
+        while (reply := lou.ask(f"DESTROY {lost}")) == "ERR still_cutting":
+            assert time.monotonic() < deadline, way
+            time.sleep(0.01)
+        assert reply == "OK", (way, reply)
+
+        assert lou.ask(f"DESTROY {kept}") == "ERR still_cutting", way
+        assert staying.ask(f"ABORT {kept}") == "OK" and lou.ask(f"DESTROY {kept}") == "OK"
+
+
 def start_many_cuts(lou, stations):
     assert lou.ask(f"ALLOW {CUSTOMER} {CUTS}") == "OK"
     started = []
@@ -102,12 +133,18 @@ def main():
     lou = Client("locksmith", "lou")
     stations = [Client("station", name) for name in STATIONS]
     check_races(lou, stations)
+    check_hang_ups(lou)
     started = start_many_cuts(lou, stations)
     assert lou.ask(f"DESTROY {started[0]}") == "ERR still_cutting"
 
     # A second server on the same records could start each permission again.
     second = subprocess.run(COMMAND[:2] + [f"127.0.0.1:{PORT + 1}"], env=ENVIRONMENT, timeout=60)
     assert second.returncode == 3, second.returncode
+
+    # Nor may it start afresh when its records have gone missing, if it's told that they exist.
+    moved = {**ENVIRONMENT, "DATA": "elsewhere", "DATA_THERE": "1"}
+    third = subprocess.run(COMMAND[:2] + [f"127.0.0.1:{PORT + 1}"], env=moved, timeout=60)
+    assert third.returncode == 2, third.returncode
 
     server.kill()
     server.wait()
