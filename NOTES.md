@@ -4,6 +4,7 @@
 - Is the allowance for each customer, or for each of a customer's keys? It's taken to be for each customer. The key's name is only recorded, and nothing checks that the key is that customer's.
 - What if a station confirms a cut after its blank was recorded as destroyed? The locksmith's record stands, since the freed copy may already be in use. The station is refused, and the server logs it, because a key may exist that isn't counted.
 - May a locksmith record an interrupted cut as a good key? The spec doesn't offer that, so only the station that started a cut can confirm it. The cut counts either way.
+- In rule 5, is a station "still connected" if the connection that started the cut has ended, but it has another? It's taken not to be, since otherwise a station that restarted in mid-cut and logged in again would seem to be cutting still. So a station has to keep that very connection open until it confirms.
 
 ## Rules that must always hold
 1. A customer's finished keys, unresolved cuts and unused permissions never add up to more than their allowance, and nobody is refused a copy that they have left.
@@ -15,7 +16,7 @@
 
 ## Other rules
 - An allowance is a total for all time, and doesn't renew. Customers can't be removed, so to stop one's copies, cancel their unused permissions and lower their allowance to what counts.
-- A station may have several connections, and several cuts under way on each.
+- A station may have several connections, and several cuts under way on each. It can confirm or abort a cut from any of them.
 - A station that loses power without closing its connection shows as `cutting` until it's dropped as idle, or logs in again and aborts.
 - Repeating CONFIRM, CANCEL or DESTROY keeps the first one's name and time.
-- The server exits with 2 if a token is in both roles or its name isn't a valid name, and with 3 if another server has the records.
+- The server exits with 2 if a token is in both roles or its name isn't a valid name, or if `DATA_THERE` is set and the records are missing. It exits with 3 if another server has the records.
