@@ -524,6 +524,7 @@ test "whatever fails, a permission starts one cut at most, and that cut counts" 
     reconnect()
     replies.push(send("back", "START {id}"))
     expect replies.count(reply => reply == "OK") <= 1
+    if replies[..2].all(reply => reply == "ERR not_saved") { expect replies[2] == "OK" }
 
     restart(power_loss)
     expect send("front", "START {id}") == "ERR already_used"

@@ -20,6 +20,15 @@ pub type Stage =
 
 // Returns who started the cut and when, or none if there's no cut.
 pub fn Stage.start(self) -> Stamp? {
+  // The commands and the rules that check them both call this, so a slip here would hide itself.
+  claim (result is none) == (self is :unused | :canceled(_))
+  claim if self is :started(first, _)
+      | :aborted(first)
+      | :finished(first, _)
+      | :destroyed(first, _) {
+    result == first
+  }
+
   match self {
     :unused | :canceled(_) => none
     :started(start, _) | :aborted(start) | :finished(start, _) | :destroyed(start, _) => start

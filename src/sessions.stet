@@ -23,7 +23,11 @@ pub shared port LiveSessions = Sessions { begin, end, snapshot }
 // A connection's task owns this, so the session ends however the task does.
 pub unique type Session { pub readonly id: SessionId } cleanup LiveSessions.end(id)
 
-pub fn Session.new() -> Session { Session { id: LiveSessions.begin() } }
+pub fn Session.new() -> Session {
+  claim LiveSessions.begin returned result.id
+
+  Session { id: LiveSessions.begin() }
+}
 
 pub fn Sessions.new(run: Str) -> Sessions {
   // Every session of another run has ended, and none of this run's has.
