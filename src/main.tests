@@ -33,9 +33,10 @@ fn log_in(connection: Str) {
 }
 
 // Sends a request on the named connection, which stays open. The reply is empty if there wasn't
-// one.
+// one. A shutdown's goodbye may follow the reply, and isn't part of it.
 fn send(connection: Str, request: Str) -> Text {
-  write_bytes(connection, "{request}\n", 10s).bytes().utf8_lossy().trim_end()
+  received = write_bytes(connection, "{request}\n", 10s).bytes().utf8_lossy()
+  received.trim_suffix("BYE stopping\n").trim_end()
 }
 
 // Starts the server with both stations logged in too, and an allowance for the customer Ada.
@@ -574,7 +575,7 @@ fn expect_promise_kept(reply: Str, seen: Str, before: Str, after: Str) {
   match reply {
     "OK" => expect seen == after
     "ERR not_saved" => expect seen == before
-    "ERR maybe_saved" | "BYE stopping" | "" => expect seen == before or seen == after
+    "ERR maybe_saved" | "" => expect seen == before or seen == after
     else => panic("no fault explains that reply")
   }
 }
@@ -816,5 +817,23 @@ test "a shutdown doesn't wait for an idle client" {
     send_sigterm()
     expect since.exit_codes() == [0]
     expect checkpoint().at - since.at < 1000
+  })
+}
+
+test "a change that's being saved at a shutdown is answered before the goodbye, and kept" {
+  with_shop(3, () => {
+    set_disk_fault(:slow(50ms))
+    (reply, _) = tasks.all(
+      () => write_bytes("lou", "ALLOW ada 1\n", 10s),
+      () => {
+        wait(20ms)
+        send_sigterm()
+      },
+    )
+    expect reply.bytes() == "OK\nBYE stopping\n"
+
+    start([])
+    reconnect()
+    expect balance() == "allowance=1 finished=0 unresolved=0 unused=0 available=1"
   })
 }
