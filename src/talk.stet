@@ -24,6 +24,9 @@ pub const options: listener.Options = listener.Options {
 }
 
 pub fn handle_connection(edit connection: listener.Connection, staff: Staff) {
+  // A connection has no way to change the records but `save`.
+  claim never uses saved_state.Store except [save, saved_state.Database.state]
+
   caller = log_in(edit connection, staff) catch Refusal(reason) {
     return connection.send("ERR {reason.name}\n")
   }
@@ -95,6 +98,9 @@ fn save(command: protocol.Command, caller: Caller, session: SessionId) -> Text {
       and commands.run(_, command, _) returned result
   }
 
+  // It makes no other change.
+  claim saved_state.Database.change.calls.size <= 1
+
   // The command is told who is really connected.
   claim before commands.run(_, _, context) {
     any LiveSessions.snapshot() returned live { identical(live, context.sessions) }
@@ -103,6 +109,13 @@ fn save(command: protocol.Command, caller: Caller, session: SessionId) -> Text {
   sessions = LiveSessions.snapshot()
   database.change(rules.no_caller(), (state, tx) => {
     claim before commands.run(_, _, given) { given.now == old tx.now }
+
+    // The records change by what this command does to them, no more and no less. So the claims on
+    // `commands.run` hold of what's saved.
+    claim before commands.run(found, given, _) { identical(found, old state) and given == command }
+    claim if succeeds {
+      any commands.run(left, _, _) returned _ { identical(left, state) }
+    }
 
     context = Context { caller, session, sessions, now: tx.now, new_id: tx.new_id() }
     commands.run(edit state, command, context)
