@@ -1,9 +1,11 @@
 #!/usr/bin/env python3
-"""Runs the built server with real sockets and a real disk: races, hang-ups, a kill and long listings.
+"""Runs the built server with real sockets and a real disk: races, hang-ups, a kill, long listings
+and a crowd.
 
 The test runner sets PROGRAM and PORT. Set CUTS to try a larger shop.
 """
 import os
+import resource
 import socket
 import struct
 import subprocess
@@ -24,16 +26,20 @@ ENVIRONMENT = {
 servers = []
 
 
-def start_server():
-    server = subprocess.Popen(COMMAND, env=ENVIRONMENT, stdout=subprocess.PIPE)
+def start_server(set_limits=None):
+    server = subprocess.Popen(COMMAND, env=ENVIRONMENT, stdout=subprocess.PIPE, preexec_fn=set_limits)
     servers.append(server)
     assert server.stdout.readline().startswith(b"listening on ")
     return server
 
 
+def connect():
+    return socket.create_connection(("127.0.0.1", PORT), timeout=60)
+
+
 class Client:
     def __init__(self, role, name):
-        self.socket = socket.create_connection(("127.0.0.1", PORT), timeout=60)
+        self.socket = connect()
         self.replies = self.socket.makefile()
         assert self.ask(f"LOGIN {role} test-token-for-{name}") == f"OK {name}"
 
@@ -128,6 +134,34 @@ def check_recovery(started):
     assert station.ask(f"REQUEST {CUSTOMER} {KEY}").startswith("OK ")
 
 
+def check_crowds():
+    """Fills a small server with strangers, and then with stations, while a cut is under way."""
+    files = 128
+    start_server(lambda: resource.setrlimit(resource.RLIMIT_NOFILE, (files, files)))
+    lou, station = Client("locksmith", "lou"), Client("station", STATIONS[0])
+    assert lou.ask("ALLOW cy 1") == "OK"
+    cut = station.ask("REQUEST cy door")[3:]
+    assert station.ask(f"START {cut}") == "OK"
+
+    # Strangers who say nothing give up their places to staff.
+    crowd = [connect() for _ in range(files)]
+    Client("station", STATIONS[1])
+    for stranger in crowd:
+        stranger.close()
+
+    # Staff keep their places, so the newcomer is turned away.
+    crowd, reply = [], f"OK {STATIONS[1]}"
+    while reply == f"OK {STATIONS[1]}":
+        assert len(crowd) < files
+        crowd.append(connect())
+        crowd[-1].sendall(f"LOGIN station test-token-for-{STATIONS[1]}\n".encode())
+        reply = crowd[-1].makefile().readline().rstrip("\n")
+    assert reply == "BYE full", reply
+
+    assert lou.ask(f"DESTROY {cut}") == "ERR still_cutting"
+    assert station.ask(f"CONFIRM {cut}") == "OK"
+
+
 def main():
     server = start_server()
     lou = Client("locksmith", "lou")
@@ -152,6 +186,8 @@ def main():
     check_recovery(started)
     server.terminate()
     assert server.wait(timeout=30) == 0
+
+    check_crowds()
 
 
 try:
