@@ -236,6 +236,21 @@ test "one station can't interrupt another's cut" {
   })
 }
 
+// README.md has a station hand in its blank only if this ABORT gets OK. Otherwise a locksmith could
+// destroy that blank in place of the one that another station cut.
+test "a station that missed the reply to its START learns from ABORT whether the cut is its own" {
+  winner = each("front", "back")
+  with_shop(1, () => {
+    id = start_cut(winner)
+    restart(kill)
+
+    expect send("front", "START {id}") == "ERR already_used"
+    expect send("front", "ABORT {id}") == if winner == "front" { "OK" } else { "ERR other_station" }
+    expect listing("REVIEW")
+      == ["OK 1 end", "{id} interrupted ada door issued={winner} started={winner}"]
+  })
+}
+
 test "a station that keeps pinging is still cutting, long after an idle one would be dropped" {
   with_shop(1, () => {
     id = start_cut("front")
