@@ -816,6 +816,15 @@ test "a line that's too long closes the connection" {
   with_server(() => { expect send("lou", "a".repeat(2_000)) == "BYE too_long" })
 }
 
+test "a line that isn't finished within 30 seconds closes the connection, and isn't run" {
+  with_shop(1, () => {
+    id = start_cut("front")
+    expect not write_bytes("front", "CONFIRM {id}", 28s).is_closed()
+    expect write_bytes("front", "", 4s).bytes() == "BYE idle\n"
+    expect status(id) == "interrupted"
+  })
+}
+
 test "a change that can't be saved isn't answered with OK" {
   with_server(() => {
     set_disk_fault(:full)
