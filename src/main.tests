@@ -577,7 +577,10 @@ test "whatever fails, a cut's acknowledged ending is kept, and can safely be sen
     match reply {
       "OK" => expect status(id) == ending
       "ERR not_saved" => expect status(id) == "interrupted"
-      else => expect status(id) == ending or status(id) == "interrupted"
+      else => {
+        seen = status(id)  // just once, since the change may still be on its way to the disk
+        expect seen == ending or seen == "interrupted"
+      }
     }
 
     expect send(caller, "{verb} {id}") == "OK"
@@ -831,6 +834,35 @@ test "a change that can't be saved isn't answered with OK" {
     expect send("lou", "ALLOW ada 1") == "ERR not_saved"
     set_disk_fault(:ok)
     expect send("lou", "ALLOW ada 1") == "OK"
+  })
+}
+
+// Sends a request to a slow disk, and hangs up and logs in again before it's saved.
+fn abandon(connection: Str, request: Str) {
+  set_disk_fault(:slow(2s))
+  expect write_bytes(connection, "{request}\n", 100ms).bytes().is_empty()
+  close(connection)
+  log_in(connection)
+}
+
+test "an unanswered request may not be in the history yet, but it counts against the next" {
+  with_shop(1, () => {
+    abandon("front", "REQUEST ada door")
+    expect listing("HISTORY ada") == ["OK 0 end"]
+
+    expect send("front", "REQUEST ada door") == "ERR allowance_full"
+    expect listing("HISTORY ada")[0] == "OK 1 end"
+  })
+}
+
+test "a blank can't be destroyed while its unanswered confirmation is being saved" {
+  with_shop(1, () => {
+    id = start_cut("front")
+    interrupt(id, :disconnect)
+    abandon("front", "CONFIRM {id}")
+    expect status(id) == "interrupted"
+
+    expect send("lou", "DESTROY {id}") == "ERR finished"
   })
 }
 
