@@ -21,8 +21,8 @@ table may_run(command: Command, role: Role) -> Bool {
   :destroy(_)    | :locksmith => true
   :request(_, _) | :station   => true
   :start(_)      | :station   => true
-  :confirm(_)    | :station   => true
   :abort(_)      | :station   => true
+  :confirm(_)    | _          => true
   :cancel(_)     | _          => true
   _              | _          => false
 }
@@ -98,7 +98,7 @@ spec fn is_true_reason(reason: Refusal, state: State, command: Command, context:
   match reason {
     :forbidden => match context.caller.role {
       :station => command is :allow(_, _) | :destroy(_)
-      :locksmith => command is :request(_, _) | :start(_) | :confirm(_) | :abort(_)
+      :locksmith => command is :request(_, _) | :start(_) | :abort(_)
     }
     :unknown_customer => command is :request(name, _) and state.customers.row(name) is none
     :allowance_full => {
@@ -180,11 +180,18 @@ pub fn run(edit state: State, command: Command, context: Context) -> Text {
     succeeds == (stage_of(old state, id) is some(:unused | :canceled(_)))
   }
 
-  // Only its own station confirms a cut, and always can unless the blank was destroyed.
-  claim if command is :confirm(id) {
+  // A station confirms only its own cut, and always can unless the blank was destroyed.
+  claim if command is :confirm(id) and is_station {
     succeeds
       == (is_own_cut(stage_of(old state, id), context.caller)
         and stage_of(old state, id) is not some(:destroyed(_, _)))
+  }
+
+  // A locksmith can confirm a cut exactly when it's interrupted, or is already finished.
+  claim if command is :confirm(id) and is_locksmith {
+    succeeds
+      == (is_interrupted(stage_of(old state, id), context.sessions)
+        or stage_of(old state, id) is some(:finished(_, _)))
   }
 
   // Only its own station gives up on a cut, and always can while it's unresolved.
@@ -224,6 +231,9 @@ pub fn run(edit state: State, command: Command, context: Context) -> Text {
     }
     :cancel(id) => state.advance(id, permission => permission.cancel(stamp))
     :start(id) => state.advance(id, permission => permission.start(stamp, context.session))
+    :confirm(id) if context.caller.role is :locksmith => {
+      state.advance(id, permission => permission.confirm_as_locksmith(stamp, context.sessions))
+    }
     :confirm(id) => state.advance(id, permission => permission.confirm(stamp))
     :abort(id) => state.advance(id, permission => permission.abort(stamp.by))
     :destroy(id) => state.advance(id, permission => permission.destroy(stamp, context.sessions))

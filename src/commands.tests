@@ -83,7 +83,7 @@ fn Model.apply(edit self, step: Step, now: Moment) -> Text {
     }
     :present(connection, verb, age) => {
       is_lou = connection.person == :lou
-      if verb != :cancel and is_lou != (verb == :destroy) { return "ERR forbidden" }
+      if verb is not :cancel | :confirm and is_lou != (verb == :destroy) { return "ERR forbidden" }
       if age >= @slips.size { return "ERR unknown_permission" }
       @slips[@slips.size - 1 - age].present(connection, verb, now)
     }
@@ -101,7 +101,11 @@ fn Model.apply(edit self, step: Step, now: Moment) -> Text {
 fn Slip.present(edit self, connection: Connection, verb: Verb, now: Moment) -> Text {
   person = connection.person
   is_anothers = @started_on is some(first) and first.person != person
-  if verb is :confirm | :abort and is_anothers { return "ERR other_station" }
+  if person == :lou {
+    if verb == :confirm and @status == "cutting" { return "ERR still_cutting" }
+  } else if verb is :confirm | :abort and is_anothers {
+    return "ERR other_station"
+  }
 
   status = copy outcome(verb, @status)
   if status.starts_with("ERR") { return status }
@@ -239,6 +243,7 @@ test "each command from each caller agrees with the model, at each stage of a pe
     [start, :present(:front_too, :abort, 0)],
     [start, abort],
     [start, abort, :present(:front, :confirm, 0)],
+    [start, abort, :present(:lou, :confirm, 0)],
     [start, abort, :present(:lou, :destroy, 0)],
     [start, :present(:front, :confirm, 0)],
     [start, :reconnect(:front), :present(:lou, :destroy, 0)],

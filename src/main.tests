@@ -391,24 +391,46 @@ test "a cut that's confirmed and destroyed together ends up as just one of those
   })
 }
 
-test "a blank can't be destroyed by a request that races with its station's login and start" {
+test "a locksmith can't end a cut by a request that races with its station's login and start" {
+  verb = each("DESTROY", "CONFIRM")
   with_shop(1, () => {
     id = request("back")
 
     // Changes wait in line, each with an older view of who's connected.
     set_disk_fault(:slow(50ms))
-    (_, start_replies, destroy_reply) = simulate(
+    (_, start_replies, ending_reply) = simulate(
       only: [],
       () => tasks.all(
         () => send("lou", "ALLOW bo 1"),
         () => send("front 2", "LOGIN station test-token-for-front\nSTART {id}"),
-        () => send("lou 2", "LOGIN locksmith test-token-for-lou\nDESTROY {id}"),
+        () => send("lou 2", "LOGIN locksmith test-token-for-lou\n{verb} {id}"),
       ),
     )
 
     expect start_replies == "OK front\nOK"
-    expect destroy_reply is "OK lou\nERR not_started" | "OK lou\nERR still_cutting"
+    expect ending_reply is "OK lou\nERR not_started" | "OK lou\nERR still_cutting"
     expect status(id) == "cutting"
+  })
+}
+
+// ## A locksmith's confirmation
+
+test "a locksmith can confirm a cut once it's interrupted, and its station's repeat changes nothing" {
+  interruption = each(Interruption.all)
+  with_shop(1, () => {
+    id = start_cut("front")
+    expect send("lou", "CONFIRM {id}") == "ERR still_cutting"
+
+    interrupt(id, interruption)
+    expect send("lou", "CONFIRM {id}") == "OK"
+    expect listing("SHOW {id}")
+      == ["OK {id} finished ada door issued=front started=front confirmed=lou"]
+    expect listing("REVIEW") == ["OK 0 end"]
+    expect balance() == "allowance=1 finished=1 unresolved=0 unused=0 available=0"
+
+    record = send("lou", "SHOW {id}")
+    expect send("front", "CONFIRM {id}") == "OK"
+    expect send("lou", "SHOW {id}") == record
   })
 }
 
@@ -480,6 +502,7 @@ test "each step has the time that it was taken, which a repeat or a restart does
   (caller, verb, step) = each(
     ("lou", "CANCEL", "canceled"),
     ("front", "CONFIRM", "confirmed"),
+    ("lou", "CONFIRM", "confirmed"),
     ("lou", "DESTROY", "destroyed"),
   )
 

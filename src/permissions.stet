@@ -95,6 +95,18 @@ pub fn Permission.confirm(edit self, stamp: Stamp) {
   }
 }
 
+// A locksmith has found that the key works.
+pub fn Permission.confirm_as_locksmith(edit self, stamp: Stamp, sessions: Sessions) {
+  match @stage {
+    :started(_, session) if not sessions.has_ended(session) => fail Refusal.still_cutting
+    :started(start, _) | :aborted(start) => @stage = :finished(start, stamp)
+    :finished(_, _) => {}
+    :unused => fail Refusal.not_started
+    :canceled(_) => fail Refusal.canceled
+    :destroyed(_, _) => fail Refusal.destroyed
+  }
+}
+
 // The station gives up on a spoiled blank. The cut still counts.
 pub fn Permission.abort(edit self, station: Name) {
   @check_station(station)
