@@ -45,6 +45,12 @@ spec fn may_have_made_a_key(stage: Stage?) -> Bool {
   stage is some(:started(_, _) | :aborted(_) | :finished(_, _))
 }
 
+// Whether this permission's customer has a copy left.
+spec fn has_copy_left(state: State, id: PermissionId) -> Bool {
+  state.permissions.row(id) is some(permission)
+    and state.counted(permission.customer) < allowance_of(state, permission.customer)
+}
+
 // The permission that a command is about.
 spec fn subject_of(command: Command, context: Context) -> PermissionId? {
   match command {
@@ -101,8 +107,10 @@ spec fn is_true_reason(reason: Refusal, state: State, command: Command, context:
       :locksmith => command is :request(_, _) | :start(_) | :abort(_)
     }
     :unknown_customer => command is :request(name, _) and state.customers.row(name) is none
-    :allowance_full => {
-      command is :request(name, _) and state.counted(name) >= allowance_of(state, name)
+    :allowance_full => match command {
+      :request(name, _) => state.counted(name) >= allowance_of(state, name)
+      :confirm(id) => stage is some(:destroyed(_, _)) and not has_copy_left(state, id)
+      else => false
     }
     :below_usage => command is :allow(name, allowance) and allowance < state.counted(name)
     :unknown_permission => stage is none and command is not :allow(_, _) | :request(_, _)
@@ -187,11 +195,13 @@ pub fn run(edit state: State, command: Command, context: Context) -> Text {
         and stage_of(old state, id) is not some(:destroyed(_, _)))
   }
 
-  // A locksmith can confirm a cut exactly when it's interrupted, or is already finished.
-  claim if command is :confirm(id) and is_locksmith {
+  // A locksmith can confirm a cut exactly when it's interrupted, is already finished, or was
+  // destroyed and its customer has a copy left.
+  claim if command is :confirm(id) and is_locksmith and (old state).is_valid() {
     succeeds
       == (is_interrupted(stage_of(old state, id), context.sessions)
-        or stage_of(old state, id) is some(:finished(_, _)))
+        or stage_of(old state, id) is some(:finished(_, _))
+        or (stage_of(old state, id) is some(:destroyed(_, _)) and has_copy_left(old state, id)))
   }
 
   // Only its own station gives up on a cut, and always can while it's unresolved.

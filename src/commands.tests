@@ -85,7 +85,10 @@ fn Model.apply(edit self, step: Step, now: Moment) -> Text {
       is_lou = connection.person == :lou
       if verb is not :cancel | :confirm and is_lou != (verb == :destroy) { return "ERR forbidden" }
       if age >= @slips.size { return "ERR unknown_permission" }
-      @slips[@slips.size - 1 - age].present(connection, verb, now)
+      at = @slips.size - 1 - age
+      is_full = @used(@slips[at].client) >= @allowances[@slips[at].client]
+      if is_lou and verb == :confirm { return @slips[at].confirm_as_lou(is_full, now) }
+      @slips[at].present(connection, verb, now)
     }
     :reconnect(_) | :restart => {
       for edit slip in @slips {
@@ -101,11 +104,7 @@ fn Model.apply(edit self, step: Step, now: Moment) -> Text {
 fn Slip.present(edit self, connection: Connection, verb: Verb, now: Moment) -> Text {
   person = connection.person
   is_anothers = @started_on is some(first) and first.person != person
-  if person == :lou {
-    if verb == :confirm and @status == "cutting" { return "ERR still_cutting" }
-  } else if verb is :confirm | :abort and is_anothers {
-    return "ERR other_station"
-  }
+  if verb is :confirm | :abort and is_anothers { return "ERR other_station" }
 
   status = copy outcome(verb, @status)
   if status.starts_with("ERR") { return status }
@@ -125,6 +124,21 @@ fn Slip.present(edit self, connection: Connection, verb: Verb, now: Moment) -> T
   }
 
   "OK"
+}
+
+fn Slip.confirm_as_lou(edit self, is_full: Bool, now: Moment) -> Text {
+  match @status {
+    "cutting" => "ERR still_cutting"
+    "unused" => "ERR not_started"
+    "canceled" => "ERR canceled"
+    "finished" => "OK"
+    "destroyed" if is_full => "ERR allowance_full"
+    else => {
+      @status = "finished"
+      @steps.add(" confirmed=lou@{now}")
+      "OK"
+    }
+  }
 }
 
 fn Slip.record(self) -> Text { "{@id} {@status} {@client.name} door {@steps}" }
@@ -233,6 +247,7 @@ test "any steps in a busy shop agree with the model" (steps: List<Step>) {
 test "each command from each caller agrees with the model, at each stage of a permission" {
   start: Step = :present(:front, :start, 0)
   abort: Step = :present(:front, :abort, 0)
+  destroy: Step = :present(:lou, :destroy, 0)
   paths: List<List<Step>> = [
     [],
     [:present(:lou, :cancel, 0)],
@@ -244,9 +259,11 @@ test "each command from each caller agrees with the model, at each stage of a pe
     [start, abort],
     [start, abort, :present(:front, :confirm, 0)],
     [start, abort, :present(:lou, :confirm, 0)],
-    [start, abort, :present(:lou, :destroy, 0)],
+    [start, abort, destroy],
+    [start, abort, destroy, :allow(:lou, :ada, 0)],
+    [start, abort, destroy, :present(:lou, :confirm, 0)],
     [start, :present(:front, :confirm, 0)],
-    [start, :reconnect(:front), :present(:lou, :destroy, 0)],
+    [start, :reconnect(:front), destroy],
   ]
 
   var steps: List<Step> = [:allow(:lou, :ada, 1), :request(:back, :ada)]

@@ -434,6 +434,46 @@ test "a locksmith can confirm a cut once it's interrupted, and its station's rep
   })
 }
 
+// Returns the id of a cut that front started, and whose blank Lou has recorded as destroyed.
+fn destroyed_cut() -> Text {
+  id = start_cut("front")
+  interrupt(id, :abort)
+  present("lou", "DESTROY", id)
+}
+
+test "a locksmith can confirm a destroyed cut once there's a copy left for it" {
+  is_raised = each(true, false)
+  with_shop(1, () => {
+    id = destroyed_cut()
+    other = request("back")
+    expect send("lou", "CONFIRM {id}") == "ERR allowance_full"
+    expect status(id) == "destroyed"
+
+    expect send("lou", if is_raised { "ALLOW ada 2" } else { "CANCEL {other}" }) == "OK"
+    for _ in 0..2 { expect send("lou", "CONFIRM {id}") == "OK" }
+    expect listing("SHOW {id}")
+      == ["OK {id} finished ada door issued=front started=front destroyed=lou confirmed=lou"]
+    expect send("back", "REQUEST ada door") == "ERR allowance_full"
+  })
+}
+
+test "when two destroyed cuts are confirmed as a station asks for the last copy, one gets it" {
+  with_shop(1, () => {
+    log_in("lou 2")
+    first = destroyed_cut()
+    second = destroyed_cut()
+    requests: List<(Text, Text)> = [
+      ("lou", "CONFIRM {first}"),
+      ("lou 2", "CONFIRM {second}"),
+      ("back", "REQUEST ada door"),
+    ]
+    replies = simulate(only: [], () => tasks.map(requests, ((caller, line)) => send(caller, line)))
+
+    expect replies.count(reply => reply.starts_with("OK")) == 1
+    expect replies.count(reply => reply == "ERR allowance_full") == 2
+  })
+}
+
 // ## Listings
 
 // Returns a reply's lines without their times, so that "issued=front@…" is "issued=front".
@@ -692,6 +732,25 @@ test "whatever fails, the last copy isn't both given out and taken away" {
     if lowered == "OK" { expect seen == taken_away }
     if requested.starts_with("OK") { expect seen == given_out }
     expect seen == taken_away or seen == given_out or seen == untouched
+  })
+}
+
+test "whatever fails, the last copy doesn't go to both a destroyed cut and a new permission" {
+  with_shop(1, () => {
+    id = destroyed_cut()
+    (confirmed, requested) = simulate(() => {
+      tasks.all(() => send("lou", "CONFIRM {id}"), () => send("back", "REQUEST ada door"))
+    })
+
+    restart(power_loss)
+    finished = "allowance=1 finished=1 unresolved=0 unused=0 available=0"
+    given_out = "allowance=1 finished=0 unresolved=0 unused=1 available=0"
+    untouched = "allowance=1 finished=0 unresolved=0 unused=0 available=1"
+    seen = balance()
+    if confirmed == "OK" { expect seen == finished }
+    if requested.starts_with("OK") { expect seen == given_out }
+    expect seen == finished or seen == given_out or seen == untouched
+    expect status(id) == if seen == finished { "finished" } else { "destroyed" }
   })
 }
 

@@ -43,6 +43,7 @@ pub type Permission {
   pub readonly key: Name,
   pub readonly issued: Stamp,
   pub readonly stage: Stage,
+  pub readonly overruled_destruction: Stamp? = none,  // if it was destroyed, and then confirmed
 }
 
 pub Permission is store.Row
@@ -95,15 +96,18 @@ pub fn Permission.confirm(edit self, stamp: Stamp) {
   }
 }
 
-// A locksmith has found that the key works.
+// A locksmith has found that the key works, even if its blank was recorded as destroyed.
 pub fn Permission.confirm_as_locksmith(edit self, stamp: Stamp, sessions: Sessions) {
   match @stage {
     :started(_, session) if not sessions.has_ended(session) => fail Refusal.still_cutting
     :started(start, _) | :aborted(start) => @stage = :finished(start, stamp)
+    :destroyed(start, destruction) => {
+      @overruled_destruction = destruction
+      @stage = :finished(start, stamp)
+    }
     :finished(_, _) => {}
     :unused => fail Refusal.not_started
     :canceled(_) => fail Refusal.canceled
-    :destroyed(_, _) => fail Refusal.destroyed
   }
 }
 

@@ -87,7 +87,10 @@ fn describe(id: PermissionId, permission: Permission, sessions: Sessions) -> Tex
     :unused => ""
     :canceled(cancellation) => step("canceled", cancellation)
     :started(start, _) | :aborted(start) => step("started", start)
-    :finished(start, confirmation) => step("started", start) + step("confirmed", confirmation)
+    :finished(start, confirmation) => {
+      overruled = permission.overruled_destruction.map(it => step("destroyed", it)) else ""
+      step("started", start) + overruled + step("confirmed", confirmation)
+    }
     :destroyed(start, destruction) => step("started", start) + step("destroyed", destruction)
   }
 

@@ -86,19 +86,30 @@ pub State is saved_state.Stored {
 // A permission begins unused, is never removed, and keeps all that's been recorded about it.
 fn is_step_forward(earlier: Permission?, later: Permission?) -> Bool {
   to = later else return earlier is none
-  from = earlier else return to.stage is :unused
+  from = earlier else return to == Permission(to.customer, to.key, to.issued)
   to.customer == from.customer
     and to.key == from.key
     and to.issued == from.issued
     and (from.stage.start() is none or to.stage.start() == from.stage.start())
     and (to.stage == from.stage or can_follow(from.stage, to.stage))
+    and keeps_destruction(from, to)
 }
 
 table can_follow(from: Stage, to: Stage) -> Bool {
   :unused                       | :canceled(_) or :started(_, _)      => true
   :started(_, _)                | :aborted(_)                         => true
   :started(_, _) or :aborted(_) | :finished(_, _) or :destroyed(_, _) => true
+  :destroyed(_, _)              | :finished(_, _)                     => true
   _                             | _                                   => false
+}
+
+// A destruction that's overruled stays in the record, and none is made up.
+fn keeps_destruction(from: Permission, to: Permission) -> Bool {
+  if from.stage is :destroyed(_, destruction) and to.stage is :finished(_, _) {
+    to.overruled_destruction == destruction
+  } else {
+    to.overruled_destruction == from.overruled_destruction
+  }
 }
 
 fn copies_counted(permission: Permission) -> Int {
@@ -167,13 +178,18 @@ pub fn State.issue(edit self, id: PermissionId, name: Name, key: Name, stamp: St
   @permissions.insert(id, Permission(name, key, stamp))
 }
 
-// Takes a permission through one step, and brings its customer's usage up to date.
+// Takes a permission through one step, and brings its customer's usage up to date. A step that
+// makes it count again needs a copy left.
 pub fn State.advance(edit self, id: PermissionId, step: fn(edit Permission) fails Refusal) {
   var permission = @permission(id)
   var customer = @customers.get(permission.customer) else panic("customers are never removed")
+  counted_before = customer.usage.total()
   customer.usage.adjust(permission.stage, -1)
   step(edit permission)
   customer.usage.adjust(permission.stage, 1)
+
+  takes_a_copy = customer.usage.total() > counted_before
+  if takes_a_copy and counted_before >= customer.allowance { fail Refusal.allowance_full }
   @customers.put(permission.customer, customer)
   @permissions.put(id, permission)
 }

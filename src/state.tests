@@ -61,6 +61,7 @@ fn after_steps(steps: Str) -> Permission {
       "abort" => permission.abort("front")
       "confirm" => permission.confirm(signed)
       "destroy" => permission.destroy(signed, Sessions("new"))
+      "overrule" => permission.confirm_as_locksmith(signed, Sessions("new"))
       else => panic("there's no such step")
     }
   }
@@ -87,8 +88,11 @@ test "these are the only ways for a permission to move" {
     ("start confirm", []),
     ("start confirm*", []),
     ("start* confirm", []),
-    ("start destroy", []),
-    ("start destroy*", []),
+    ("start destroy", ["start destroy overrule", "start destroy overrule*"]),
+    ("start destroy*", ["start destroy* overrule"]),
+    ("start destroy overrule", []),
+    ("start destroy overrule*", []),
+    ("start destroy* overrule", []),
   ]
   for (from, allowed) in moves {
     expect is_step_forward(none, after_steps(from)) == from.is_empty()
