@@ -16,6 +16,10 @@ pub data Context {
   new_id: PermissionId,
 }
 
+// What a station is told when it confirms a cut whose blank was recorded as destroyed. It reads as
+// a refusal, but `run` returns it and doesn't fail, so that the dispute is saved before it's sent.
+pub const too_late_reply = "ERR destroyed"
+
 table may_run(command: Command, role: Role) -> Bool {
   :allow(_, _)   | :locksmith => true
   :destroy(_)    | :locksmith => true
@@ -244,7 +248,10 @@ pub fn run(edit state: State, command: Command, context: Context) -> Text {
     :confirm(id) if context.caller.role is :locksmith => {
       state.advance(id, permission => permission.confirm_as_locksmith(stamp, context.sessions))
     }
-    :confirm(id) => state.advance(id, permission => permission.confirm(stamp))
+    :confirm(id) => {
+      state.advance(id, permission => permission.confirm(stamp))
+      if state.permission(id).stage is :destroyed(_, _) { return too_late_reply }
+    }
     :abort(id) => state.advance(id, permission => permission.abort(stamp.by))
     :destroy(id) => state.advance(id, permission => permission.destroy(stamp, context.sessions))
   }

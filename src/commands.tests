@@ -35,6 +35,7 @@ type Slip {
   client: Client,
   steps: Text,
   status: Text = "unused",
+  was_disputed: Bool = false,
   started_on: Connection? = none,
 }
 
@@ -51,6 +52,7 @@ table outcome(verb: Verb, status: Str) -> Str {
   :confirm           | "cutting" or "interrupted" or "finished" => "finished"
   :abort             | "cutting" or "interrupted"               => "interrupted"
   :destroy           | "interrupted" or "destroyed"             => "destroyed"
+  :destroy           | "disputed"                               => "disputed"
   :destroy           | "cutting"                                => "ERR still_cutting"
   :abort or :destroy | "finished"                               => "ERR finished"
   _                  | _                                        => "ERR destroyed"
@@ -106,12 +108,18 @@ fn Slip.present(edit self, connection: Connection, verb: Verb, now: Moment) -> T
   is_anothers = @started_on is some(first) and first.person != person
   if verb is :confirm | :abort and is_anothers { return "ERR other_station" }
 
+  signature = "{person.name}@{now}"
+  if verb == :confirm and @status == "destroyed" and not @was_disputed {
+    @status = "disputed"
+    @was_disputed = true
+    @steps.add(" disputed={signature}")
+  }
+
   status = copy outcome(verb, @status)
   if status.starts_with("ERR") { return status }
   if status == @status { return "OK" }
 
   @status = status
-  signature = "{person.name}@{now}"
   match verb {
     :start => {
       @started_on = connection
@@ -132,7 +140,7 @@ fn Slip.confirm_as_lou(edit self, is_full: Bool, now: Moment) -> Text {
     "unused" => "ERR not_started"
     "canceled" => "ERR canceled"
     "finished" => "OK"
-    "destroyed" if is_full => "ERR allowance_full"
+    "destroyed" | "disputed" if is_full => "ERR allowance_full"
     else => {
       @status = "finished"
       @steps.add(" confirmed=lou@{now}")
@@ -148,7 +156,7 @@ fn listing(slips: [Slip]) -> Text {
 }
 
 fn Model.review(self) -> Text {
-  listing(@slips.filter(slip => slip.status is "cutting" | "interrupted"))
+  listing(@slips.filter(slip => slip.status is "cutting" | "interrupted" | "disputed"))
 }
 
 fn Model.history(self, client: Client) -> Text {
@@ -248,6 +256,7 @@ test "each command from each caller agrees with the model, at each stage of a pe
   start: Step = :present(:front, :start, 0)
   abort: Step = :present(:front, :abort, 0)
   destroy: Step = :present(:lou, :destroy, 0)
+  dispute: Step = :present(:front, :confirm, 0)
   paths: List<List<Step>> = [
     [],
     [:present(:lou, :cancel, 0)],
@@ -262,6 +271,9 @@ test "each command from each caller agrees with the model, at each stage of a pe
     [start, abort, destroy],
     [start, abort, destroy, :allow(:lou, :ada, 0)],
     [start, abort, destroy, :present(:lou, :confirm, 0)],
+    [start, abort, destroy, dispute],
+    [start, abort, destroy, :allow(:lou, :ada, 0), dispute],
+    [start, abort, destroy, dispute, :present(:lou, :confirm, 0)],
     [start, :present(:front, :confirm, 0)],
     [start, :reconnect(:front), destroy],
   ]

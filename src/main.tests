@@ -340,7 +340,7 @@ test "a cut that's confirmed, aborted and destroyed together has one ending" {
       ),
     )
 
-    if status(id) == "destroyed" {
+    if status(id) == "disputed" {
       expect replies == ("ERR destroyed", "OK", "OK")
     } else {
       expect status(id) == "finished"
@@ -366,7 +366,7 @@ test "only a locksmith can free a cut's copy, and only once the cut is interrupt
   })
 }
 
-test "a confirmation that comes after the blank was destroyed is refused and logged" {
+test "a confirmation that comes after the blank was destroyed is refused, logged and disputed" {
   with_shop(1, () => {
     id = start_cut("front")
     interrupt(id, :disconnect)
@@ -375,7 +375,7 @@ test "a confirmation that comes after the blank was destroyed is refused and log
     since = checkpoint()
     expect send("front", "CONFIRM {id}") == "ERR destroyed"
     expect since.was_logged(id)
-    expect status(id) == "destroyed"
+    expect status(id) == "disputed"
   })
 }
 
@@ -388,6 +388,7 @@ test "a cut that's confirmed and destroyed together ends up as just one of those
     })
 
     expect replies is ("OK", "ERR finished") | ("ERR destroyed", "OK")
+    expect status(id) == if replies.0 == "OK" { "finished" } else { "disputed" }
   })
 }
 
@@ -471,6 +472,63 @@ test "when two destroyed cuts are confirmed as a station asks for the last copy,
 
     expect replies.count(reply => reply.starts_with("OK")) == 1
     expect replies.count(reply => reply == "ERR allowance_full") == 2
+  })
+}
+
+// ## Disputes
+
+test "a disputed cut stays in the review, in the order of issue, and doesn't count" {
+  stop = each(Interruption.shutdown, :crash, :power_failure)
+  with_shop(2, () => {
+    earlier = start_cut("back")
+    id = destroyed_cut()
+    later = start_cut("back")
+    _ = expect_timed("disputed", () => {
+      expect send("front", "CONFIRM {id}") == "ERR destroyed"
+      id
+    })
+
+    record = send("lou", "SHOW {id}")
+
+    interrupt(id, stop)
+    expect send("front", "CONFIRM {id}") == "ERR destroyed"
+    expect send("lou", "SHOW {id}") == record
+    expect listing("REVIEW") == [
+      "OK 3 end",
+      "{earlier} interrupted ada door issued=back started=back",
+      "{id} disputed ada door issued=front started=front destroyed=lou disputed=front",
+      "{later} interrupted ada door issued=back started=back",
+    ]
+    expect balance() == "allowance=2 finished=0 unresolved=2 unused=0 available=0"
+  })
+}
+
+test "a dispute that can't be saved isn't answered with ERR destroyed" {
+  with_shop(1, () => {
+    id = destroyed_cut()
+    set_disk_fault(:full)
+    expect send("front", "CONFIRM {id}") == "ERR not_saved"
+    expect status(id) == "destroyed"
+
+    set_disk_fault(:ok)
+    expect send("front", "CONFIRM {id}") == "ERR destroyed"
+    expect status(id) == "disputed"
+  })
+}
+
+test "a station and a locksmith who share a name each confirm in their own role" {
+  with_shop(1, () => {
+    send_sigterm()
+    start(["LOCKSMITH_TOKENS=lou:test-token-for-lou,front:test-token-for-a-namesake"])
+    reconnect()
+    expect send("namesake", "LOGIN locksmith test-token-for-a-namesake") == "OK front"
+
+    id = start_cut("front")
+    expect send("namesake", "CONFIRM {id}") == "ERR still_cutting"
+    interrupt(id, :abort)
+    expect send("namesake", "DESTROY {id}") == "OK"
+    expect send("front", "CONFIRM {id}") == "ERR destroyed"
+    expect send("namesake", "CONFIRM {id}") == "OK"
   })
 }
 
@@ -751,6 +809,28 @@ test "whatever fails, the last copy doesn't go to both a destroyed cut and a new
     if requested.starts_with("OK") { expect seen == given_out }
     expect seen == finished or seen == given_out or seen == untouched
     expect status(id) == if seen == finished { "finished" } else { "destroyed" }
+  })
+}
+
+// The second of these writes nothing, so it could be answered before the first is saved.
+test "whatever fails, a station that's told ERR destroyed has its cut in the review" {
+  with_shop(1, () => {
+    log_in("front 2")
+    id = destroyed_cut()
+    set_disk_fault(each(:ok, :slow(50ms)))
+    replies = simulate(() => {
+      tasks.map(["front", "front 2"], connection => send(connection, "CONFIRM {id}"))
+    })
+
+    restart(power_loss)
+    record = "ada door issued=front started=front destroyed=lou disputed=front"
+    listed: List<Text> = ["OK 1 end", "{id} disputed {record}"]
+    expect replies.all(reply => reply is "ERR destroyed" | "ERR not_saved" | "ERR maybe_saved" | "")
+    if replies.has("ERR destroyed") { expect listing("REVIEW") == listed }
+    if replies.all(reply => reply == "ERR not_saved") { expect status(id) == "destroyed" }
+
+    expect send("front", "CONFIRM {id}") == "ERR destroyed"
+    expect listing("REVIEW") == listed
   })
 }
 

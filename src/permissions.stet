@@ -36,7 +36,7 @@ pub fn Stage.start(self) -> Stamp? {
 }
 
 // What a client is told. A cut that is `cutting` or `interrupted` is unresolved.
-pub type Status = unused | canceled | cutting | interrupted | finished | destroyed
+pub type Status = unused | canceled | cutting | interrupted | finished | destroyed | disputed
 
 pub type Permission {
   pub readonly customer: Name,
@@ -44,6 +44,7 @@ pub type Permission {
   pub readonly issued: Stamp,
   pub readonly stage: Stage,
   pub readonly overruled_destruction: Stamp? = none,  // if it was destroyed, and then confirmed
+  pub readonly dispute: Stamp? = none,  // its station's first confirmation after the destruction
 }
 
 pub Permission is store.Row
@@ -52,6 +53,9 @@ pub fn Permission.new(customer: Name, key: Name, issued: Stamp) -> Permission {
   Permission { customer, key, issued, stage: :unused }
 }
 
+// A disputed cut is a destroyed one that a locksmith has to look at again. So it doesn't count.
+pub fn Permission.is_disputed(self) -> Bool { @stage is :destroyed(_, _) and @dispute is not none }
+
 pub fn Permission.status(self, sessions: Sessions) -> Status {
   match @stage {
     :unused => :unused
@@ -59,7 +63,7 @@ pub fn Permission.status(self, sessions: Sessions) -> Status {
     :started(_, session) => if sessions.has_ended(session) { :interrupted } else { :cutting }
     :aborted(_) => :interrupted
     :finished(_, _) => :finished
-    :destroyed(_, _) => :destroyed
+    :destroyed(_, _) => if @is_disputed() { :disputed } else { :destroyed }
   }
 }
 
@@ -84,15 +88,15 @@ pub fn Permission.cancel(edit self, stamp: Stamp) {
 }
 
 // An interrupted cut can be confirmed too, since the key may have been finished with the connection
-// down.
+// down. A destroyed one stays destroyed, since its copy may be in use already, but is disputed.
 pub fn Permission.confirm(edit self, stamp: Stamp) {
   @check_station(stamp.by)
   match @stage {
     :started(start, _) | :aborted(start) => @stage = :finished(start, stamp)
+    :destroyed(_, _) => if @dispute is none { @dispute = stamp }
     :finished(_, _) => {}
     :unused => fail Refusal.not_started
     :canceled(_) => fail Refusal.canceled
-    :destroyed(_, _) => fail Refusal.destroyed
   }
 }
 

@@ -31,19 +31,19 @@ spec fn is_covered(id: PermissionId, after: PermissionId?, rows: [Row]) -> Bool 
     and (rows.size <= page_size or id <= rows[rows.size - 1].0)
 }
 
-spec fn is_unresolved(permission: Permission) -> Bool {
-  permission.stage is :started(_, _) | :aborted(_)
+spec fn needs_review(permission: Permission) -> Bool {
+  permission.stage is :started(_, _) | :aborted(_) or permission.is_disputed()
 }
 
 fn review_rows(state: State, after: PermissionId?) -> List<Row> {
-  // A review has only unresolved cuts, and hides none of them from the locksmith.
+  // A review has only unresolved and disputed cuts, and hides none of them from the locksmith.
   claim every row in result {
-    state.permissions.row(row.0) == row.1 and is_unresolved(row.1)
+    state.permissions.row(row.0) == row.1 and needs_review(row.1)
   }
 
   claim every id: PermissionId {
     if state.permissions.row(id) is some(permission)
-        and is_unresolved(permission)
+        and needs_review(permission)
         and is_covered(id, after, result) {
       any row in result { row.0 == id }
     }
@@ -88,14 +88,21 @@ fn describe(id: PermissionId, permission: Permission, sessions: Sessions) -> Tex
     :canceled(cancellation) => step("canceled", cancellation)
     :started(start, _) | :aborted(start) => step("started", start)
     :finished(start, confirmation) => {
-      overruled = permission.overruled_destruction.map(it => step("destroyed", it)) else ""
+      overruled = permission.overruled_destruction.map(it => write_off(it, permission)) else ""
       step("started", start) + overruled + step("confirmed", confirmation)
     }
-    :destroyed(start, destruction) => step("started", start) + step("destroyed", destruction)
+    :destroyed(start, destruction) => step("started", start) + write_off(destruction, permission)
   }
 
   summary = "{id} {permission.status(sessions).name} {permission.customer} {permission.key}"
   summary + step("issued", permission.issued) + later_steps
+}
+
+// A destruction, and any dispute that followed it.
+fn write_off(destruction: Stamp, permission: Permission) -> Text {
+  var steps = step("destroyed", destruction)
+  if permission.dispute is some(dispute) { steps.add(step("disputed", dispute)) }
+  steps
 }
 
 fn step(label: Str, stamp: Stamp) -> Text { " {label}={stamp.by}@{stamp.at}" }

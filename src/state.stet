@@ -24,12 +24,15 @@ fn Usage.adjust(edit self, stage: Stage, change: Int) {
 
 pub data Customer { allowance: Allowance, usage: Usage }
 
+// `unresolved` is what REVIEW lists, so it has the disputed cuts too.
 pub data PermissionIndexes { customer: store.Index<Name>, unresolved: store.Index<PermissionId> }
 
 pub PermissionIndexes is store.Indexes<PermissionId, Permission> {
   fn add_keys(edit self, id: PermissionId, permission: Permission) {
     @customer.add(permission.customer)
-    if permission.stage is :started(_, _) | :aborted(_) { @unresolved.add(id) }
+    if permission.stage is :started(_, _) | :aborted(_) or permission.is_disputed() {
+      @unresolved.add(id)
+    }
   }
 }
 
@@ -93,6 +96,7 @@ fn is_step_forward(earlier: Permission?, later: Permission?) -> Bool {
     and (from.stage.start() is none or to.stage.start() == from.stage.start())
     and (to.stage == from.stage or can_follow(from.stage, to.stage))
     and keeps_destruction(from, to)
+    and keeps_dispute(from, to)
 }
 
 table can_follow(from: Stage, to: Stage) -> Bool {
@@ -110,6 +114,12 @@ fn keeps_destruction(from: Permission, to: Permission) -> Bool {
   } else {
     to.overruled_destruction == from.overruled_destruction
   }
+}
+
+// Only a destroyed cut is disputed, and only once.
+fn keeps_dispute(from: Permission, to: Permission) -> Bool {
+  stays_destroyed = from.stage is :destroyed(_, _) and to.stage == from.stage
+  to.dispute == from.dispute or (stays_destroyed and from.dispute is none)
 }
 
 fn copies_counted(permission: Permission) -> Int {

@@ -59,7 +59,7 @@ fn after_steps(steps: Str) -> Permission {
       "start" => permission.start(signed, SessionId { run: "old", number: 0 })
       "start#" => permission.start(signed, SessionId { run: "old", number: 1 })
       "abort" => permission.abort("front")
-      "confirm" => permission.confirm(signed)
+      "confirm" | "dispute" => permission.confirm(signed)
       "destroy" => permission.destroy(signed, Sessions("new"))
       "overrule" => permission.confirm_as_locksmith(signed, Sessions("new"))
       else => panic("there's no such step")
@@ -88,11 +88,22 @@ test "these are the only ways for a permission to move" {
     ("start confirm", []),
     ("start confirm*", []),
     ("start* confirm", []),
-    ("start destroy", ["start destroy overrule", "start destroy overrule*"]),
+    (
+      "start destroy",
+      [
+        "start destroy overrule",
+        "start destroy overrule*",
+        "start destroy dispute",
+        "start destroy dispute*",
+      ],
+    ),
     ("start destroy*", ["start destroy* overrule"]),
     ("start destroy overrule", []),
     ("start destroy overrule*", []),
     ("start destroy* overrule", []),
+    ("start destroy dispute", ["start destroy dispute overrule"]),
+    ("start destroy dispute*", []),
+    ("start destroy dispute overrule", []),
   ]
   for (from, allowed) in moves {
     expect is_step_forward(none, after_steps(from)) == from.is_empty()

@@ -80,12 +80,13 @@ fn respond(line: [u8], caller: Caller, session: SessionId) -> Text {
 
   match protocol.parse(line) {
     :query(query) => queries.run(database.state(), LiveSessions.snapshot(), query)
-    :command(command) => save(command, caller, session) catch Refusal(reason) {
-      if command is :confirm(id) and reason is :destroyed {
+    :command(command) => {
+      reply = save(command, caller, session)
+      if command is :confirm(id) and reply == commands.too_late_reply {
         Log.line("warning: {caller.name} confirmed {id}, whose blank is recorded as destroyed")
       }
 
-      fail reason
+      reply
     }
   }
 }
