@@ -23,6 +23,7 @@ pub const too_late_reply = "ERR destroyed"
 table may_run(command: Command, role: Role) -> Bool {
   :allow(_, _)   | :locksmith => true
   :destroy(_)    | :locksmith => true
+  :dismiss(_)    | :locksmith => true
   :request(_, _) | :station   => true
   :start(_)      | :station   => true
   :abort(_)      | :station   => true
@@ -49,6 +50,13 @@ spec fn may_have_made_a_key(stage: Stage?) -> Bool {
   stage is some(:started(_, _) | :aborted(_) | :finished(_, _))
 }
 
+// Whether this cut is disputed, or is destroyed again after a dispute.
+spec fn was_disputed(state: State, id: PermissionId) -> Bool {
+  state.permissions.row(id) is some(permission)
+    and permission.stage is :destroyed(_, _)
+    and permission.dispute is not none
+}
+
 // Whether this permission's customer has a copy left.
 spec fn has_copy_left(state: State, id: PermissionId) -> Bool {
   state.permissions.row(id) is some(permission)
@@ -60,7 +68,7 @@ spec fn subject_of(command: Command, context: Context) -> PermissionId? {
   match command {
     :allow(_, _) => none
     :request(_, _) => context.new_id
-    :cancel(id) | :start(id) | :confirm(id) | :abort(id) | :destroy(id) => id
+    :cancel(id) | :start(id) | :confirm(id) | :abort(id) | :destroy(id) | :dismiss(id) => id
   }
 }
 
@@ -87,7 +95,7 @@ spec fn is_carried_out(command: Command, stage: Stage?) -> Bool {
     :start(_) => stage is some(:started(_, _))
     :confirm(_) => stage is some(:finished(_, _))
     :abort(_) => stage is some(:aborted(_))
-    :destroy(_) => stage is some(:destroyed(_, _))
+    :destroy(_) | :dismiss(_) => stage is some(:destroyed(_, _))
   }
 }
 
@@ -107,7 +115,7 @@ spec fn is_true_reason(reason: Refusal, state: State, command: Command, context:
   stage = if subject_of(command, context) is some(id) { stage_of(state, id) } else { none }
   match reason {
     :forbidden => match context.caller.role {
-      :station => command is :allow(_, _) | :destroy(_)
+      :station => command is :allow(_, _) | :destroy(_) | :dismiss(_)
       :locksmith => command is :request(_, _) | :start(_) | :abort(_)
     }
     :unknown_customer => command is :request(name, _) and state.customers.row(name) is none
@@ -125,6 +133,7 @@ spec fn is_true_reason(reason: Refusal, state: State, command: Command, context:
     :finished => stage is some(:finished(_, _))
     :still_cutting => stage is some(:started(_, _)) and not is_interrupted(stage, context.sessions)
     :destroyed => stage is some(:destroyed(_, _))
+    :not_disputed => command is :dismiss(id) and not was_disputed(state, id)
     :login_required | :bad_token | :try_later | :unknown_command | :bad_arguments => false
   }
 }
@@ -254,6 +263,7 @@ pub fn run(edit state: State, command: Command, context: Context) -> Text {
     }
     :abort(id) => state.advance(id, permission => permission.abort(stamp.by))
     :destroy(id) => state.advance(id, permission => permission.destroy(stamp, context.sessions))
+    :dismiss(id) => state.advance(id, permission => permission.dismiss(stamp))
   }
 
   "OK"

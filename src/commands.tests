@@ -12,7 +12,7 @@ table Connection | person: Person {
 }
 
 type Client = ada | bo
-type Verb = start | confirm | abort | cancel | destroy
+type Verb = start | confirm | abort | cancel | destroy | dismiss
 type Small = Int where 0 <= it <= 3
 
 type Step =
@@ -44,6 +44,8 @@ type Model { allowances: Map<Client, Int> = Map(), slips: List<Slip> = [] }
 // What each verb does to a permission with each status, when the caller is one who may use it. This
 // is either the new status or the refusal.
 table outcome(verb: Verb, status: Str) -> Str {
+  :dismiss           | "disputed"                               => "destroyed"
+  :dismiss           | _                                        => "ERR not_disputed"
   :start             | "unused"                                 => "cutting"
   :cancel            | "unused" or "canceled"                   => "canceled"
   _                  | "canceled"                               => "ERR canceled"
@@ -85,7 +87,10 @@ fn Model.apply(edit self, step: Step, now: Moment) -> Text {
     }
     :present(connection, verb, age) => {
       is_lou = connection.person == :lou
-      if verb is not :cancel | :confirm and is_lou != (verb == :destroy) { return "ERR forbidden" }
+      if verb is not :cancel | :confirm and is_lou != (verb is :destroy | :dismiss) {
+        return "ERR forbidden"
+      }
+
       if age >= @slips.size { return "ERR unknown_permission" }
       at = @slips.size - 1 - age
       is_full = @used(@slips[at].client) >= @allowances[@slips[at].client]
@@ -115,6 +120,8 @@ fn Slip.present(edit self, connection: Connection, verb: Verb, now: Moment) -> T
     @steps.add(" disputed={signature}")
   }
 
+  if verb == :dismiss and @status == "destroyed" and @was_disputed { return "OK" }
+
   status = copy outcome(verb, @status)
   if status.starts_with("ERR") { return status }
   if status == @status { return "OK" }
@@ -128,6 +135,7 @@ fn Slip.present(edit self, connection: Connection, verb: Verb, now: Moment) -> T
     :confirm => @steps.add(" confirmed={signature}")
     :cancel => @steps.add(" canceled={signature}")
     :destroy => @steps.add(" destroyed={signature}")
+    :dismiss => @steps.add(" dismissed={signature}")
     :abort => {}
   }
 
@@ -252,11 +260,28 @@ test "any steps in a busy shop agree with the model" (steps: List<Step>) {
   expect_agreement(opening + steps)
 }
 
+// Generated steps seldom get as far as a dispute by themselves.
+test "any steps after a write-off and a dispute agree with the model" (steps: List<Step>) {
+  var opening: List<Step> = [:allow(:lou, :ada, 1)]
+  for _ in 0..2 {
+    opening += [
+      :request(:front, :ada),
+      :present(:front, :start, 0),
+      :restart,
+      :present(:lou, :destroy, 0),
+    ]
+  }
+
+  opening.push(:present(:front, :confirm, 0))
+  expect_agreement(opening + steps)
+}
+
 test "each command from each caller agrees with the model, at each stage of a permission" {
   start: Step = :present(:front, :start, 0)
   abort: Step = :present(:front, :abort, 0)
   destroy: Step = :present(:lou, :destroy, 0)
   dispute: Step = :present(:front, :confirm, 0)
+  dismiss: Step = :present(:lou, :dismiss, 0)
   paths: List<List<Step>> = [
     [],
     [:present(:lou, :cancel, 0)],
@@ -274,6 +299,9 @@ test "each command from each caller agrees with the model, at each stage of a pe
     [start, abort, destroy, dispute],
     [start, abort, destroy, :allow(:lou, :ada, 0), dispute],
     [start, abort, destroy, dispute, :present(:lou, :confirm, 0)],
+    [start, abort, destroy, dispute, dismiss],
+    [start, abort, destroy, dispute, dismiss, :allow(:lou, :ada, 0)],
+    [start, abort, destroy, dispute, dismiss, :present(:lou, :confirm, 0)],
     [start, :present(:front, :confirm, 0)],
     [start, :reconnect(:front), destroy],
   ]

@@ -477,6 +477,12 @@ test "when two destroyed cuts are confirmed as a station asks for the last copy,
 
 // ## Disputes
 
+fn disputed_cut() -> Text {
+  id = destroyed_cut()
+  expect send("front", "CONFIRM {id}") == "ERR destroyed"
+  id
+}
+
 test "a disputed cut stays in the review, in the order of issue, and doesn't count" {
   stop = each(Interruption.shutdown, :crash, :power_failure)
   with_shop(2, () => {
@@ -513,6 +519,34 @@ test "a dispute that can't be saved isn't answered with ERR destroyed" {
     set_disk_fault(:ok)
     expect send("front", "CONFIRM {id}") == "ERR destroyed"
     expect status(id) == "disputed"
+  })
+}
+
+test "a dismissed cut can't be disputed again, but can be confirmed, and keeps all its steps" {
+  with_shop(1, () => {
+    id = disputed_cut()
+    _ = expect_timed("dismissed", () => present("lou", "DISMISS", id))
+
+    restart(power_loss)
+    expect send("front", "CONFIRM {id}") == "ERR destroyed"
+    expect listing("REVIEW") == ["OK 0 end"]
+
+    expect send("lou", "CONFIRM {id}") == "OK"
+    steps = "issued=front started=front destroyed=lou disputed=front dismissed=lou confirmed=lou"
+    expect listing("SHOW {id}") == ["OK {id} finished ada door {steps}"]
+    expect send("lou", "DISMISS {id}") == "ERR not_disputed"
+  })
+}
+
+test "a dismissal that races with a dispute doesn't hide it unless it gets OK" {
+  with_shop(1, () => {
+    id = destroyed_cut()
+    (confirmed, dismissed) = simulate(only: [], () => {
+      tasks.all(() => send("front", "CONFIRM {id}"), () => send("lou", "DISMISS {id}"))
+    })
+
+    expect confirmed == "ERR destroyed"
+    expect (dismissed, status(id)) is ("OK", "destroyed") | ("ERR not_disputed", "disputed")
   })
 }
 
@@ -812,6 +846,22 @@ test "whatever fails, the last copy doesn't go to both a destroyed cut and a new
   })
 }
 
+test "whatever fails, a dispute stays until a locksmith's answer is saved, and that's kept" {
+  (verb, ending) = each(("DISMISS", "destroyed"), ("CONFIRM", "finished"))
+  with_shop(1, () => {
+    id = disputed_cut()
+    reply = simulate(() => send("lou", "{verb} {id}"))
+
+    reconnect()
+    expect_promise_kept(reply, status(id), before: "disputed", after: ending)
+
+    expect send("lou", "{verb} {id}") == "OK"
+    restart(power_loss)
+    expect status(id) == ending
+    expect listing("REVIEW") == ["OK 0 end"]
+  })
+}
+
 // The second of these writes nothing, so it could be answered before the first is saved.
 test "whatever fails, a station that's told ERR destroyed has its cut in the review" {
   with_shop(1, () => {
@@ -890,7 +940,7 @@ test "a stranger gets the same reply whether or not what they name exists, and c
     }
 
     for id in [cut, unused, "f".repeat(32)] {
-      for verb in ["START", "CONFIRM", "ABORT", "DESTROY", "CANCEL", "SHOW"] {
+      for verb in ["START", "CONFIRM", "ABORT", "DESTROY", "DISMISS", "CANCEL", "SHOW"] {
         lines.push("{verb} {id}")
       }
     }

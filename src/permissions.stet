@@ -45,6 +45,7 @@ pub type Permission {
   pub readonly stage: Stage,
   pub readonly overruled_destruction: Stamp? = none,  // if it was destroyed, and then confirmed
   pub readonly dispute: Stamp? = none,  // its station's first confirmation after the destruction
+  pub readonly dismissal: Stamp? = none,  // a locksmith's finding that the dispute was mistaken
 }
 
 pub Permission is store.Row
@@ -54,7 +55,9 @@ pub fn Permission.new(customer: Name, key: Name, issued: Stamp) -> Permission {
 }
 
 // A disputed cut is a destroyed one that a locksmith has to look at again. So it doesn't count.
-pub fn Permission.is_disputed(self) -> Bool { @stage is :destroyed(_, _) and @dispute is not none }
+pub fn Permission.is_disputed(self) -> Bool {
+  @stage is :destroyed(_, _) and @dispute is not none and @dismissal is none
+}
 
 pub fn Permission.status(self, sessions: Sessions) -> Status {
   match @stage {
@@ -137,6 +140,13 @@ pub fn Permission.destroy(edit self, stamp: Stamp, sessions: Sessions) {
     :canceled(_) => fail Refusal.canceled
     :finished(_, _) => fail Refusal.finished
   }
+}
+
+// A locksmith has found that a disputed cut's blank really was destroyed. The dispute stays in the
+// record, so there can't be a second.
+pub fn Permission.dismiss(edit self, stamp: Stamp) {
+  if @stage is not :destroyed(_, _) or @dispute is none { fail Refusal.not_disputed }
+  if @dismissal is none { @dismissal = stamp }
 }
 
 fn Permission.check_station(self, station: Name) {

@@ -14,6 +14,7 @@ pub type Command =
   | confirm(PermissionId)
   | abort(PermissionId)
   | destroy(PermissionId)
+  | dismiss(PermissionId)
 
 // A request that only reads.
 pub type Query =
@@ -41,6 +42,7 @@ pub fn parse(line: [u8]) -> Request {
     ["CONFIRM", id] => :command(:confirm(parse_id(id)))
     ["ABORT", id] => :command(:abort(parse_id(id)))
     ["DESTROY", id] => :command(:destroy(parse_id(id)))
+    ["DISMISS", id] => :command(:dismiss(parse_id(id)))
     ["PING"] => :query(:ping)
     ["BALANCE", customer] => :query(:balance(parse_name(customer)))
     ["SHOW", id] => :query(:show(parse_id(id)))
@@ -54,7 +56,7 @@ pub fn parse(line: [u8]) -> Request {
 }
 
 fn is_verb(word: Str) -> Bool {
-  word is "ALLOW" | "REQUEST" | "CANCEL" | "START" | "CONFIRM" | "ABORT" | "DESTROY"
+  word is "ALLOW" | "REQUEST" | "CANCEL" | "START" | "CONFIRM" | "ABORT" | "DESTROY" | "DISMISS"
     or word is "PING" | "BALANCE" | "SHOW" | "HISTORY" | "REVIEW"
 }
 

@@ -22,6 +22,12 @@ test "an id is 32 hex digits" {
   expect parse("CANCEL {each("0".repeat(31), "0".repeat(33), "g".repeat(32))}") fails :bad_arguments
 }
 
+test "DISMISS takes just an id" {
+  id = "0f".repeat(16)
+  expect parse("DISMISS {id}") == :command(:dismiss(id))
+  expect parse(each("DISMISS", "DISMISS 0f", "DISMISS {id} {id}")) fails :bad_arguments
+}
+
 test "no line makes the parser panic" (line: List<u8>) {
   _ = parse_login(line)
   _ = parse(concat([each("", "ALLOW ada ", "START ", "HISTORY "), line])) catch _ {}

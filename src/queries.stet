@@ -98,10 +98,11 @@ fn describe(id: PermissionId, permission: Permission, sessions: Sessions) -> Tex
   summary + step("issued", permission.issued) + later_steps
 }
 
-// A destruction, and any dispute that followed it.
+// A destruction, and any dispute and dismissal that followed it.
 fn write_off(destruction: Stamp, permission: Permission) -> Text {
   var steps = step("destroyed", destruction)
   if permission.dispute is some(dispute) { steps.add(step("disputed", dispute)) }
+  if permission.dismissal is some(dismissal) { steps.add(step("dismissed", dismissal)) }
   steps
 }
 

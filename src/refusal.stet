@@ -18,3 +18,4 @@ pub type Refusal =
   | finished  // The cut was confirmed.
   | still_cutting  // The station that started the cut is still connected, and hasn't aborted it.
   | destroyed  // A locksmith has recorded the blank as destroyed.
+  | not_disputed  // The permission isn't a destroyed cut that its station has tried to confirm.

@@ -116,10 +116,12 @@ fn keeps_destruction(from: Permission, to: Permission) -> Bool {
   }
 }
 
-// Only a destroyed cut is disputed, and only once.
+// A destroyed cut may be disputed once, and that dispute may then be dismissed once.
 fn keeps_dispute(from: Permission, to: Permission) -> Bool {
   stays_destroyed = from.stage is :destroyed(_, _) and to.stage == from.stage
-  to.dispute == from.dispute or (stays_destroyed and from.dispute is none)
+  may_dispute = stays_destroyed and from.dispute is none
+  may_dismiss = stays_destroyed and from.is_disputed()
+  (to.dispute == from.dispute or may_dispute) and (to.dismissal == from.dismissal or may_dismiss)
 }
 
 fn copies_counted(permission: Permission) -> Int {

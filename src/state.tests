@@ -61,6 +61,7 @@ fn after_steps(steps: Str) -> Permission {
       "abort" => permission.abort("front")
       "confirm" | "dispute" => permission.confirm(signed)
       "destroy" => permission.destroy(signed, Sessions("new"))
+      "dismiss" => permission.dismiss(signed)
       "overrule" => permission.confirm_as_locksmith(signed, Sessions("new"))
       else => panic("there's no such step")
     }
@@ -101,9 +102,19 @@ test "these are the only ways for a permission to move" {
     ("start destroy overrule", []),
     ("start destroy overrule*", []),
     ("start destroy* overrule", []),
-    ("start destroy dispute", ["start destroy dispute overrule"]),
+    (
+      "start destroy dispute",
+      [
+        "start destroy dispute overrule",
+        "start destroy dispute dismiss",
+        "start destroy dispute dismiss*",
+      ],
+    ),
     ("start destroy dispute*", []),
     ("start destroy dispute overrule", []),
+    ("start destroy dispute dismiss", ["start destroy dispute dismiss overrule"]),
+    ("start destroy dispute dismiss*", []),
+    ("start destroy dispute dismiss overrule", []),
   ]
   for (from, allowed) in moves {
     expect is_step_forward(none, after_steps(from)) == from.is_empty()
