@@ -16,7 +16,7 @@ fn with_server(scenario: fn()) {
       "--listen",
       "127.0.0.1:8090",
       "STATION_TOKENS=front:test-token-for-front,back:test-token-for-back",
-      "LOCKSMITH_TOKENS=lou:test-token-for-lou",
+      "LOCKSMITH_TOKENS=lou:test-token-for-lou,mia:test-token-for-mia",
     ],
     () => {
       log_in("lou")
@@ -28,7 +28,7 @@ fn with_server(scenario: fn()) {
 // Logs in on a connection that has the caller's name, or a name such as "front 2" for another one.
 fn log_in(connection: Str) {
   name = connection.cut(' ').0
-  role = if name == "lou" { "locksmith" } else { "station" }
+  role = if name is "lou" | "mia" { "locksmith" } else { "station" }
   expect send(connection, "LOGIN {role} test-token-for-{name}") == "OK {name}"
 }
 
@@ -563,6 +563,111 @@ test "a station and a locksmith who share a name each confirm in their own role"
     expect send("namesake", "DESTROY {id}") == "OK"
     expect send("front", "CONFIRM {id}") == "ERR destroyed"
     expect send("namesake", "CONFIRM {id}") == "OK"
+  })
+}
+
+// ## Accounting for every key
+// These cases run in order on one server.
+
+// Allows a new customer one copy, starts its cut, and returns its id.
+fn start_only_copy(station: Str, customer: Str, key: Str) -> Text {
+  expect send("lou", "ALLOW {customer} 1") == "OK"
+  reply = send(station, "REQUEST {customer} {key}")
+  present(station, "START", reply.strip_prefix("OK ") else panic("the request was refused"))
+}
+
+fn record_of(id: Str) -> Text { listing("SHOW {id}").join("\n").trim_prefix("OK ") }
+
+fn lou_confirms_an_interrupted_cut() {
+  a = start_only_copy("front", "ada", "door")
+  expect send("lou", "CONFIRM {a}") == "ERR still_cutting"
+  close("front")
+  wait(1s)
+  expect send("lou", "CONFIRM {a}") == "OK"
+  expect record_of(a) == "{a} finished ada door issued=front started=front confirmed=lou"
+  expect send("lou", "REVIEW") == "OK 0 end"
+
+  shown = send("lou", "SHOW {a}")
+  log_in("front")
+  expect send("front", "CONFIRM {a}") == "OK"
+  expect send("lou", "SHOW {a}") == shown
+}
+
+// Returns the cut's id.
+fn front_disputes_a_write_off() -> Text {
+  b = start_only_copy("front", "bo", "gate")
+  close("front")
+  wait(1s)
+  expect send("lou", "DESTROY {b}") == "OK"
+  expect send("back", "CONFIRM {b}") == "ERR other_station"
+  expect send("lou", "REVIEW") == "OK 0 end"
+
+  log_in("front")
+  expect send("front", "CONFIRM {b}") == "ERR destroyed"
+  expect listing("REVIEW")
+    == ["OK 1 end", "{b} disputed bo gate issued=front started=front destroyed=lou disputed=front"]
+  expect send("lou", "BALANCE bo") == "OK allowance=1 finished=0 unresolved=0 unused=0 available=1"
+  b
+}
+
+fn the_dispute_outlives_a_crash(b: Str) {
+  review = send("lou", "REVIEW")
+  restart(kill)
+  expect send("front", "CONFIRM {b}") == "ERR destroyed"
+  expect send("lou", "DESTROY {b}") == "OK"
+  expect send("front", "DISMISS {b}") == "ERR forbidden"
+  expect send("lou", "REVIEW") == review
+}
+
+fn mia_frees_a_copy_and_confirms(b: Str) {
+  log_in("mia")
+  reply = send("back", "REQUEST bo gate")
+  c = reply.strip_prefix("OK ") else panic("the request was refused")
+  expect send("mia", "CONFIRM {b}") == "ERR allowance_full"
+  expect status(b) == "disputed"
+
+  expect send("mia", "CANCEL {c}") == "OK"
+  expect send("mia", "CONFIRM {b}") == "OK"
+  expect record_of(b)
+    == "{b} finished bo gate issued=front started=front destroyed=lou disputed=front confirmed=mia"
+  expect send("lou", "BALANCE bo") == "OK allowance=1 finished=1 unresolved=0 unused=0 available=0"
+  expect send("lou", "DESTROY {b}") == "ERR finished"
+  expect send("lou", "DISMISS {b}") == "ERR not_disputed"
+}
+
+fn mia_dismisses_a_dispute() {
+  d = start_only_copy("front", "cy", "shed")
+  expect send("front", "ABORT {d}") == "OK"
+  expect send("lou", "DESTROY {d}") == "OK"
+  expect send("lou", "DISMISS {d}") == "ERR not_disputed"
+  expect send("front", "CONFIRM {d}") == "ERR destroyed"
+
+  for locksmith in ["mia", "lou"] { expect send(locksmith, "DISMISS {d}") == "OK" }
+  expect send("front", "CONFIRM {d}") == "ERR destroyed"
+  expect send("lou", "REVIEW") == "OK 0 end"
+  expect record_of(d)
+    == "{d} destroyed cy shed issued=front started=front destroyed=lou disputed=front dismissed=mia"
+}
+
+fn lou_puts_a_mistake_right() {
+  e = start_only_copy("back", "di", "till")
+  expect send("back", "ABORT {e}") == "OK"
+  expect send("lou", "DESTROY {e}") == "OK"
+  expect send("lou", "CONFIRM {e}") == "OK"
+  expect record_of(e) == "{e} finished di till issued=back started=back destroyed=lou confirmed=lou"
+  expect send("back", "REQUEST di till") == "ERR allowance_full"
+}
+
+test "the locksmiths can account for every key that was cut" {
+  with_server(() => {
+    log_in("front")
+    log_in("back")
+    lou_confirms_an_interrupted_cut()
+    disputed = front_disputes_a_write_off()
+    the_dispute_outlives_a_crash(disputed)
+    mia_frees_a_copy_and_confirms(disputed)
+    mia_dismisses_a_dispute()
+    lou_puts_a_mistake_right()
   })
 }
 
