@@ -1,6 +1,6 @@
 #!/usr/bin/env python3
-"""Runs the built server with real sockets and a real disk: races, hang-ups, a kill, long listings
-and a crowd.
+"""Runs the built server with real sockets and a real disk: races, hang-ups, a kill, long listings,
+disputes, old records and a crowd.
 
 The test runner sets PROGRAM and PORT. Set CUTS to try a larger shop.
 """
@@ -10,6 +10,7 @@ import socket
 import struct
 import subprocess
 import time
+import zipfile
 
 PORT = int(os.environ["PORT"])
 COMMAND = [os.environ["PROGRAM"], "--listen", f"127.0.0.1:{PORT}"]
@@ -26,8 +27,9 @@ ENVIRONMENT = {
 servers = []
 
 
-def start_server(set_limits=None):
-    server = subprocess.Popen(COMMAND, env=ENVIRONMENT, stdout=subprocess.PIPE, preexec_fn=set_limits)
+def start_server(set_limits=None, **settings):
+    environment = {**ENVIRONMENT, **settings}
+    server = subprocess.Popen(COMMAND, env=environment, stdout=subprocess.PIPE, preexec_fn=set_limits)
     servers.append(server)
     assert server.stdout.readline().startswith(b"listening on ")
     return server
@@ -134,6 +136,68 @@ def check_recovery(started):
     assert station.ask(f"REQUEST {CUSTOMER} {KEY}").startswith("OK ")
 
 
+def ask_all(client, verb, ids):
+    """Sends the requests a hundred at a time, and returns the replies."""
+    replies = []
+    for at in range(0, len(ids), 100):
+        batch = ids[at : at + 100]
+        client.send("\n".join(f"{verb} {permission}" for permission in batch))
+        replies += [client.read() for _ in batch]
+    return replies
+
+
+def dispute_all(started):
+    """Writes off every cut, and has the station that started it confirm it."""
+    lou = Client("locksmith", "lou")
+    assert set(ask_all(lou, "DESTROY", started)) == {"OK"}
+
+    cuts = {name: [] for name in STATIONS}
+    for row in list_all(lou, f"HISTORY {CUSTOMER}"):
+        if row[1] == "destroyed":
+            cuts[row[5].removeprefix("started=").split("@")[0]].append(row[0])
+    stations = [Client("station", name) for name in STATIONS]
+    for ids in zip(*cuts.values()):
+        replies = together(stations, [f"CONFIRM {permission}" for permission in ids])
+        assert set(replies) == {"ERR destroyed"}
+
+
+def settle_all(started):
+    lou = Client("locksmith", "lou")
+    listed = [row[:2] for row in list_all(lou, "REVIEW")]
+    assert listed == [[permission, "disputed"] for permission in started]
+    assert set(ask_all(lou, "DISMISS", started)) == {"OK"}
+    assert lou.ask("REVIEW") == "OK 0 end"
+
+    # One copy has gone to the permission that check_recovery got.
+    assert ask_all(lou, "CONFIRM", started) == ["OK"] * (CUTS - 1) + ["ERR allowance_full"]
+    steps = [word.split("=")[0] for word in lou.ask(f"SHOW {started[0]}").split()[5:]]
+    assert steps == ["issued", "started", "destroyed", "disputed", "dismissed", "confirmed"], steps
+
+
+def check_old_records():
+    """Opens what the server saved before there were disputes, with a permission at each stage.
+
+    The archive has that build's data folder, and Ada's history as it showed it.
+    """
+    archive = os.path.join(os.path.dirname(__file__), "before-disputes.zip")
+    zipfile.ZipFile(archive).extractall("old")
+    with open("old/history.txt") as file:
+        history = [line.split() for line in file]
+    _, _, started, aborted, _, destroyed = (row[0] for row in history)
+
+    server = start_server(DATA="old/data", STATION_TOKENS="front:test-token-for-front")
+    lou, front = Client("locksmith", "lou"), Client("station", "front")
+    assert list_all(lou, "HISTORY ada") == history
+    assert lou.ask("BALANCE ada") == "OK allowance=5 finished=1 unresolved=2 unused=1 available=1"
+
+    assert front.ask(f"CONFIRM {destroyed}") == "ERR destroyed"
+    assert [row[0] for row in list_all(lou, "REVIEW")] == [started, aborted, destroyed]
+    assert ask_all(lou, "CONFIRM", [started, aborted, destroyed]) == ["OK"] * 3
+    assert lou.ask("BALANCE ada") == "OK allowance=5 finished=4 unresolved=0 unused=1 available=0"
+    server.terminate()
+    assert server.wait(timeout=30) == 0
+
+
 def check_crowds():
     """Fills a small server with strangers, and then with stations, while a cut is under way."""
     files = 128
@@ -184,9 +248,16 @@ def main():
     server.wait()
     server = start_server()
     check_recovery(started)
+    dispute_all(started)
+
+    server.kill()
+    server.wait()
+    server = start_server()
+    settle_all(started)
     server.terminate()
     assert server.wait(timeout=30) == 0
 
+    check_old_records()
     check_crowds()
 
 
