@@ -50,11 +50,21 @@ spec fn may_have_made_a_key(stage: Stage?) -> Bool {
   stage is some(:started(_, _) | :aborted(_) | :finished(_, _))
 }
 
+spec fn dispute_of(state: State, id: PermissionId) -> Stamp? {
+  if state.permissions.row(id) is some(permission) { permission.dispute } else { none }
+}
+
+spec fn dismissal_of(state: State, id: PermissionId) -> Stamp? {
+  if state.permissions.row(id) is some(permission) { permission.dismissal } else { none }
+}
+
 // Whether this cut is disputed, or is destroyed again after a dispute.
 spec fn was_disputed(state: State, id: PermissionId) -> Bool {
-  state.permissions.row(id) is some(permission)
-    and permission.stage is :destroyed(_, _)
-    and permission.dispute is not none
+  stage_of(state, id) is some(:destroyed(_, _)) and dispute_of(state, id) is not none
+}
+
+spec fn is_disputed(state: State, id: PermissionId) -> Bool {
+  was_disputed(state, id) and dismissal_of(state, id) is none
 }
 
 // Whether this permission's customer has a copy left.
@@ -86,8 +96,9 @@ spec fn is_signed(stamp: Stamp, context: Context) -> Bool {
   stamp.by == context.caller.name and stamp.at == context.now
 }
 
-// Whether a permission at this stage shows that the command has been carried out.
-spec fn is_carried_out(command: Command, stage: Stage?) -> Bool {
+// Whether this permission shows that the command has been carried out.
+spec fn is_carried_out(command: Command, state: State, id: PermissionId) -> Bool {
+  stage = stage_of(state, id)
   match command {
     :allow(_, _) => false
     :request(_, _) => stage is some(:unused)
@@ -95,7 +106,8 @@ spec fn is_carried_out(command: Command, stage: Stage?) -> Bool {
     :start(_) => stage is some(:started(_, _))
     :confirm(_) => stage is some(:finished(_, _))
     :abort(_) => stage is some(:aborted(_))
-    :destroy(_) | :dismiss(_) => stage is some(:destroyed(_, _))
+    :destroy(_) => stage is some(:destroyed(_, _))
+    :dismiss(_) => was_disputed(state, id) and dismissal_of(state, id) is not none
   }
 }
 
@@ -106,6 +118,17 @@ spec fn is_last_step_signed(permission: Permission, context: Context) -> Bool {
     :started(start, session) => is_signed(start, context) and session == context.session
     :canceled(stamp) | :finished(_, stamp) | :destroyed(_, stamp) => is_signed(stamp, context)
     :aborted(_) => true  // Giving up isn't a step in the record.
+  }
+}
+
+// Whether each step that's in `later` and not in `earlier` has this caller's name and time.
+spec fn are_new_steps_signed(earlier: Permission?, later: Permission, context: Context) -> Bool {
+  match earlier {
+    none => is_last_step_signed(later, context)
+    some(from) => (later.stage == from.stage or is_last_step_signed(later, context))
+      and (later.dispute == from.dispute or (later.dispute is some(it) and is_signed(it, context)))
+      and (later.dismissal == from.dismissal
+        or (later.dismissal is some(it) and is_signed(it, context)))
   }
 }
 
@@ -142,6 +165,8 @@ spec fn is_true_reason(reason: Refusal, state: State, command: Command, context:
 pub fn run(edit state: State, command: Command, context: Context) -> Text {
   spec is_station = context.caller.role is :station
   spec is_locksmith = context.caller.role is :locksmith
+  spec is_too_late =
+    is_station and command is :confirm(cut) and stage_of(old state, cut) is some(:destroyed(_, _))
 
   // A station gets a permission exactly when the customer has a copy left.
   claim if command is :request(name, _) and (old state).is_valid() {
@@ -201,11 +226,53 @@ pub fn run(edit state: State, command: Command, context: Context) -> Text {
     succeeds == (stage_of(old state, id) is some(:unused | :canceled(_)))
   }
 
-  // A station confirms only its own cut, and always can unless the blank was destroyed.
+  // A station's confirmation is heard exactly when the cut is its own. It's too late exactly when
+  // the blank was destroyed, and every other command that succeeds is answered with OK.
   claim if command is :confirm(id) and is_station {
-    succeeds
-      == (is_own_cut(stage_of(old state, id), context.caller)
-        and stage_of(old state, id) is not some(:destroyed(_, _)))
+    succeeds == is_own_cut(stage_of(old state, id), context.caller)
+  }
+
+  claim if succeeds {
+    if is_too_late { result == "ERR destroyed" } else { result.starts_with("OK") }
+  }
+
+  // A confirmation gets that answer in no other way, since nothing is saved after a failure.
+  claim if fails Refusal(:destroyed) { command is :abort(_) }
+
+  // One that's too late leaves its cut disputed, unless that was dismissed before. The cut stays
+  // destroyed, and no customer's figures change.
+  claim if succeeds and is_too_late and command is :confirm(id) {
+    (is_disputed(state, id) or dismissal_of(old state, id) is not none)
+      and stage_of(state, id) == stage_of(old state, id)
+      and every name: Name { state.customers.row(name) == (old state).customers.row(name) }
+  }
+
+  // Nothing else records a dispute, and nothing but a locksmith's DISMISS records a dismissal.
+  claim every id: PermissionId {
+    (dispute_of(state, id) == dispute_of(old state, id)
+        or (is_too_late and command == :confirm(id)))
+      and (dismissal_of(state, id) == dismissal_of(old state, id)
+        or (is_locksmith and command == :dismiss(id)))
+  }
+
+  // A key that may exist isn't forgotten: a cut stays disputed until a locksmith dismisses or
+  // confirms that very cut.
+  claim every id: PermissionId {
+    if is_disputed(old state, id) and not is_disputed(state, id) {
+      is_locksmith and (command == :dismiss(id) or command == :confirm(id))
+    }
+  }
+
+  // A locksmith can dismiss exactly those cuts that were disputed, and aren't finished.
+  claim if command is :dismiss(id) { succeeds == (is_locksmith and was_disputed(old state, id)) }
+
+  // Nothing that a locksmith sends changes a cut that's under way.
+  claim every id: PermissionId {
+    if is_locksmith
+        and stage_of(old state, id) is some(:started(_, session))
+        and not context.sessions.has_ended(session) {
+      state.permissions.row(id) == (old state).permissions.row(id)
+    }
   }
 
   // A locksmith can confirm a cut exactly when it's interrupted, is already finished, or was
@@ -224,9 +291,9 @@ pub fn run(edit state: State, command: Command, context: Context) -> Text {
         and stage_of(old state, id) is some(:started(_, _) | :aborted(_)))
   }
 
-  // A command that's accepted has been carried out.
-  claim if succeeds and subject_of(command, context) is some(id) {
-    is_carried_out(command, stage_of(state, id))
+  // A command that gets OK has been carried out.
+  claim if succeeds and not is_too_late and subject_of(command, context) is some(id) {
+    is_carried_out(command, state, id)
   }
 
   // It touches no other permission, and a step that it records has the caller's name and the time.
@@ -234,7 +301,7 @@ pub fn run(edit state: State, command: Command, context: Context) -> Text {
     state.permissions.row(id) == (old state).permissions.row(id)
       or (subject_of(command, context) == id
         and state.permissions.row(id) is some(permission)
-        and is_last_step_signed(permission, context))
+        and are_new_steps_signed((old state).permissions.row(id), permission, context))
   }
 
   // A refusal changes nothing, and gives a true reason, since a station acts on it.

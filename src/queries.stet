@@ -32,7 +32,10 @@ spec fn is_covered(id: PermissionId, after: PermissionId?, rows: [Row]) -> Bool 
 }
 
 spec fn needs_review(permission: Permission) -> Bool {
-  permission.stage is :started(_, _) | :aborted(_) or permission.is_disputed()
+  permission.stage is :started(_, _) | :aborted(_)
+    or (permission.stage is :destroyed(_, _)
+      and permission.dispute is not none
+      and permission.dismissal is none)
 }
 
 fn review_rows(state: State, after: PermissionId?) -> List<Row> {
