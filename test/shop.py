@@ -136,21 +136,20 @@ def check_recovery(started):
     assert station.ask(f"REQUEST {CUSTOMER} {KEY}").startswith("OK ")
 
 
-def ask_all(client, verb, ids):
-    """Sends the requests a hundred at a time, and returns the replies."""
-    replies = []
-    for at in range(0, len(ids), 100):
-        batch = ids[at : at + 100]
-        client.send("\n".join(f"{verb} {permission}" for permission in batch))
-        replies += [client.read() for _ in batch]
+def lou_sends(verb, ids):
+    """Sends the requests on a hundred connections at a time, and returns the replies."""
+    clients, replies = [Client("locksmith", "lou") for _ in range(100)], []
+    for at in range(0, len(ids), len(clients)):
+        lines = [f"{verb} {permission}" for permission in ids[at : at + len(clients)]]
+        replies += together(clients[: len(lines)], lines)
     return replies
 
 
 def dispute_all(started):
     """Writes off every cut, and has the station that started it confirm it."""
-    lou = Client("locksmith", "lou")
-    assert set(ask_all(lou, "DESTROY", started)) == {"OK"}
+    assert set(lou_sends("DESTROY", started)) == {"OK"}
 
+    lou = Client("locksmith", "lou")
     cuts = {name: [] for name in STATIONS}
     for row in list_all(lou, f"HISTORY {CUSTOMER}"):
         if row[1] == "destroyed":
@@ -165,11 +164,11 @@ def settle_all(started):
     lou = Client("locksmith", "lou")
     listed = [row[:2] for row in list_all(lou, "REVIEW")]
     assert listed == [[permission, "disputed"] for permission in started]
-    assert set(ask_all(lou, "DISMISS", started)) == {"OK"}
+    assert set(lou_sends("DISMISS", started)) == {"OK"}
     assert lou.ask("REVIEW") == "OK 0 end"
 
     # One copy has gone to the permission that check_recovery got.
-    assert ask_all(lou, "CONFIRM", started) == ["OK"] * (CUTS - 1) + ["ERR allowance_full"]
+    assert sorted(lou_sends("CONFIRM", started)) == ["ERR allowance_full"] + ["OK"] * (CUTS - 1)
     steps = [word.split("=")[0] for word in lou.ask(f"SHOW {started[0]}").split()[5:]]
     assert steps == ["issued", "started", "destroyed", "disputed", "dismissed", "confirmed"], steps
 
@@ -192,7 +191,7 @@ def check_old_records():
 
     assert front.ask(f"CONFIRM {destroyed}") == "ERR destroyed"
     assert [row[0] for row in list_all(lou, "REVIEW")] == [started, aborted, destroyed]
-    assert ask_all(lou, "CONFIRM", [started, aborted, destroyed]) == ["OK"] * 3
+    assert lou_sends("CONFIRM", [started, aborted, destroyed]) == ["OK"] * 3
     assert lou.ask("BALANCE ada") == "OK allowance=5 finished=4 unresolved=0 unused=1 available=0"
     server.terminate()
     assert server.wait(timeout=30) == 0
