@@ -20,9 +20,8 @@ None.
 - Machines that share a name are one station, so one can abort or confirm the other's cut.
 - Unused permissions outlive a restart, and a restored backup needs the steps in README.md.
 - A station's requests aren't limited. One that requests and cancels in a loop can fill memory, and then new requests get `ERR not_saved`.
-- When the station that started a destroyed cut confirms it, it gets `ERR destroyed`, and the first such `CONFIRM` is saved as a dispute. No other refusal changes anything.
-- A locksmith ends a dispute by `DISMISS` or `CONFIRM`. A dismissed cut is destroyed again, and can't be disputed a second time.
-- A locksmith may confirm a cut that's interrupted, disputed or destroyed, even after a dismissal. The last two need a copy left. It then behaves as any finished cut, and its record keeps all its steps, in the order that they happened.
+- A cut that a locksmith has confirmed behaves as any finished cut, whatever came before. So its station's `CONFIRM` gets `OK`, `DESTROY` gets `ERR finished`, and `DISMISS` gets `ERR not_disputed`.
+- Every `CONFIRM` that gets `ERR destroyed` is logged as a warning, even after a dismissal.
 - An allowance is a total for all time, and doesn't renew. Customers can't be removed, so to stop one's copies, cancel their unused permissions and lower their allowance to what counts.
 - A station may have several connections, and several cuts under way on each. It can confirm or abort a cut from any of them.
 - A station that loses power without closing its connection shows as `cutting` until it's dropped as idle, or logs in again and aborts.
