@@ -12,12 +12,13 @@ table Connection | person: Person {
 }
 
 type Client = ada | bo
+type KeyName = door | shed
 type Verb = start | confirm | abort | cancel | destroy | dismiss
 type Small = Int where 0 <= it <= 3
 
 type Step =
   | allow(Connection, Client, Small)
-  | request(Connection, Client)
+  | request(Connection, Client, KeyName)
   | present(Connection, Verb, Small)  // The number counts back from the latest permission.
   | reconnect(Connection)
   | restart
@@ -33,6 +34,7 @@ fn id_at(position: Int) -> Text {
 type Slip {
   id: Text,
   client: Client,
+  key: KeyName,
   steps: Text,
   status: Text = "unused",
   was_disputed: Bool = false,
@@ -77,12 +79,12 @@ fn Model.apply(edit self, step: Step, now: Moment) -> Text {
       @allowances[client] = copies
       "OK"
     }
-    :request(connection, client) => {
+    :request(connection, client, key) => {
       if connection.person == :lou { return "ERR forbidden" }
       allowance = @allowances.get(client) else return "ERR unknown_customer"
       if @used(client) >= allowance { return "ERR allowance_full" }
       id = id_at(@slips.size)
-      @slips.push(Slip { id, client, steps: "issued={connection.person.name}@{now}" })
+      @slips.push(Slip { id, client, key, steps: "issued={connection.person.name}@{now}" })
       "OK {id}"
     }
     :present(connection, verb, age) => {
@@ -157,7 +159,7 @@ fn Slip.confirm_as_lou(edit self, is_full: Bool, now: Moment) -> Text {
   }
 }
 
-fn Slip.record(self) -> Text { "{@id} {@status} {@client.name} door {@steps}" }
+fn Slip.record(self) -> Text { "{@id} {@status} {@client.name} {@key.name} {@steps}" }
 
 fn listing(slips: [Slip]) -> Text {
   "OK {slips.size} end" + slips.map(slip => "\n{slip.record()}").join("")
@@ -171,6 +173,8 @@ fn Model.history(self, client: Client) -> Text {
   if not @allowances.has(client) { return "ERR unknown_customer" }
   listing(@slips.filter(slip => slip.client == client))
 }
+
+fn Model.copies(self, key: KeyName) -> Text { listing(@slips.filter(slip => slip.key == key)) }
 
 fn Model.balance(self, client: Client) -> Text {
   allowance = @allowances.get(client) else return "ERR unknown_customer"
@@ -211,7 +215,7 @@ fn Server.send(edit self, connection: Connection, line: Str) -> Text {
 fn Server.apply(edit self, step: Step) -> Text {
   match step {
     :allow(connection, client, copies) => @send(connection, "ALLOW {client.name} {copies}")
-    :request(connection, client) => @send(connection, "REQUEST {client.name} door")
+    :request(connection, client, key) => @send(connection, "REQUEST {client.name} {key.name}")
     :present(connection, verb, age) => {
       @send(connection, "{verb.name.upper_ascii()} {id_at(@state.permissions.size() - 1 - age)}")
     }
@@ -244,6 +248,10 @@ fn expect_agreement(steps: [Step]) {
       expect server.send(reader, "HISTORY {client.name}") == model.history(client)
     }
 
+    for key in KeyName.all {
+      expect server.send(reader, "COPIES {key.name}") == model.copies(key)
+    }
+
     for slip in model.slips {
       expect server.send(reader, "SHOW {slip.id}") == "OK {slip.record()}"
     }
@@ -253,9 +261,9 @@ fn expect_agreement(steps: [Step]) {
 test "any steps in a busy shop agree with the model" (steps: List<Step>) {
   opening: List<Step> = [
     :allow(:lou, :ada, 3),
-    :request(:front, :ada),
+    :request(:front, :ada, :door),
     :present(:front, :start, 0),
-    :request(:back, :ada),
+    :request(:back, :ada, :door),
   ]
   expect_agreement(opening + steps)
 }
@@ -265,7 +273,7 @@ test "any steps after a write-off and a dispute agree with the model" (steps: Li
   var opening: List<Step> = [:allow(:lou, :ada, 1)]
   for _ in 0..2 {
     opening += [
-      :request(:front, :ada),
+      :request(:front, :ada, :door),
       :present(:front, :start, 0),
       :restart,
       :present(:lou, :destroy, 0),
@@ -287,8 +295,8 @@ test "each command from each caller agrees with the model, at each stage of a pe
     [:present(:lou, :cancel, 0)],
     [start],
     [start, :restart],
-    [start, :request(:front_too, :ada), :reconnect(:front_too)],
-    [start, :request(:front_too, :ada), :reconnect(:front)],
+    [start, :request(:front_too, :ada, :door), :reconnect(:front_too)],
+    [start, :request(:front_too, :ada, :door), :reconnect(:front)],
     [start, :present(:front_too, :abort, 0)],
     [start, abort],
     [start, abort, :present(:front, :confirm, 0)],
@@ -306,11 +314,11 @@ test "each command from each caller agrees with the model, at each stage of a pe
     [start, :reconnect(:front), destroy],
   ]
 
-  var steps: List<Step> = [:allow(:lou, :ada, 1), :request(:back, :ada)]
+  var steps: List<Step> = [:allow(:lou, :ada, 1), :request(:back, :ada, :door)]
   steps.extend(paths[each(0..paths.size)])
 
   // No permission has the age 1.
   steps.push(:present(each(Connection.all), each(Verb.all), each(0, 1)))
-  steps.push(:request(:back, :ada))
+  steps.push(:request(:back, :ada, :door))
   expect_agreement(steps)
 }

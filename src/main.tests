@@ -781,7 +781,7 @@ test "listings keep the order of issue when the clock is set back" {
     restart(power_loss)
     third = start_cut("front")
 
-    for query in ["REVIEW", "HISTORY ada"] {
+    for query in ["REVIEW", "HISTORY ada", "COPIES door"] {
       expect listing(query)[1..].map(line => copy line.cut(' ').0) == [first, second, third]
     }
   })
@@ -1043,6 +1043,8 @@ test "a stranger gets the same reply whether or not what they name exists, and c
     for name in ["ada", "bo"] {
       lines += ["ALLOW {name} 9", "REQUEST {name} door", "BALANCE {name}", "HISTORY {name}"]
     }
+
+    for key in ["door", "shed"] { lines.push("COPIES {key}") }
 
     for id in [cut, unused, "f".repeat(32)] {
       for verb in ["START", "CONFIRM", "ABORT", "DESTROY", "DISMISS", "CANCEL", "SHOW"] {

@@ -23,6 +23,7 @@ pub type Query =
   | show(PermissionId)
   | history(customer: Name, after: PermissionId?)
   | review(after: PermissionId?)
+  | copies(key: Name, after: PermissionId?)
 
 pub type Request = command(Command) | query(Query)
 
@@ -50,6 +51,8 @@ pub fn parse(line: [u8]) -> Request {
     ["HISTORY", customer, after] => :query(:history(parse_name(customer), parse_id(after)))
     ["REVIEW"] => :query(:review(none))
     ["REVIEW", after] => :query(:review(parse_id(after)))
+    ["COPIES", key] => :query(:copies(parse_name(key), none))
+    ["COPIES", key, after] => :query(:copies(parse_name(key), parse_id(after)))
     [verb, ..] if is_verb(verb) => fail Refusal.bad_arguments
     else => fail Refusal.unknown_command
   }
@@ -57,7 +60,7 @@ pub fn parse(line: [u8]) -> Request {
 
 fn is_verb(word: Str) -> Bool {
   word is "ALLOW" | "REQUEST" | "CANCEL" | "START" | "CONFIRM" | "ABORT" | "DESTROY" | "DISMISS"
-    or word is "PING" | "BALANCE" | "SHOW" | "HISTORY" | "REVIEW"
+    or word is "PING" | "BALANCE" | "SHOW" | "HISTORY" | "REVIEW" | "COPIES"
 }
 
 fn parse_name(word: Str) -> Name { Name.of(word) else fail Refusal.bad_arguments }

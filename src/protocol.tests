@@ -28,6 +28,15 @@ test "DISMISS takes just an id" {
   expect parse(each("DISMISS", "DISMISS 0f", "DISMISS {id} {id}")) fails :bad_arguments
 }
 
+test "COPIES takes a key, and may take an id" {
+  id = "0f".repeat(16)
+  expect parse("COPIES door") == :query(:copies("door", none))
+  expect parse("COPIES door {id}") == :query(:copies("door", id))
+  expect parse(
+    each("COPIES", "COPIES Door", "COPIES door shed", "COPIES door {id} {id}")
+  ) fails :bad_arguments
+}
+
 test "no line makes the parser panic" (line: List<u8>) {
   _ = parse_login(line)
   _ = parse(concat([each("", "ALLOW ada ", "START ", "HISTORY "), line])) catch _ {}

@@ -21,6 +21,7 @@ pub fn run(state: State, sessions: Sessions, query: Query) -> Text {
       page(history_rows(state, customer, after), sessions)
     }
     :review(after) => page(review_rows(state, after), sessions)
+    :copies(key, after) => page(copies_rows(state, key, after), sessions)
   }
 }
 
@@ -69,6 +70,10 @@ fn history_rows(state: State, customer: Name, after: PermissionId?) -> List<Row>
 
   rows = state.permissions.all_with_key(it => it.customer, customer).after(after)
   rows.limit(page_size + 1).to_list()
+}
+
+fn copies_rows(state: State, key: Name, after: PermissionId?) -> List<Row> {
+  state.permissions.all_with_key(it => it.key, key).after(after).limit(page_size + 1).to_list()
 }
 
 fn balance(customer: Customer) -> Text {

@@ -21,11 +21,15 @@ test "a permission is shown with the time of each step" {
 }
 
 test "a listing comes in pages of 100, and says when there are more" {
-  is_review = each(true, false)
+  pages: List<(Query, Query)> = [
+    (:review(none), :review("099")),
+    (:history("ada", none), :history("ada", "099")),
+    (:copies("door", none), :copies("door", "099")),
+  ]
+  (first_page, last_page) = pages[each(0..pages.size)]
   state = state_with_cuts(200)
-  first = run(state, Sessions("new"), if is_review { :review(none) } else { :history("ada", none) })
-  last =
-    run(state, Sessions("new"), if is_review { :review("099") } else { :history("ada", "099") })
+  first = run(state, Sessions("new"), first_page)
+  last = run(state, Sessions("new"), last_page)
   expect first.lines()[0] == "OK 100 more" and last.lines()[0] == "OK 100 end"
 
   lines = first.lines()[1..] + last.lines()[1..]

@@ -25,11 +25,16 @@ fn Usage.adjust(edit self, stage: Stage, change: Int) {
 pub data Customer { allowance: Allowance, usage: Usage }
 
 // `unresolved` is what REVIEW lists, so it has the disputed cuts too.
-pub data PermissionIndexes { customer: store.Index<Name>, unresolved: store.Index<PermissionId> }
+pub data PermissionIndexes {
+  customer: store.Index<Name>,
+  key: store.Index<Name>,
+  unresolved: store.Index<PermissionId>,
+}
 
 pub PermissionIndexes is store.Indexes<PermissionId, Permission> {
   fn add_keys(edit self, id: PermissionId, permission: Permission) {
     @customer.add(permission.customer)
+    @key.add(permission.key)
     if permission.stage is :started(_, _) | :aborted(_) or permission.is_disputed() {
       @unresolved.add(id)
     }
