@@ -21,18 +21,25 @@ pub data Context {
 pub const too_late_reply = "ERR destroyed"
 
 table may_run(command: Command, role: Role) -> Bool {
-  :allow(_, _)   | :locksmith => true
-  :destroy(_)    | :locksmith => true
-  :dismiss(_)    | :locksmith => true
-  :request(_, _) | :station   => true
-  :start(_)      | :station   => true
-  :abort(_)      | :station   => true
-  :confirm(_)    | _          => true
-  :cancel(_)     | _          => true
-  _              | _          => false
+  :allow(_, _)       | :locksmith => true
+  :register(_, _, _) | :locksmith => true
+  :unregister(_)     | :locksmith => true
+  :destroy(_)        | :locksmith => true
+  :dismiss(_)        | :locksmith => true
+  :request(_, _)     | :station   => true
+  :start(_)          | :station   => true
+  :abort(_)          | :station   => true
+  :confirm(_)        | _          => true
+  :cancel(_)         | _          => true
+  _                  | _          => false
 }
 
 spec fn stage_of(state: State, id: PermissionId) -> Stage? { state.permissions.row(id)?.stage }
+
+// Whether this key is registered to anyone but this customer.
+spec fn is_anothers(state: State, key: Name, customer: Name) -> Bool {
+  state.registrations.row(key) is some(registration) and registration.owner != customer
+}
 
 spec fn allowance_of(state: State, name: Name) -> Int {
   state.customers.row(name)?.allowance else 0
@@ -76,7 +83,7 @@ spec fn has_copy_left(state: State, id: PermissionId) -> Bool {
 // The permission that a command is about.
 spec fn subject_of(command: Command, context: Context) -> PermissionId? {
   match command {
-    :allow(_, _) => none
+    :allow(_, _) | :register(_, _, _) | :unregister(_) => none
     :request(_, _) => context.new_id
     :cancel(id) | :start(id) | :confirm(id) | :abort(id) | :destroy(id) | :dismiss(id) => id
   }
@@ -100,7 +107,7 @@ spec fn is_signed(stamp: Stamp, context: Context) -> Bool {
 spec fn is_carried_out(command: Command, state: State, id: PermissionId) -> Bool {
   stage = stage_of(state, id)
   match command {
-    :allow(_, _) => false
+    :allow(_, _) | :register(_, _, _) | :unregister(_) => false
     :request(_, _) => stage is some(:unused)
     :cancel(_) => stage is some(:canceled(_))
     :start(_) => stage is some(:started(_, _))
@@ -149,6 +156,8 @@ spec fn is_true_reason(reason: Refusal, state: State, command: Command, context:
     }
     :below_usage => command is :allow(name, allowance) and allowance < state.counted(name)
     :unknown_permission => stage is none and command is not :allow(_, _) | :request(_, _)
+    :unknown_key => command is :unregister(key) and state.registrations.row(key) is none
+    :other_customer => command is :register(key, name, _) and is_anothers(state, key, name)
     :already_used => may_have_made_a_key(stage) or stage is some(:destroyed(_, _))
     :canceled => stage is some(:canceled(_))
     :not_started => stage is some(:unused)
@@ -315,6 +324,8 @@ pub fn run(edit state: State, command: Command, context: Context) -> Text {
   stamp = Stamp { by: context.caller.name, at: context.now }
   match command {
     :allow(customer, allowance) => state.set_allowance(customer, allowance)
+    :register(key, customer, limit) => state.register(key, customer, limit, stamp)
+    :unregister(key) => state.unregister(key)
     :request(customer, key) => {
       state.issue(context.new_id, customer, key, stamp)
       return "OK {context.new_id}"

@@ -18,6 +18,8 @@ type Small = Int where 0 <= it <= 3
 
 type Step =
   | allow(Connection, Client, Small)
+  | register(Connection, KeyName, Client, Small)
+  | unregister(Connection, KeyName)
   | request(Connection, Client, KeyName)
   | present(Connection, Verb, Small)  // The number counts back from the latest permission.
   | reconnect(Connection)
@@ -41,7 +43,14 @@ type Slip {
   started_on: Connection? = none,
 }
 
-type Model { allowances: Map<Client, Int> = Map(), slips: List<Slip> = [] }
+// A registered key.
+type Card { owner: Client, limit: Int, signature: Text }
+
+type Model {
+  allowances: Map<Client, Int> = Map(),
+  cards: Map<KeyName, Card> = Map(),
+  slips: List<Slip> = [],
+}
 
 // What each verb does to a permission with each status, when the caller is one who may use it. This
 // is either the new status or the refusal.
@@ -70,6 +79,18 @@ fn Model.used(self, client: Client) -> Int {
   @count(client, ["finished", "cutting", "interrupted", "unused"])
 }
 
+fn Model.count_of_key(self, key: KeyName, statuses: [Str]) -> Int {
+  @slips.count(slip => slip.key == key and statuses.has(slip.status))
+}
+
+fn Model.used_of_key(self, key: KeyName) -> Int {
+  @count_of_key(key, ["finished", "cutting", "interrupted", "unused"])
+}
+
+fn Model.is_anothers(self, key: KeyName, client: Client) -> Bool {
+  @cards.has(key) and @cards[key].owner != client
+}
+
 // Returns the reply, which is empty if the step isn't a request.
 fn Model.apply(edit self, step: Step, now: Moment) -> Text {
   match step {
@@ -78,6 +99,21 @@ fn Model.apply(edit self, step: Step, now: Moment) -> Text {
       if copies < @used(client) { return "ERR below_usage" }
       @allowances[client] = copies
       "OK"
+    }
+    :register(connection, key, client, limit) => {
+      if connection.person != :lou { return "ERR forbidden" }
+      if not @allowances.has(client) { return "ERR unknown_customer" }
+      if @is_anothers(key, client) { return "ERR other_customer" }
+      if limit < @used_of_key(key) { return "ERR below_usage" }
+      if not @cards.has(key) or @cards[key].limit != limit {
+        @cards[key] = Card { owner: client, limit, signature: "lou@{now}" }
+      }
+
+      "OK"
+    }
+    :unregister(connection, key) => {
+      if connection.person != :lou { return "ERR forbidden" }
+      if @cards.swap_remove(key) is none { "ERR unknown_key" } else { "OK" }
     }
     :request(connection, client, key) => {
       if connection.person == :lou { return "ERR forbidden" }
@@ -183,6 +219,18 @@ fn Model.balance(self, client: Client) -> Text {
     + "unused={@count(client, ["unused"])} available={allowance - @used(client)}"
 }
 
+fn Model.key_line(self, key: KeyName) -> Text {
+  Card { owner, limit, signature } = @cards[key]
+  available = min(limit - @used_of_key(key), @allowances[owner] - @used(owner))
+  "{key.name} {owner.name} limit={limit} finished={@count_of_key(key, ["finished"])} "
+    + "unresolved={@count_of_key(key, ["cutting", "interrupted"])} "
+    + "unused={@count_of_key(key, ["unused"])} available={available} registered={signature}"
+}
+
+fn Model.key(self, key: KeyName) -> Text {
+  if @cards.has(key) { "OK {@key_line(key)}" } else { "ERR unknown_key" }
+}
+
 // ## The real code, with no network or disk
 
 type Server {
@@ -215,6 +263,10 @@ fn Server.send(edit self, connection: Connection, line: Str) -> Text {
 fn Server.apply(edit self, step: Step) -> Text {
   match step {
     :allow(connection, client, copies) => @send(connection, "ALLOW {client.name} {copies}")
+    :register(connection, key, client, limit) => {
+      @send(connection, "REGISTER {key.name} {client.name} {limit}")
+    }
+    :unregister(connection, key) => @send(connection, "UNREGISTER {key.name}")
     :request(connection, client, key) => @send(connection, "REQUEST {client.name} {key.name}")
     :present(connection, verb, age) => {
       @send(connection, "{verb.name.upper_ascii()} {id_at(@state.permissions.size() - 1 - age)}")
@@ -249,6 +301,7 @@ fn expect_agreement(steps: [Step]) {
     }
 
     for key in KeyName.all {
+      expect server.send(reader, "KEY {key.name}") == model.key(key)
       expect server.send(reader, "COPIES {key.name}") == model.copies(key)
     }
 
@@ -320,5 +373,19 @@ test "each command from each caller agrees with the model, at each stage of a pe
   // No permission has the age 1.
   steps.push(:present(each(Connection.all), each(Verb.all), each(0, 1)))
   steps.push(:request(:back, :ada, :door))
+  expect_agreement(steps)
+}
+
+test "each registration agrees with the model, whoever has the key and its permissions" {
+  var steps: List<Step> = [:allow(:lou, :ada, 3), :request(:front, :ada, :door)]
+  if each(false, true) {
+    steps += [:allow(:lou, :bo, 1), :request(:front, :bo, :door)]
+  }
+
+  if each(false, true) { steps.push(:register(:lou, :door, :ada, 2)) }
+
+  connection: Connection = each(:lou, :front)
+  register: Step = :register(connection, :door, each(Client.all), each(0, 1, 2, 3))
+  steps += [register, :unregister(connection, :door), :unregister(connection, :door), register]
   expect_agreement(steps)
 }

@@ -1038,13 +1038,17 @@ test "a stranger gets the same reply whether or not what they name exists, and c
     interrupt(cut, :abort)
     unused = request("front")
     records = send("lou", "HISTORY ada")
+    expect send("lou", "REGISTER door ada 2") == "OK"
+    registration = send("lou", "KEY door")
 
     var lines: List<Text> = ["REVIEW", "PING"]
     for name in ["ada", "bo"] {
       lines += ["ALLOW {name} 9", "REQUEST {name} door", "BALANCE {name}", "HISTORY {name}"]
     }
 
-    for key in ["door", "shed"] { lines.push("COPIES {key}") }
+    for key in ["door", "shed"] {
+      lines += ["REGISTER {key} ada 9", "UNREGISTER {key}", "KEY {key}", "COPIES {key}"]
+    }
 
     for id in [cut, unused, "f".repeat(32)] {
       for verb in ["START", "CONFIRM", "ABORT", "DESTROY", "DISMISS", "CANCEL", "SHOW"] {
@@ -1058,6 +1062,8 @@ test "a stranger gets the same reply whether or not what they name exists, and c
     }
 
     expect send("lou", "HISTORY ada") == records
+    expect send("lou", "KEY door") == registration
+    expect send("lou", "KEY shed") == "ERR unknown_key"
     expect balance() == "allowance=2 finished=0 unresolved=1 unused=1 available=0"
   })
 }

@@ -3,11 +3,13 @@ import ./names { Name }
 import ./permissions { PermissionId }
 import ./refusal { Refusal }
 import ./staff { Role }
-import ./state { Allowance }
+import ./state { Allowance, Limit }
 
 // A request that changes the records.
 pub type Command =
   | allow(customer: Name, allowance: Allowance)
+  | register(key: Name, customer: Name, limit: Limit)
+  | unregister(key: Name)
   | request(customer: Name, key: Name)
   | cancel(PermissionId)
   | start(PermissionId)
@@ -23,6 +25,7 @@ pub type Query =
   | show(PermissionId)
   | history(customer: Name, after: PermissionId?)
   | review(after: PermissionId?)
+  | key(Name)
   | copies(key: Name, after: PermissionId?)
 
 pub type Request = command(Command) | query(Query)
@@ -37,6 +40,10 @@ pub fn parse(line: [u8]) -> Request {
   text = line.utf8() else fail Refusal.unknown_command
   match text.words().list() {
     ["ALLOW", customer, copies] => :command(:allow(parse_name(customer), parse_allowance(copies)))
+    ["REGISTER", key, customer, copies] => {
+      :command(:register(parse_name(key), parse_name(customer), parse_limit(copies)))
+    }
+    ["UNREGISTER", key] => :command(:unregister(parse_name(key)))
     ["REQUEST", customer, key] => :command(:request(parse_name(customer), parse_name(key)))
     ["CANCEL", id] => :command(:cancel(parse_id(id)))
     ["START", id] => :command(:start(parse_id(id)))
@@ -51,6 +58,7 @@ pub fn parse(line: [u8]) -> Request {
     ["HISTORY", customer, after] => :query(:history(parse_name(customer), parse_id(after)))
     ["REVIEW"] => :query(:review(none))
     ["REVIEW", after] => :query(:review(parse_id(after)))
+    ["KEY", key] => :query(:key(parse_name(key)))
     ["COPIES", key] => :query(:copies(parse_name(key), none))
     ["COPIES", key, after] => :query(:copies(parse_name(key), parse_id(after)))
     [verb, ..] if is_verb(verb) => fail Refusal.bad_arguments
@@ -60,7 +68,8 @@ pub fn parse(line: [u8]) -> Request {
 
 fn is_verb(word: Str) -> Bool {
   word is "ALLOW" | "REQUEST" | "CANCEL" | "START" | "CONFIRM" | "ABORT" | "DESTROY" | "DISMISS"
-    or word is "PING" | "BALANCE" | "SHOW" | "HISTORY" | "REVIEW" | "COPIES"
+    or word is "PING" | "BALANCE" | "SHOW" | "HISTORY" | "REVIEW"
+    or word is "REGISTER" | "UNREGISTER" | "KEY" | "COPIES"
 }
 
 fn parse_name(word: Str) -> Name { Name.of(word) else fail Refusal.bad_arguments }
@@ -68,6 +77,11 @@ fn parse_name(word: Str) -> Name { Name.of(word) else fail Refusal.bad_arguments
 fn parse_allowance(word: Str) -> Allowance {
   copies = word.parse_digits(10) else fail Refusal.bad_arguments
   Allowance.of(copies) else fail Refusal.bad_arguments
+}
+
+fn parse_limit(word: Str) -> Limit {
+  copies = word.parse_digits(10) else fail Refusal.bad_arguments
+  Limit.of(copies) else fail Refusal.bad_arguments
 }
 
 fn parse_id(word: Str) -> PermissionId {

@@ -28,6 +28,19 @@ test "DISMISS takes just an id" {
   expect parse(each("DISMISS", "DISMISS 0f", "DISMISS {id} {id}")) fails :bad_arguments
 }
 
+test "a key's limit is a whole number from 0 to a billion" {
+  expect parse("REGISTER door ada 0") == :command(:register("door", "ada", 0))
+  expect parse("REGISTER door ada 1000000000") == :command(:register("door", "ada", 1_000_000_000))
+
+  copies = each("-1", "+1", "1.5", "two", "1000000001", "99999999999999999999", "", "1 2")
+  expect parse("REGISTER door ada {copies}") fails :bad_arguments
+}
+
+test "a key's name is checked as a customer's is" {
+  expect parse(each("REGISTER Door ada 1", "REGISTER door Ada 1")) fails :bad_arguments
+  expect parse("{each("UNREGISTER", "KEY")} {each("", "Door", "door ada")}") fails :bad_arguments
+}
+
 test "COPIES takes a key, and may take an id" {
   id = "0f".repeat(16)
   expect parse("COPIES door") == :query(:copies("door", none))
@@ -39,5 +52,8 @@ test "COPIES takes a key, and may take an id" {
 
 test "no line makes the parser panic" (line: List<u8>) {
   _ = parse_login(line)
-  _ = parse(concat([each("", "ALLOW ada ", "START ", "HISTORY "), line])) catch _ {}
+  _ = parse(concat([
+    each("", "ALLOW ada ", "REGISTER door ada ", "START ", "HISTORY "),
+    line,
+  ])) catch _ {}
 }

@@ -4,7 +4,7 @@ import ./permissions { Permission, PermissionId, Stamp }
 import ./protocol { Query }
 import ./refusal { Refusal }
 import ./sessions { Sessions }
-import ./state { Customer, State }
+import ./state { Customer, Registration, State, Usage }
 
 const page_size = 100
 
@@ -21,6 +21,7 @@ pub fn run(state: State, sessions: Sessions, query: Query) -> Text {
       page(history_rows(state, customer, after), sessions)
     }
     :review(after) => page(review_rows(state, after), sessions)
+    :key(key) => "OK {describe_key(state, key, state.registration(key))}"
     :copies(key, after) => page(copies_rows(state, key, after), sessions)
   }
 }
@@ -78,8 +79,20 @@ fn copies_rows(state: State, key: Name, after: PermissionId?) -> List<Row> {
 
 fn balance(customer: Customer) -> Text {
   Customer { allowance, usage } = customer
-  counts = "finished={usage.finished} unresolved={usage.unresolved} unused={usage.unused}"
-  "OK allowance={allowance} {counts} available={allowance - usage.total()}"
+  "OK allowance={allowance} {counts(usage)} available={allowance - usage.total()}"
+}
+
+fn describe_key(state: State, key: Name, registration: Registration) -> Text {
+  Registration { owner, limit, registered } = registration
+  customer = state.customers.get(owner) else panic("customers are never removed")
+  usage = state.key_usage(key)
+  available = min(limit - usage.total(), customer.allowance - customer.usage.total())
+  summary = "{key} {owner} limit={limit} {counts(usage)} available={available}"
+  summary + step("registered", registered)
+}
+
+fn counts(usage: Usage) -> Text {
+  "finished={usage.finished} unresolved={usage.unresolved} unused={usage.unused}"
 }
 
 // A row beyond the page's size isn't sent, and only shows that there are more.

@@ -9,8 +9,10 @@ pub type Refusal =
   | forbidden  // The command is for the other role.
   | unknown_customer  // No locksmith has given that customer an allowance.
   | unknown_permission  // No permission has that id.
+  | unknown_key  // The key isn't registered.
+  | other_customer  // The key is registered to someone else.
   | allowance_full  // Finished keys, unresolved cuts and unused permissions fill the allowance.
-  | below_usage  // The new allowance is less than what already counts against it.
+  | below_usage  // The new allowance or limit is less than what already counts against it.
   | already_used  // The permission has started a cut.
   | canceled  // The permission was canceled.
   | not_started  // The permission hasn't started a cut.

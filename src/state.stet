@@ -6,8 +6,9 @@ import ./permissions { Permission, PermissionId, Stage, Stamp }
 import ./refusal { Refusal }
 
 pub type Allowance = Int where 0 <= it <= 1_000_000_000
+pub type Limit = Int where 0 <= it <= 1_000_000_000
 
-// What counts against a customer's allowance.
+// What counts against a customer's allowance, or against a key's limit.
 pub data Usage { finished: Int = 0, unresolved: Int = 0, unused: Int = 0 }
 
 pub fn Usage.total(self) -> Int { @finished + @unresolved + @unused }
@@ -24,11 +25,26 @@ fn Usage.adjust(edit self, stage: Stage, change: Int) {
 
 pub data Customer { allowance: Allowance, usage: Usage }
 
-// `unresolved` is what REVIEW lists, so it has the disputed cuts too.
+// Whose a key is, and how many copies of it there may be.
+pub data Registration { owner: Name, limit: Limit, registered: Stamp }
+
+pub data RegistrationIndexes { owner: store.Index<Name> }
+
+pub RegistrationIndexes is store.Indexes<Name, Registration> {
+  fn add_keys(edit self, _key: Name, registration: Registration) { @owner.add(registration.owner) }
+}
+
+pub type Registrations = store.Table<Name, Registration, store.InMemory, RegistrationIndexes>
+
+// `unresolved` is what REVIEW lists, so it has the disputed cuts too. The last three count each
+// key's usage. That isn't saved, so it covers permissions from before a key was registered.
 pub data PermissionIndexes {
   customer: store.Index<Name>,
   key: store.Index<Name>,
   unresolved: store.Index<PermissionId>,
+  finished_by_key: store.Index<Name>,
+  unresolved_by_key: store.Index<Name>,
+  unused_by_key: store.Index<Name>,
 }
 
 pub PermissionIndexes is store.Indexes<PermissionId, Permission> {
@@ -38,6 +54,13 @@ pub PermissionIndexes is store.Indexes<PermissionId, Permission> {
     if permission.stage is :started(_, _) | :aborted(_) or permission.is_disputed() {
       @unresolved.add(id)
     }
+
+    match permission.stage {
+      :unused => @unused_by_key.add(permission.key)
+      :started(_, _) | :aborted(_) => @unresolved_by_key.add(permission.key)
+      :finished(_, _) => @finished_by_key.add(permission.key)
+      :canceled(_) | :destroyed(_, _) => {}
+    }
   }
 }
 
@@ -46,6 +69,7 @@ pub type Permissions = store.Table<PermissionId, Permission, store.InMemory, Per
 pub type State {
   pub readonly customers: store.Table<Name, Customer> = store.Table(),
   pub readonly permissions: Permissions = store.Table(),
+  pub readonly registrations: Registrations = store.Table(),
 }
 
 pub State is store.Tables
@@ -178,6 +202,42 @@ pub fn State.set_allowance(edit self, name: Name, allowance: Allowance) {
   usage = @customers.get(name)?.usage else Usage {}
   if allowance < usage.total() { fail Refusal.below_usage }
   @customers.put(name, Customer { allowance, usage })
+}
+
+// ## Keys
+
+pub fn State.registration(self, key: Name) -> Registration {
+  @registrations.get(key) else fail Refusal.unknown_key
+}
+
+// Counts every customer's permissions for this key, without visiting them.
+pub fn State.key_usage(self, key: Name) -> Usage {
+  Usage {
+    finished: @permissions.count_by(it => it.finished_by_key, key),
+    unresolved: @permissions.count_by(it => it.unresolved_by_key, key),
+    unused: @permissions.count_by(it => it.unused_by_key, key),
+  }
+}
+
+// A repeat changes nothing, and so keeps the first one's name and time.
+pub fn State.register(edit self, key: Name, owner: Name, limit: Limit, stamp: Stamp) {
+  if not @customers.has(owner) { fail Refusal.unknown_customer }
+  @check_owner(key, owner)
+  if limit < @key_usage(key).total() { fail Refusal.below_usage }
+  if @registrations.get(key)?.limit == limit { return }
+  @registrations.put(key, Registration { owner, limit, registered: stamp })
+}
+
+pub fn State.unregister(edit self, key: Name) {
+  if not @registrations.has(key) { fail Refusal.unknown_key }
+  @registrations.remove(key)
+}
+
+// Fails if the key is registered to anyone but this customer.
+fn State.check_owner(self, key: Name, customer: Name) {
+  if @registrations.get(key) is some(registration) and registration.owner != customer {
+    fail Refusal.other_customer
+  }
 }
 
 // ## Permissions
