@@ -231,6 +231,12 @@ fn Model.key(self, key: KeyName) -> Text {
   if @cards.has(key) { "OK {@key_line(key)}" } else { "ERR unknown_key" }
 }
 
+fn Model.keys(self, client: Client) -> Text {
+  if not @allowances.has(client) { return "ERR unknown_customer" }
+  owned = KeyName.all.filter(key => @cards.get(key)?.owner == client)
+  "OK {owned.size} end" + owned.map(key => "\n{@key_line(key)}").sorted().join("")
+}
+
 // ## The real code, with no network or disk
 
 type Server {
@@ -298,6 +304,7 @@ fn expect_agreement(steps: [Step]) {
     for client in Client.all {
       expect server.send(reader, "BALANCE {client.name}") == model.balance(client)
       expect server.send(reader, "HISTORY {client.name}") == model.history(client)
+      expect server.send(reader, "KEYS {client.name}") == model.keys(client)
     }
 
     for key in KeyName.all {

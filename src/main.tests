@@ -1044,6 +1044,7 @@ test "a stranger gets the same reply whether or not what they name exists, and c
     var lines: List<Text> = ["REVIEW", "PING"]
     for name in ["ada", "bo"] {
       lines += ["ALLOW {name} 9", "REQUEST {name} door", "BALANCE {name}", "HISTORY {name}"]
+      lines.push("KEYS {name}")
     }
 
     for key in ["door", "shed"] {

@@ -26,6 +26,7 @@ pub type Query =
   | history(customer: Name, after: PermissionId?)
   | review(after: PermissionId?)
   | key(Name)
+  | keys(customer: Name, after: Name?)
   | copies(key: Name, after: PermissionId?)
 
 pub type Request = command(Command) | query(Query)
@@ -59,6 +60,8 @@ pub fn parse(line: [u8]) -> Request {
     ["REVIEW"] => :query(:review(none))
     ["REVIEW", after] => :query(:review(parse_id(after)))
     ["KEY", key] => :query(:key(parse_name(key)))
+    ["KEYS", customer] => :query(:keys(parse_name(customer), none))
+    ["KEYS", customer, after] => :query(:keys(parse_name(customer), parse_name(after)))
     ["COPIES", key] => :query(:copies(parse_name(key), none))
     ["COPIES", key, after] => :query(:copies(parse_name(key), parse_id(after)))
     [verb, ..] if is_verb(verb) => fail Refusal.bad_arguments
@@ -69,7 +72,7 @@ pub fn parse(line: [u8]) -> Request {
 fn is_verb(word: Str) -> Bool {
   word is "ALLOW" | "REQUEST" | "CANCEL" | "START" | "CONFIRM" | "ABORT" | "DESTROY" | "DISMISS"
     or word is "PING" | "BALANCE" | "SHOW" | "HISTORY" | "REVIEW"
-    or word is "REGISTER" | "UNREGISTER" | "KEY" | "COPIES"
+    or word is "REGISTER" | "UNREGISTER" | "KEY" | "KEYS" | "COPIES"
 }
 
 fn parse_name(word: Str) -> Name { Name.of(word) else fail Refusal.bad_arguments }

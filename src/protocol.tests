@@ -41,6 +41,12 @@ test "a key's name is checked as a customer's is" {
   expect parse("{each("UNREGISTER", "KEY")} {each("", "Door", "door ada")}") fails :bad_arguments
 }
 
+test "KEYS takes a customer, and may take any name" {
+  expect parse("KEYS ada") == :query(:keys("ada", none))
+  expect parse("KEYS ada n") == :query(:keys("ada", "n"))
+  expect parse(each("KEYS", "KEYS Ada", "KEYS ada N", "KEYS ada m n")) fails :bad_arguments
+}
+
 test "COPIES takes a key, and may take an id" {
   id = "0f".repeat(16)
   expect parse("COPIES door") == :query(:copies("door", none))

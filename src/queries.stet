@@ -9,6 +9,7 @@ import ./state { Customer, Registration, State, Usage }
 const page_size = 100
 
 type Row = (PermissionId, Permission)
+type KeyRow = (Name, Registration)
 
 // Returns the reply.
 pub fn run(state: State, sessions: Sessions, query: Query) -> Text {
@@ -18,11 +19,16 @@ pub fn run(state: State, sessions: Sessions, query: Query) -> Text {
     :show(id) => "OK {describe(id, state.permission(id), sessions)}"
     :history(customer, after) => {
       if not state.customers.has(customer) { fail Refusal.unknown_customer }
-      page(history_rows(state, customer, after), sessions)
+      permission_page(history_rows(state, customer, after), sessions)
     }
-    :review(after) => page(review_rows(state, after), sessions)
+    :review(after) => permission_page(review_rows(state, after), sessions)
     :key(key) => "OK {describe_key(state, key, state.registration(key))}"
-    :copies(key, after) => page(copies_rows(state, key, after), sessions)
+    :keys(customer, after) => {
+      if not state.customers.has(customer) { fail Refusal.unknown_customer }
+      rows = key_rows(state, customer, after)
+      page(rows, ((key, registration)) => describe_key(state, key, registration))
+    }
+    :copies(key, after) => permission_page(copies_rows(state, key, after), sessions)
   }
 }
 
@@ -77,6 +83,11 @@ fn copies_rows(state: State, key: Name, after: PermissionId?) -> List<Row> {
   state.permissions.all_with_key(it => it.key, key).after(after).limit(page_size + 1).to_list()
 }
 
+fn key_rows(state: State, customer: Name, after: Name?) -> List<KeyRow> {
+  rows = state.registrations.all_with_key(it => it.owner, customer).after(after)
+  rows.limit(page_size + 1).to_list()
+}
+
 fn balance(customer: Customer) -> Text {
   Customer { allowance, usage } = customer
   "OK allowance={allowance} {counts(usage)} available={allowance - usage.total()}"
@@ -96,11 +107,15 @@ fn counts(usage: Usage) -> Text {
 }
 
 // A row beyond the page's size isn't sent, and only shows that there are more.
-fn page(rows: [Row], sessions: Sessions) -> Text {
+fn page<T>(rows: [T], describe_row: fn(T) -> Text) -> Text {
   shown = rows.first_items(page_size)
   var reply = "OK {shown.size} {if rows.size > page_size { "more" } else { "end" }}"
-  for (id, permission) in shown { reply.add("\n{describe(id, permission, sessions)}") }
+  for row in shown { reply.add("\n{describe_row(row)}") }
   reply
+}
+
+fn permission_page(rows: [Row], sessions: Sessions) -> Text {
+  page(rows, ((id, permission)) => describe(id, permission, sessions))
 }
 
 fn describe(id: PermissionId, permission: Permission, sessions: Sessions) -> Text {

@@ -35,3 +35,36 @@ test "a listing comes in pages of 100, and says when there are more" {
   lines = first.lines()[1..] + last.lines()[1..]
   expect lines.filter_map(line => line.cut(' ').0.to_int()) == List.filled_by(200, i => i)
 }
+
+// Ada owns these keys, and Bo owns one whose name sorts among them.
+fn state_with_keys(names: [Name]) -> State {
+  var state = State.new()
+  stamp = Stamp { by: "lou", at: Moment.epoch() }
+  for customer in ["ada", "bo"] { state.set_allowance(customer, 1) }
+  for name in names { state.register(name, "ada", 1, stamp) }
+  state.register("050-bo", "bo", 1, stamp)
+  state
+}
+
+// Returns a page's heading, and then the name of each key on it.
+fn adas_keys(state: State, after: Name?) -> List<Text> {
+  lines = run(state, Sessions("new"), :keys("ada", after)).lines()
+  [copy lines[0]] + lines[1..].map(line => copy line.cut(' ').0)
+}
+
+test "a customer's keys are listed in byte order, after any name" {
+  state = state_with_keys(["b", "a_", "aa", "a9", "a10", "a.", "a-", "a"])
+  expect adas_keys(state, none) == ["OK 8 end", "a", "a-", "a.", "a10", "a9", "a_", "aa", "b"]
+  expect adas_keys(state, "a") == ["OK 7 end", "a-", "a.", "a10", "a9", "a_", "aa", "b"]
+  expect adas_keys(state, "a2") == ["OK 4 end", "a9", "a_", "aa", "b"]
+  expect adas_keys(state, each("b", "z")) == ["OK 0 end"]
+}
+
+test "a customer's keys come in pages of 100" {
+  names = List.filled_by(200, number => Name(number.zero_pad(3)))
+  state = state_with_keys(names)
+  first = adas_keys(state, none)
+  last = adas_keys(state, "099")
+  expect first[0] == "OK 100 more" and last[0] == "OK 100 end"
+  expect (first[1..] + last[1..]).join(" ") == names.join(" ")
+}
