@@ -118,6 +118,11 @@ fn Model.apply(edit self, step: Step, now: Moment) -> Text {
     :request(connection, client, key) => {
       if connection.person == :lou { return "ERR forbidden" }
       allowance = @allowances.get(client) else return "ERR unknown_customer"
+      if @is_anothers(key, client) { return "ERR other_customer" }
+      if not @cards.has(key) and @cards.any((_, card) => card.owner == client) {
+        return "ERR unknown_key"
+      }
+
       if @used(client) >= allowance { return "ERR allowance_full" }
       id = id_at(@slips.size)
       @slips.push(Slip { id, client, key, steps: "issued={connection.person.name}@{now}" })
@@ -131,7 +136,12 @@ fn Model.apply(edit self, step: Step, now: Moment) -> Text {
 
       if age >= @slips.size { return "ERR unknown_permission" }
       at = @slips.size - 1 - age
-      is_full = @used(@slips[at].client) >= @allowances[@slips[at].client]
+      slip = @slips[at]
+      if verb == :start and slip.status == "unused" and @is_anothers(slip.key, slip.client) {
+        return "ERR other_customer"
+      }
+
+      is_full = @used(slip.client) >= @allowances[slip.client]
       if is_lou and verb == :confirm { return @slips[at].confirm_as_lou(is_full, now) }
       @slips[at].present(connection, verb, now)
     }
@@ -344,13 +354,14 @@ test "any steps after a write-off and a dispute agree with the model" (steps: Li
   expect_agreement(opening + steps)
 }
 
-test "each command from each caller agrees with the model, at each stage of a permission" {
+// Returns the ways for the latest permission, which is Ada's, to reach each of its stages.
+fn paths_to_each_stage() -> List<List<Step>> {
   start: Step = :present(:front, :start, 0)
   abort: Step = :present(:front, :abort, 0)
   destroy: Step = :present(:lou, :destroy, 0)
   dispute: Step = :present(:front, :confirm, 0)
   dismiss: Step = :present(:lou, :dismiss, 0)
-  paths: List<List<Step>> = [
+  [
     [],
     [:present(:lou, :cancel, 0)],
     [start],
@@ -373,7 +384,10 @@ test "each command from each caller agrees with the model, at each stage of a pe
     [start, :present(:front, :confirm, 0)],
     [start, :reconnect(:front), destroy],
   ]
+}
 
+test "each command from each caller agrees with the model, at each stage of a permission" {
+  paths = paths_to_each_stage()
   var steps: List<Step> = [:allow(:lou, :ada, 1), :request(:back, :ada, :door)]
   steps.extend(paths[each(0..paths.size)])
 
@@ -395,4 +409,36 @@ test "each registration agrees with the model, whoever has the key and its permi
   register: Step = :register(connection, :door, each(Client.all), each(0, 1, 2, 3))
   steps += [register, :unregister(connection, :door), :unregister(connection, :door), register]
   expect_agreement(steps)
+}
+
+test "each command agrees with the model, at each stage, once the permission's key is registered" {
+  paths = paths_to_each_stage()
+  var steps: List<Step> = [
+    :allow(:lou, :ada, 1),
+    :allow(:lou, :bo, 1),
+    :request(:back, :ada, :door),
+  ]
+  steps.extend(paths[each(0..paths.size)])
+
+  // The permission is for the key's owner, for someone else, or for a key that Ada didn't register.
+  (key, owner) =
+    each((KeyName.door, Client.ada), (KeyName.door, Client.bo), (KeyName.shed, Client.ada))
+  steps.push(:register(:lou, key, owner, each(0, 1)))
+  steps.push(:present(each(:front, :lou), each(Verb.all), 0))
+  for client in Client.all { steps.push(:request(:back, client, :door)) }
+  expect_agreement(steps)
+}
+
+test "any steps in a shop with a registered key agree with the model" (steps: List<Step>) {
+  opening: List<Step> = [
+    :allow(:lou, :ada, 3),
+    :allow(:lou, :bo, 3),
+    :request(:front, :bo, :door),
+    :register(:lou, :door, :ada, 2),
+    :request(:front, :ada, :door),
+    :present(:front, :start, 0),
+    :restart,
+    :present(:lou, :destroy, 0),
+  ]
+  expect_agreement(opening + steps)
 }

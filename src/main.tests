@@ -671,6 +671,51 @@ test "the locksmiths can account for every key that was cut" {
   })
 }
 
+// ## Registered keys
+
+test "another customer's unused permission waits, and counts, while its key is registered" {
+  with_shop(1, () => {
+    id = request("front")
+    expect send("lou", "ALLOW bo 9") == "OK"
+    expect send("lou", "REGISTER door bo 2") == "OK"
+    expect send("front", "START {id}") == "ERR other_customer"
+    expect balance() == "allowance=1 finished=0 unresolved=0 unused=1 available=0"
+    expect listing("KEY door")
+      == ["OK door bo limit=2 finished=0 unresolved=0 unused=1 available=1 registered=lou"]
+
+    expect send("lou", "UNREGISTER door") == "OK"
+    expect send("front", "START {id}") == "OK"
+  })
+}
+
+test "when two locksmiths register a key to different customers together, one of them owns it" {
+  with_shop(1, () => {
+    log_in("mia")
+    expect send("lou", "ALLOW bo 1") == "OK"
+    replies = simulate(only: [], () => {
+      tasks.all(() => send("lou", "REGISTER door ada 1"), () => send("mia", "REGISTER door bo 1"))
+    })
+
+    expect replies is ("OK", "ERR other_customer") | ("ERR other_customer", "OK")
+    (owner, locksmith) = if replies.0 == "OK" { ("ada", "lou") } else { ("bo", "mia") }
+    figures = "limit=1 finished=0 unresolved=0 unused=0 available=1"
+    expect listing("KEY door") == ["OK door {owner} {figures} registered={locksmith}"]
+  })
+}
+
+test "a registration that's still being saved already keeps the key from other customers" {
+  is_start = each(true, false)
+  with_shop(2, () => {
+    id = request("front")
+    expect send("lou", "ALLOW bo 1") == "OK"
+    abandon("lou", "REGISTER door bo 9")
+    expect send("lou", "KEY door") == "ERR unknown_key"
+
+    line = if is_start { "START {id}" } else { "REQUEST ada door" }
+    expect send("front", line) == "ERR other_customer"
+  })
+}
+
 // ## Listings
 
 // Returns a reply's lines without their times, so that "issued=front@…" is "issued=front".

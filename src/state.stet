@@ -108,6 +108,13 @@ pub State is saved_state.Stored {
     kept_usage = tx.keeps_rule("a customer's usage matches their permissions", usage_adds_up)
     proved require kept_usage
 
+    only_for_owners = after.permissions.all_changes(
+      before.permissions,
+      (_, earlier, later) => after.respects_owner(earlier, later),
+    )
+    kept_for_owners = tx.keeps_rule("a registered key is only cut for its owner", only_for_owners)
+    proved require kept_for_owners
+
     if not tx.skips_proof {
       proved require if before.is_valid() { after.is_valid() }
       proved require if before.is_valid() { all_fit }
@@ -151,6 +158,14 @@ fn keeps_dispute(from: Permission, to: Permission) -> Bool {
   may_dispute = stays_destroyed and from.dispute is none
   may_dismiss = stays_destroyed and from.is_disputed()
   (to.dispute == from.dispute or may_dispute) and (to.dismissal == from.dismissal or may_dismiss)
+}
+
+// A permission for a registered key is issued or started only for that key's owner.
+fn State.respects_owner(self, earlier: Permission?, later: Permission?) -> Bool {
+  to = later else return true
+  registration = @registrations.get(to.key) else return true
+  is_started = earlier?.stage is some(:unused) and to.stage.start() is not none
+  registration.owner == to.customer or not (earlier is none or is_started)
 }
 
 fn copies_counted(permission: Permission) -> Int {
@@ -240,6 +255,10 @@ fn State.check_owner(self, key: Name, customer: Name) {
   }
 }
 
+fn State.owns_a_key(self, customer: Name) -> Bool {
+  @registrations.count_by(it => it.owner, customer) > 0
+}
+
 // ## Permissions
 
 pub fn State.permission(self, id: PermissionId) -> Permission {
@@ -249,6 +268,8 @@ pub fn State.permission(self, id: PermissionId) -> Permission {
 // `id` has to be new.
 pub fn State.issue(edit self, id: PermissionId, name: Name, key: Name, stamp: Stamp) {
   var customer = @customer(name)
+  @check_owner(key, name)
+  if not @registrations.has(key) and @owns_a_key(name) { fail Refusal.unknown_key }
   if customer.usage.total() >= customer.allowance { fail Refusal.allowance_full }
   customer.usage.unused += 1
   @customers.put(name, customer)
@@ -256,14 +277,19 @@ pub fn State.issue(edit self, id: PermissionId, name: Name, key: Name, stamp: St
 }
 
 // Takes a permission through one step, and brings its customer's usage up to date. A step that
-// makes it count again needs a copy left.
+// starts its cut needs a key that's nobody else's, and one that makes it count again needs a copy
+// left.
 pub fn State.advance(edit self, id: PermissionId, step: fn(edit Permission) fails Refusal) {
   var permission = @permission(id)
   var customer = @customers.get(permission.customer) else panic("customers are never removed")
   counted_before = customer.usage.total()
+  was_unused = permission.stage is :unused
   customer.usage.adjust(permission.stage, -1)
   step(edit permission)
   customer.usage.adjust(permission.stage, 1)
+
+  starts_a_cut = was_unused and permission.stage is :started(_, _)
+  if starts_a_cut { @check_owner(permission.key, permission.customer) }
 
   takes_a_copy = customer.usage.total() > counted_before
   if takes_a_copy and counted_before >= customer.allowance { fail Refusal.allowance_full }

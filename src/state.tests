@@ -136,3 +136,18 @@ test "a cut can't be left out of its customer's usage" {
   expect broken_by(state => state.customers.put("ada", customer))
     == "a customer's usage matches their permissions"
 }
+
+test "a registered key can't be issued or started for anyone but its owner" {
+  (owner, rule) = each(("ada", ""), ("bo", "a registered key is only cut for its owner"))
+  registration = Registration { owner: Name(owner), limit: 9, registered: stamp("lou") }
+  expect broken_by(state => {
+    state.issue("next", "ada", "door", stamp("back"))
+    state.registrations.put("door", registration)
+  }) == rule
+
+  var state = State.new()
+  state.registrations.put("door", registration)
+  expect state.respects_owner(after_steps(""), after_steps("start")) == (owner == "ada")
+  expect state.respects_owner(after_steps(""), after_steps("cancel"))
+  expect state.respects_owner(after_steps("start"), after_steps("start confirm"))
+}
