@@ -154,6 +154,7 @@ spec fn is_true_reason(reason: Refusal, state: State, command: Command, context:
       :confirm(id) => stage is some(:destroyed(_, _)) and not has_copy_left(state, id)
       else => false
     }
+    :key_full => command is :request(_, _) | :confirm(_)
     :below_usage => command is :allow(name, allowance) and allowance < state.counted(name)
     :unknown_permission => stage is none and command is not :allow(_, _) | :request(_, _)
     :unknown_key => command is :unregister(key) and state.registrations.row(key) is none

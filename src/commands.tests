@@ -87,6 +87,10 @@ fn Model.used_of_key(self, key: KeyName) -> Int {
   @count_of_key(key, ["finished", "cutting", "interrupted", "unused"])
 }
 
+fn Model.is_key_full(self, key: KeyName) -> Bool {
+  @cards.has(key) and @used_of_key(key) >= @cards[key].limit
+}
+
 fn Model.is_anothers(self, key: KeyName, client: Client) -> Bool {
   @cards.has(key) and @cards[key].owner != client
 }
@@ -124,6 +128,7 @@ fn Model.apply(edit self, step: Step, now: Moment) -> Text {
       }
 
       if @used(client) >= allowance { return "ERR allowance_full" }
+      if @is_key_full(key) { return "ERR key_full" }
       id = id_at(@slips.size)
       @slips.push(Slip { id, client, key, steps: "issued={connection.person.name}@{now}" })
       "OK {id}"
@@ -142,7 +147,8 @@ fn Model.apply(edit self, step: Step, now: Moment) -> Text {
       }
 
       is_full = @used(slip.client) >= @allowances[slip.client]
-      if is_lou and verb == :confirm { return @slips[at].confirm_as_lou(is_full, now) }
+      is_key_full = @is_key_full(slip.key)
+      if is_lou and verb == :confirm { return @slips[at].confirm_as_lou(is_full, is_key_full, now) }
       @slips[at].present(connection, verb, now)
     }
     :reconnect(_) | :restart => {
@@ -190,13 +196,14 @@ fn Slip.present(edit self, connection: Connection, verb: Verb, now: Moment) -> T
   "OK"
 }
 
-fn Slip.confirm_as_lou(edit self, is_full: Bool, now: Moment) -> Text {
+fn Slip.confirm_as_lou(edit self, is_full: Bool, is_key_full: Bool, now: Moment) -> Text {
   match @status {
     "cutting" => "ERR still_cutting"
     "unused" => "ERR not_started"
     "canceled" => "ERR canceled"
     "finished" => "OK"
     "destroyed" | "disputed" if is_full => "ERR allowance_full"
+    "destroyed" | "disputed" if is_key_full => "ERR key_full"
     else => {
       @status = "finished"
       @steps.add(" confirmed=lou@{now}")

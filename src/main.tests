@@ -673,6 +673,42 @@ test "the locksmiths can account for every key that was cut" {
 
 // ## Registered keys
 
+test "when two stations ask for a key's last copy together, one gets it" {
+  with_shop(9, () => {
+    expect send("lou", "REGISTER door ada 1") == "OK"
+    replies = simulate(only: [], () => {
+      tasks.map(["front", "back"], station => send(station, "REQUEST ada door"))
+    })
+
+    expect replies.count(reply => reply.starts_with("OK ")) == 1
+    expect replies.has("ERR key_full")
+  })
+}
+
+test "a key's last copy goes to just one of a destroyed cut, a request and a lower limit" {
+  with_shop(9, () => {
+    log_in("mia")
+    expect send("lou", "REGISTER door ada 1") == "OK"
+    id = destroyed_cut()
+    (confirmed, requested, lowered) = simulate(
+      only: [],
+      () => tasks.all(
+        () => send("lou", "CONFIRM {id}"),
+        () => send("back", "REQUEST ada door"),
+        () => send("mia", "REGISTER door ada 0"),
+      ),
+    )
+
+    expect (confirmed, if requested.starts_with("OK ") { "OK" } else { requested }, lowered) is (
+      "OK",
+      "ERR key_full",
+      "ERR below_usage",
+    )
+      | ("ERR key_full", "OK", "ERR below_usage")
+      | ("ERR key_full", "ERR key_full", "OK")
+  })
+}
+
 test "another customer's unused permission waits, and counts, while its key is registered" {
   with_shop(1, () => {
     id = request("front")

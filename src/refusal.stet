@@ -12,6 +12,7 @@ pub type Refusal =
   | unknown_key  // The key isn't registered.
   | other_customer  // The key is registered to someone else.
   | allowance_full  // Finished keys, unresolved cuts and unused permissions fill the allowance.
+  | key_full  // Those for that key, whichever customer they're for, fill the key's limit.
   | below_usage  // The new allowance or limit is less than what already counts against it.
   | already_used  // The permission has started a cut.
   | canceled  // The permission was canceled.

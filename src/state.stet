@@ -108,6 +108,16 @@ pub State is saved_state.Stored {
     kept_usage = tx.keeps_rule("a customer's usage matches their permissions", usage_adds_up)
     proved require kept_usage
 
+    keys_fit = after.registrations.all_changes(
+      before.registrations,
+      (key, _, _) => after.is_within_limit(key),
+    )
+      and after.permissions.all_changes(
+        before.permissions,
+        (_, _, later) => later is some(permission) and after.is_within_limit(permission.key),
+      )
+    tx.guard_rule("no key is over its limit", keys_fit)
+
     only_for_owners = after.permissions.all_changes(
       before.permissions,
       (_, earlier, later) => after.respects_owner(earlier, later),
@@ -158,6 +168,11 @@ fn keeps_dispute(from: Permission, to: Permission) -> Bool {
   may_dispute = stays_destroyed and from.dispute is none
   may_dismiss = stays_destroyed and from.is_disputed()
   (to.dispute == from.dispute or may_dispute) and (to.dismissal == from.dismissal or may_dismiss)
+}
+
+fn State.is_within_limit(self, key: Name) -> Bool {
+  registration = @registrations.get(key) else return true
+  @key_usage(key).total() <= registration.limit
 }
 
 // A permission for a registered key is issued or started only for that key's owner.
@@ -255,6 +270,14 @@ fn State.check_owner(self, key: Name, customer: Name) {
   }
 }
 
+// Fails if the key is registered, and has no room for another copy.
+fn State.check_limit(self, key: Name) {
+  if @registrations.get(key) is some(registration)
+      and @key_usage(key).total() >= registration.limit {
+    fail Refusal.key_full
+  }
+}
+
 fn State.owns_a_key(self, customer: Name) -> Bool {
   @registrations.count_by(it => it.owner, customer) > 0
 }
@@ -271,6 +294,7 @@ pub fn State.issue(edit self, id: PermissionId, name: Name, key: Name, stamp: St
   @check_owner(key, name)
   if not @registrations.has(key) and @owns_a_key(name) { fail Refusal.unknown_key }
   if customer.usage.total() >= customer.allowance { fail Refusal.allowance_full }
+  @check_limit(key)
   customer.usage.unused += 1
   @customers.put(name, customer)
   @permissions.insert(id, Permission(name, key, stamp))
@@ -278,7 +302,7 @@ pub fn State.issue(edit self, id: PermissionId, name: Name, key: Name, stamp: St
 
 // Takes a permission through one step, and brings its customer's usage up to date. A step that
 // starts its cut needs a key that's nobody else's, and one that makes it count again needs a copy
-// left.
+// left, both of the allowance and of the key's limit.
 pub fn State.advance(edit self, id: PermissionId, step: fn(edit Permission) fails Refusal) {
   var permission = @permission(id)
   var customer = @customers.get(permission.customer) else panic("customers are never removed")
@@ -292,7 +316,11 @@ pub fn State.advance(edit self, id: PermissionId, step: fn(edit Permission) fail
   if starts_a_cut { @check_owner(permission.key, permission.customer) }
 
   takes_a_copy = customer.usage.total() > counted_before
-  if takes_a_copy and counted_before >= customer.allowance { fail Refusal.allowance_full }
+  if takes_a_copy {
+    if counted_before >= customer.allowance { fail Refusal.allowance_full }
+    @check_limit(permission.key)
+  }
+
   @customers.put(permission.customer, customer)
   @permissions.put(id, permission)
 }

@@ -15,7 +15,10 @@ fn broken_by(make_edit: fn(edit State) fails Refusal) -> Text {
   before.set_allowance("ada", 2)
   before.issue("cut", "ada", "door", stamp("front"))
   before.advance("cut", permission => { permission = started_by("front") })
+  broken_from(before, make_edit)
+}
 
+fn broken_from(before: State, make_edit: fn(edit State) fails Refusal) -> Text {
   var after = copy before, tx = saved_state.fake_tx("", Moment.epoch())
   make_edit(edit after)
   saved_state.run_rules(before, after, edit tx)
@@ -135,6 +138,20 @@ test "a cut can't be left out of its customer's usage" {
   customer = Customer { allowance: 2, usage: Usage {} }
   expect broken_by(state => state.customers.put("ada", customer))
     == "a customer's usage matches their permissions"
+}
+
+test "a key's limit can't drop below what's in use, or be passed by a new permission" {
+  rule = "no key is over its limit"
+  registration = Registration { owner: "ada", limit: 0, registered: stamp("lou") }
+  expect broken_by(state => state.registrations.put("door", registration)) == rule
+
+  var before = State.new()
+  before.set_allowance("ada", 2)
+  before.register("door", "ada", 0, stamp("lou"))
+  expect broken_from(before, state => {
+    state.permissions.put("cut", after_steps(""))
+    state.customers.put("ada", Customer { allowance: 2, usage: Usage { unused: 1 } })
+  }) == rule
 }
 
 test "a registered key can't be issued or started for anyone but its owner" {
