@@ -50,8 +50,10 @@ fn with_shop(allowance: Int, scenario: fn()) {
 }
 
 // Gets a permission to copy Ada's key, and returns its id.
-fn request(station: Str) -> Text {
-  reply = send(station, "REQUEST ada door")
+fn request(station: Str) -> Text { request_key(station, "ada", "door") }
+
+fn request_key(station: Str, customer: Str, key: Str) -> Text {
+  reply = send(station, "REQUEST {customer} {key}")
   reply.strip_prefix("OK ") else panic("the request was refused")
 }
 
@@ -749,6 +751,125 @@ test "a registration that's still being saved already keeps the key from other c
 
     line = if is_start { "START {id}" } else { "REQUEST ada door" }
     expect send("front", line) == "ERR other_customer"
+  })
+}
+
+// ## A shop that registers its keys
+// These cases run in order on one server.
+
+fn key_line(key: Str) -> Text { listing("KEY {key}").join("\n").trim_prefix("OK ") }
+
+// Returns the id of the master key's permission.
+fn each_key_has_its_own_limit() -> Text {
+  for line in ["ALLOW acme 5", "REGISTER shed acme 9", "REGISTER master acme 1"] {
+    expect send("lou", line) == "OK"
+  }
+
+  a = request_key("front", "acme", "master")
+  expect send("front", "REQUEST acme master") == "ERR key_full"
+  expect send("front", "REQUEST acme mastr") == "ERR unknown_key"
+  _ = request_key("front", "acme", "shed")
+
+  master = "master acme limit=1 finished=0 unresolved=0 unused=1 available=0 registered=lou"
+  shed = "shed acme limit=9 finished=0 unresolved=0 unused=1 available=3 registered=lou"
+  expect listing("KEYS acme") == ["OK 2 end", master, shed]
+  expect listing("KEYS acme n") == ["OK 1 end", shed]
+  a
+}
+
+// Returns the id of Eve's permission for the gate key.
+fn eve_gets_only_an_unregistered_key() -> Text {
+  expect send("lou", "ALLOW eve 5") == "OK"
+  expect send("front", "REQUEST eve master") == "ERR other_customer"
+  c = request_key("front", "eve", "gate")
+
+  expect send("lou", "REGISTER master eve 9") == "ERR other_customer"
+  expect send("lou", "REGISTER master acme 0") == "ERR below_usage"
+  expect send("lou", "REGISTER till nobody 1") == "ERR unknown_customer"
+  expect send("front", "REGISTER master acme 9") == "ERR forbidden"
+  expect send("front", "UNREGISTER master") == "ERR forbidden"
+  expect send("lou", "KEY gate") == "ERR unknown_key"
+  for query in ["KEYS eve", "COPIES till"] { expect send("lou", query) == "OK 0 end" }
+  c
+}
+
+fn mia_raises_a_limit_to_settle_a_dispute(a: Str) {
+  expect send("front", "START {a}") == "OK"
+  close("front")
+  wait(1s)
+  expect send("back", "REQUEST acme master") == "ERR key_full"
+  expect send("lou", "DESTROY {a}") == "OK"
+  d = request_key("back", "acme", "master")
+  for verb in ["START", "CONFIRM"] { expect send("back", "{verb} {d}") == "OK" }
+
+  log_in("front")
+  log_in("mia")
+  expect send("front", "CONFIRM {a}") == "ERR destroyed"
+  expect send("mia", "CONFIRM {a}") == "ERR key_full"
+  expect status(a) == "disputed"
+
+  expect send("mia", "REGISTER master acme 2") == "OK"
+  expect send("mia", "CONFIRM {a}") == "OK"
+  expect send("lou", "REGISTER master acme 2") == "OK"
+  expect key_line("master")
+    == "master acme limit=2 finished=2 unresolved=0 unused=0 available=0 registered=mia"
+}
+
+// Returns the id of Eve's permission that can't start.
+fn a_registration_counts_earlier_permissions(c: Str) -> Text {
+  expect send("front", "START {c}") == "OK"
+  e = request_key("front", "eve", "gate")
+  expect send("lou", "REGISTER gate acme 1") == "ERR below_usage"
+  expect send("lou", "REGISTER gate acme 3") == "OK"
+  expect send("front", "CONFIRM {c}") == "OK"
+  expect send("front", "START {e}") == "ERR other_customer"
+
+  expect key_line("gate")
+    == "gate acme limit=3 finished=1 unresolved=0 unused=1 available=1 registered=lou"
+  expect listing("COPIES gate") == [
+    "OK 2 end",
+    "{c} finished eve gate issued=front started=front confirmed=front",
+    "{e} unused eve gate issued=front",
+  ]
+  expect send("lou", "BALANCE acme")
+    == "OK allowance=5 finished=2 unresolved=0 unused=1 available=2"
+  e
+}
+
+fn the_registration_outlives_a_crash(e: Str) {
+  gate = send("lou", "KEY gate")
+  restart(kill)
+  expect send("lou", "KEY gate") == gate
+
+  for line in ["CANCEL {e}", "ALLOW acme 3"] { expect send("lou", line) == "OK" }
+  expect key_line("gate")
+    == "gate acme limit=3 finished=1 unresolved=0 unused=0 available=0 registered=lou"
+  for key in ["gate", "master"] {
+    expect send("front", "REQUEST acme {key}") == "ERR allowance_full"
+  }
+}
+
+fn a_key_changes_its_owner() {
+  expect send("lou", "UNREGISTER gate") == "OK"
+  expect send("lou", "UNREGISTER gate") == "ERR unknown_key"
+  expect send("lou", "REGISTER gate eve 1") == "OK"
+  expect send("front", "REQUEST eve gate") == "ERR key_full"
+  expect send("front", "REQUEST eve till") == "ERR unknown_key"
+
+  expect send("lou", "UNREGISTER gate") == "OK"
+  _ = request_key("front", "eve", "till")
+}
+
+test "each registered key is kept to its owner and its limit" {
+  with_server(() => {
+    log_in("front")
+    log_in("back")
+    master = each_key_has_its_own_limit()
+    gate = eve_gets_only_an_unregistered_key()
+    mia_raises_a_limit_to_settle_a_dispute(master)
+    blocked = a_registration_counts_earlier_permissions(gate)
+    the_registration_outlives_a_crash(blocked)
+    a_key_changes_its_owner()
   })
 }
 
