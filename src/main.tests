@@ -961,6 +961,23 @@ test "each step has the time that it was taken, which a repeat or a restart does
   })
 }
 
+test "a key has the time of the latest registration that changed something" {
+  with_shop(1, () => {
+    for limit in [1, 2] {
+      wait(10s)
+      earliest = Clock.now()
+      expect send("lou", "REGISTER door ada {limit}") == "OK"
+      latest = Clock.now()
+
+      wait(10s)
+      expect send("lou", "REGISTER door ada {limit}") == "OK"
+      registered =
+        time.parse(send("lou", "KEY door").cut('@').1 else "") else panic("it has no time")
+      expect earliest <= registered <= latest
+    }
+  })
+}
+
 test "a permission doesn't expire, and an interrupted cut counts, however much time passes" {
   with_shop(2, () => {
     cut = start_cut("front")
@@ -1166,6 +1183,39 @@ test "whatever fails, a dispute stays until a locksmith's answer is saved, and t
     restart(power_loss)
     expect status(id) == ending
     expect listing("REVIEW") == ["OK 0 end"]
+  })
+}
+
+test "whatever fails, an acknowledged registration, new limit or removal is kept" {
+  figures = "finished=0 unresolved=0 unused=0 available=1 registered=lou"
+  changes: List<(Text, Text, Text)> = [
+    ("REGISTER shed ada 2", "shed", "shed ada limit=2 {figures}"),
+    ("REGISTER door ada 2", "door", "door ada limit=2 {figures}"),
+    ("UNREGISTER door", "door", "ERR unknown_key"),
+  ]
+  (line, key, after) = changes[each(0..changes.size)]
+  with_shop(1, () => {
+    expect send("lou", "REGISTER door ada 3") == "OK"
+    before = key_line(key)
+    reply = simulate(() => send("lou", line))
+
+    restart(power_loss)
+    expect_promise_kept(reply, key_line(key), before, after)
+  })
+}
+
+test "whatever fails, a key's last copy isn't given out twice" {
+  with_shop(9, () => {
+    expect send("lou", "REGISTER door ada 1") == "OK"
+    var replies = simulate(() => {
+      tasks.map(["front", "back"], station => send(station, "REQUEST ada door"))
+    })
+
+    restart(power_loss)
+    replies.push(send("back", "REQUEST ada door"))
+    expect replies.count(reply => reply.starts_with("OK")) <= 1
+    expect key_line("door")
+      == "door ada limit=1 finished=0 unresolved=0 unused=1 available=0 registered=lou"
   })
 }
 
