@@ -1,6 +1,6 @@
 #!/usr/bin/env python3
 """Runs the built server with real sockets and a real disk: races, hang-ups, a kill, long listings,
-disputes, old records and a crowd.
+disputes, registered keys, old records and a crowd.
 
 The test runner sets PROGRAM and PORT. Set CUTS to try a larger shop.
 """
@@ -127,7 +127,7 @@ def start_many_cuts(lou, stations):
 def check_recovery(started):
     lou, station = Client("locksmith", "lou"), Client("station", STATIONS[0])
     assert lou.ask("BALANCE ada") == "OK allowance=3 finished=3 unresolved=0 unused=0 available=0"
-    for query in ["REVIEW", f"HISTORY {CUSTOMER}"]:
+    for query in ["REVIEW", f"HISTORY {CUSTOMER}", f"COPIES {KEY}"]:
         listed = [row[:4] for row in list_all(lou, query)]
         assert listed == [[permission, "interrupted", CUSTOMER, KEY] for permission in started]
 
@@ -136,11 +136,11 @@ def check_recovery(started):
     assert station.ask(f"REQUEST {CUSTOMER} {KEY}").startswith("OK ")
 
 
-def lou_sends(verb, ids):
+def lou_sends(verb, arguments):
     """Sends the requests on a hundred connections at a time, and returns the replies."""
     clients, replies = [Client("locksmith", "lou") for _ in range(100)], []
-    for at in range(0, len(ids), len(clients)):
-        lines = [f"{verb} {permission}" for permission in ids[at : at + len(clients)]]
+    for at in range(0, len(arguments), len(clients)):
+        lines = [f"{verb} {words}" for words in arguments[at : at + len(clients)]]
         replies += together(clients[: len(lines)], lines)
     return replies
 
@@ -173,18 +173,46 @@ def settle_all(started):
     assert steps == ["issued", "started", "destroyed", "disputed", "dismissed", "confirmed"], steps
 
 
-def check_old_records():
-    """Opens what the server saved before there were disputes, with a permission at each stage.
+def register_many_keys():
+    """Registers the key that has a long history, and as many other keys as it has copies."""
+    lou, stations = Client("locksmith", "lou"), [Client("station", name) for name in STATIONS]
+    assert lou.ask(f"ALLOW {CUSTOMER} 1000000000") == "OK"
+    assert lou.ask(f"REGISTER {KEY} {CUSTOMER} {CUTS - 1}") == "ERR below_usage"
+    assert lou.ask(f"REGISTER {KEY} {CUSTOMER} {CUTS + 3}") == "OK"
 
-    The archive has that build's data folder, and Ada's history as it showed it.
-    """
-    archive = os.path.join(os.path.dirname(__file__), "before-disputes.zip")
-    zipfile.ZipFile(archive).extractall("old")
-    with open("old/history.txt") as file:
-        history = [line.split() for line in file]
+    replies = together(stations, [f"REQUEST {CUSTOMER} {KEY}"] * len(stations))
+    assert sum(reply.startswith("OK ") for reply in replies) == 3, replies
+    assert replies.count("ERR key_full") == len(stations) - 3, replies
+
+    keys = [str(number).ljust(64, "-") for number in range(CUTS)]
+    assert set(lou_sends("REGISTER", [f"{key} {CUSTOMER} 1000000000" for key in keys])) == {"OK"}
+    return sorted(keys)
+
+
+def check_keys(keys):
+    lou = Client("locksmith", "lou")
+    listed = list_all(lou, f"KEYS {CUSTOMER}")
+    assert [row[0] for row in listed] == keys + [KEY]
+    figures = f"limit={CUTS + 3} finished={CUTS - 1} unresolved=0 unused=4 available=0"
+    assert " ".join(listed[-1][2:7]) == figures, listed[-1]
+
+    assert set(lou_sends("UNREGISTER", keys + [KEY])) == {"OK"}
+    assert lou.ask(f"KEYS {CUSTOMER}") == "OK 0 end"
+
+
+def unpack_old_records(name):
+    """Unpacks an older build's data folder, and returns the records as that build showed them."""
+    zipfile.ZipFile(os.path.join(os.path.dirname(__file__), f"{name}.zip")).extractall(name)
+    with open(f"{name}/history.txt") as file:
+        return [line.split() for line in file]
+
+
+def check_records_before_disputes():
+    """Opens what the server saved before there were disputes, with a permission at each stage."""
+    history = unpack_old_records("before-disputes")
     _, _, started, aborted, _, destroyed = (row[0] for row in history)
 
-    server = start_server(DATA="old/data", STATION_TOKENS="front:test-token-for-front")
+    server = start_server(DATA="before-disputes/data", STATION_TOKENS="front:test-token-for-front")
     lou, front = Client("locksmith", "lou"), Client("station", "front")
     assert list_all(lou, "HISTORY ada") == history
     assert lou.ask("BALANCE ada") == "OK allowance=5 finished=1 unresolved=2 unused=1 available=1"
@@ -193,6 +221,27 @@ def check_old_records():
     assert [row[0] for row in list_all(lou, "REVIEW")] == [started, aborted, destroyed]
     assert lou_sends("CONFIRM", [started, aborted, destroyed]) == ["OK"] * 3
     assert lou.ask("BALANCE ada") == "OK allowance=5 finished=4 unresolved=0 unused=1 available=0"
+    server.terminate()
+    assert server.wait(timeout=30) == 0
+
+
+def check_records_before_keys():
+    """Opens what the server saved before keys were registered, when Acme and Eve both had master."""
+    history = unpack_old_records("before-keys")
+    eves_unused, *_, disputed = (row[0] for row in history)
+
+    server = start_server(DATA="before-keys/data", STATION_TOKENS="front:test-token-for-front")
+    lou, front = Client("locksmith", "lou"), Client("station", "front")
+    assert list_all(lou, "COPIES master") == history
+    assert lou.ask("KEY master") == "ERR unknown_key" and lou.ask("KEYS acme") == "OK 0 end"
+
+    assert lou.ask("REGISTER master acme 3") == "ERR below_usage"
+    assert lou.ask("REGISTER master acme 4") == "OK"
+    line = "OK master acme limit=4 finished=1 unresolved=2 unused=1 available=0 registered=lou"
+    assert lou.ask("KEY master").split("@")[0] == line
+    assert front.ask(f"START {eves_unused}") == "ERR other_customer"
+    assert lou.ask(f"CONFIRM {disputed}") == "ERR key_full"
+    assert lou.ask(f"CANCEL {eves_unused}") == "OK" and lou.ask(f"CONFIRM {disputed}") == "OK"
     server.terminate()
     assert server.wait(timeout=30) == 0
 
@@ -253,10 +302,17 @@ def main():
     server.wait()
     server = start_server()
     settle_all(started)
+    keys = register_many_keys()
+
+    server.kill()
+    server.wait()
+    server = start_server()
+    check_keys(keys)
     server.terminate()
     assert server.wait(timeout=30) == 0
 
-    check_old_records()
+    check_records_before_disputes()
+    check_records_before_keys()
     check_crowds()
 
 
