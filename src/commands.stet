@@ -41,6 +41,27 @@ spec fn is_anothers(state: State, key: Name, customer: Name) -> Bool {
   state.registrations.row(key) is some(registration) and registration.owner != customer
 }
 
+// Whether this key isn't registered, though this customer owns one that is.
+spec fn may_be_misspelled(state: State, key: Name, customer: Name) -> Bool {
+  state.registrations.row(key) is none
+    and any owned: Name { state.registrations.row(owned)?.owner == customer }
+}
+
+spec fn is_key_full(state: State, key: Name) -> Bool {
+  state.registrations.row(key) is some(registration)
+    and state.counted_for_key(key) >= registration.limit
+}
+
+// Whether this permission's key is registered to anyone but its customer.
+spec fn is_for_anothers_key(state: State, id: PermissionId) -> Bool {
+  state.permissions.row(id) is some(permission)
+    and is_anothers(state, permission.key, permission.customer)
+}
+
+spec fn is_for_full_key(state: State, id: PermissionId) -> Bool {
+  state.permissions.row(id) is some(permission) and is_key_full(state, permission.key)
+}
+
 spec fn allowance_of(state: State, name: Name) -> Int {
   state.customers.row(name)?.allowance else 0
 }
@@ -145,20 +166,39 @@ spec fn is_true_reason(reason: Refusal, state: State, command: Command, context:
   stage = if subject_of(command, context) is some(id) { stage_of(state, id) } else { none }
   match reason {
     :forbidden => match context.caller.role {
-      :station => command is :allow(_, _) | :destroy(_) | :dismiss(_)
+      :station =>
+        command is :allow(_, _) | :register(_, _, _) | :unregister(_) | :destroy(_) | :dismiss(_)
       :locksmith => command is :request(_, _) | :start(_) | :abort(_)
     }
-    :unknown_customer => command is :request(name, _) and state.customers.row(name) is none
+    :unknown_customer =>
+      command is :request(name, _) | :register(_, name, _) and state.customers.row(name) is none
     :allowance_full => match command {
       :request(name, _) => state.counted(name) >= allowance_of(state, name)
       :confirm(id) => stage is some(:destroyed(_, _)) and not has_copy_left(state, id)
       else => false
     }
-    :key_full => command is :request(_, _) | :confirm(_)
-    :below_usage => command is :allow(name, allowance) and allowance < state.counted(name)
-    :unknown_permission => stage is none and command is not :allow(_, _) | :request(_, _)
-    :unknown_key => command is :unregister(key) and state.registrations.row(key) is none
-    :other_customer => command is :register(key, name, _) and is_anothers(state, key, name)
+    :key_full => match command {
+      :request(_, key) => is_key_full(state, key)
+      :confirm(id) => stage is some(:destroyed(_, _)) and is_for_full_key(state, id)
+      else => false
+    }
+    :below_usage => match command {
+      :allow(name, allowance) => allowance < state.counted(name)
+      :register(key, _, limit) => limit < state.counted_for_key(key)
+      else => false
+    }
+    :unknown_permission => stage is none
+      and command is not :allow(_, _) | :register(_, _, _) | :unregister(_) | :request(_, _)
+    :unknown_key => match command {
+      :request(name, key) => may_be_misspelled(state, key, name)
+      :unregister(key) => state.registrations.row(key) is none
+      else => false
+    }
+    :other_customer => match command {
+      :request(name, key) | :register(key, name, _) => is_anothers(state, key, name)
+      :start(id) => stage is some(:unused) and is_for_anothers_key(state, id)
+      else => false
+    }
     :already_used => may_have_made_a_key(stage) or stage is some(:destroyed(_, _))
     :canceled => stage is some(:canceled(_))
     :not_started => stage is some(:unused)
@@ -178,9 +218,15 @@ pub fn run(edit state: State, command: Command, context: Context) -> Text {
   spec is_too_late =
     is_station and command is :confirm(cut) and stage_of(old state, cut) is some(:destroyed(_, _))
 
-  // A station gets a permission exactly when the customer has a copy left.
-  claim if command is :request(name, _) and (old state).is_valid() {
-    succeeds == (is_station and (old state).counted(name) < allowance_of(old state, name))
+  // A station gets a permission exactly when the customer has a copy left, and the key is either
+  // theirs with room in its limit, or unregistered while they own no registered key.
+  claim if command is :request(name, key) and (old state).is_valid() {
+    succeeds
+      == (is_station
+        and (old state).counted(name) < allowance_of(old state, name)
+        and not is_anothers(old state, key, name)
+        and not may_be_misspelled(old state, key, name)
+        and not is_key_full(old state, key))
   }
 
   // That permission is new, and is recorded against the customer and the key that were named.
@@ -191,9 +237,13 @@ pub fn run(edit state: State, command: Command, context: Context) -> Text {
       and stage_of(state, context.new_id) is some(:unused)
   }
 
-  // A station may start a cut exactly when the permission is unused, and that uses it up.
+  // A station may start a cut exactly when the permission is unused and its key is nobody else's,
+  // and that uses it up.
   claim if command is :start(id) {
-    succeeds == (is_station and stage_of(old state, id) is some(:unused))
+    succeeds
+        == (is_station
+          and stage_of(old state, id) is some(:unused)
+          and not is_for_anothers_key(old state, id))
       and (fails or stage_of(state, id) is some(:started(_, _)))
   }
 
@@ -229,6 +279,48 @@ pub fn run(edit state: State, command: Command, context: Context) -> Text {
   claim every name: Name {
     allowance_of(state, name) == allowance_of(old state, name)
       or (command is :allow(named, _) and named == name)
+  }
+
+  // A locksmith can register a key that's nobody else's, with any limit that covers what counts.
+  claim if command is :register(key, name, limit) {
+    succeeds
+      == (is_locksmith
+        and (old state).customers.row(name) is not none
+        and not is_anothers(old state, key, name)
+        and (old state).counted_for_key(key) <= limit)
+  }
+
+  // The key then has that owner and limit, and is signed anew only if one of those has changed.
+  claim if command is :register(key, name, limit) and succeeds {
+    state.registrations.row(key) is some(later)
+      and later.owner == name
+      and later.limit == limit
+      and if (old state).registrations.row(key) is some(earlier) and earlier.limit == limit {
+        later == earlier
+      } else {
+        is_signed(later.registered, context)
+      }
+  }
+
+  // A locksmith can unregister any key that's registered.
+  claim if command is :unregister(key) {
+    succeeds == (is_locksmith and (old state).registrations.row(key) is not none)
+      and (fails or state.registrations.row(key) is none)
+  }
+
+  // Nothing but a locksmith's command for that very key changes its owner or its limit.
+  claim every key: Name {
+    state.registrations.row(key) == (old state).registrations.row(key)
+      or (is_locksmith and command is :register(named, _, _) | :unregister(named) and named == key)
+  }
+
+  // Nobody gets to cut a key that's registered to someone else: no command adds a permission for
+  // one, or takes such a permission from unused to anything but canceled.
+  claim every id: PermissionId {
+    if is_for_anothers_key(state, id) and stage_of(old state, id) is none | some(:unused) {
+      stage_of(old state, id) is some(:unused)
+        and stage_of(state, id) is some(:unused | :canceled(_))
+    }
   }
 
   // Either role can cancel a permission, unless it has started a cut.
@@ -286,12 +378,14 @@ pub fn run(edit state: State, command: Command, context: Context) -> Text {
   }
 
   // A locksmith can confirm a cut exactly when it's interrupted, is already finished, or was
-  // destroyed and its customer has a copy left.
+  // destroyed and there's a copy left, both for its customer and of its key.
   claim if command is :confirm(id) and is_locksmith and (old state).is_valid() {
     succeeds
       == (is_interrupted(stage_of(old state, id), context.sessions)
         or stage_of(old state, id) is some(:finished(_, _))
-        or (stage_of(old state, id) is some(:destroyed(_, _)) and has_copy_left(old state, id)))
+        or (stage_of(old state, id) is some(:destroyed(_, _))
+          and has_copy_left(old state, id)
+          and not is_for_full_key(old state, id)))
   }
 
   // Only its own station gives up on a cut, and always can while it's unresolved.

@@ -32,9 +32,9 @@ pub fn run(state: State, sessions: Sessions, query: Query) -> Text {
   }
 }
 
-// Whether an id is in the stretch that a page's rows cover, which begins after `after`. It runs to
-// the end of the records, unless there are enough rows to show that there are more.
-spec fn is_covered(id: PermissionId, after: PermissionId?, rows: [Row]) -> Bool {
+// Whether an id or a name is in the stretch that a page's rows cover, which begins after `after`.
+// It runs to the end of the records, unless there are enough rows to show that there are more.
+spec fn is_covered<V: Exact>(id: Text, after: Text?, rows: [(Text, V)]) -> Bool {
   (after is none or (after is some(cursor) and id > cursor))
     and (rows.size <= page_size or id <= rows[rows.size - 1].0)
 }
@@ -80,10 +80,30 @@ fn history_rows(state: State, customer: Name, after: PermissionId?) -> List<Row>
 }
 
 fn copies_rows(state: State, key: Name, after: PermissionId?) -> List<Row> {
+  // This has only that key's permissions, and leaves none out, whichever customer they're for.
+  claim every row in result { state.permissions.row(row.0) == row.1 and row.1.key == key }
+
+  claim every id: PermissionId {
+    if state.permissions.row(id)?.key == key and is_covered(id, after, result) {
+      any row in result { row.0 == id }
+    }
+  }
+
   state.permissions.all_with_key(it => it.key, key).after(after).limit(page_size + 1).to_list()
 }
 
 fn key_rows(state: State, customer: Name, after: Name?) -> List<KeyRow> {
+  // This has only that customer's keys, and leaves none out.
+  claim every row in result {
+    state.registrations.row(row.0) == row.1 and row.1.owner == customer
+  }
+
+  claim every key: Name {
+    if state.registrations.row(key)?.owner == customer and is_covered(key, after, result) {
+      any row in result { row.0 == key }
+    }
+  }
+
   rows = state.registrations.all_with_key(it => it.owner, customer).after(after)
   rows.limit(page_size + 1).to_list()
 }

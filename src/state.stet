@@ -108,14 +108,15 @@ pub State is saved_state.Stored {
     kept_usage = tx.keeps_rule("a customer's usage matches their permissions", usage_adds_up)
     proved require kept_usage
 
-    keys_fit = after.registrations.all_changes(
+    limits_fit = after.registrations.all_changes(
       before.registrations,
       (key, _, _) => after.is_within_limit(key),
     )
-      and after.permissions.all_changes(
-        before.permissions,
-        (_, _, later) => later is some(permission) and after.is_within_limit(permission.key),
-      )
+    copies_fit = after.permissions.all_changes(
+      before.permissions,
+      (_, _, later) => later is some(permission) and after.is_within_limit(permission.key),
+    )
+    keys_fit = limits_fit and copies_fit
     tx.guard_rule("no key is over its limit", keys_fit)
 
     only_for_owners = after.permissions.all_changes(
@@ -126,8 +127,10 @@ pub State is saved_state.Stored {
     proved require kept_for_owners
 
     if not tx.skips_proof {
-      proved require if before.is_valid() { after.is_valid() }
+      proved require if before.are_customers_valid() { after.are_customers_valid() }
+      proved require if before.are_keys_valid() { after.are_keys_valid() }
       proved require if before.is_valid() { all_fit }
+      proved require if before.is_valid() { keys_fit }
     }
   }
 }
@@ -204,9 +207,74 @@ spec fn State.unused_permissions(self, name: Name) -> Int {
   @permissions.sum(it => if it.customer == name and it.stage is :unused { 1 } else { 0 })
 }
 
+// The three figures in a key's usage.
+spec type Figure = finished | unresolved | unused
+
+spec fn counts_toward(permission: Permission?, key: Name, figure: Figure) -> Bool {
+  permission is some(it) and it.key == key and match figure {
+    :finished => it.stage is :finished(_, _)
+    :unresolved => it.stage is :started(_, _) | :aborted(_)
+    :unused => it.stage is :unused
+  }
+}
+
+// The permissions in one of a key's figures, whichever customer they're for.
+spec fn rows_in(
+  permissions: Permissions,
+  key: Name,
+  figure: Figure,
+) -> SpecMap<PermissionId, Permission> {
+  permissions.contents().filter((_, permission) => counts_toward(permission, key, figure))
+}
+
+pub spec fn State.counted_for_key(self, key: Name) -> Int {
+  rows_in(@permissions, key, :finished).size()
+    + rows_in(@permissions, key, :unresolved).size()
+    + rows_in(@permissions, key, :unused).size()
+}
+
+// One of a key's figures, leaving out this permission.
+spec fn figure_without(
+  permissions: Permissions,
+  id: PermissionId,
+  key: Name,
+  figure: Figure,
+) -> Int {
+  rows_in(permissions, key, figure).size() - Int(counts_toward(permissions.row(id), key, figure))
+}
+
+// Whether every key's figures have moved by just what happened to this permission.
+spec fn figures_differ_only_at(was: Permissions, now: Permissions, id: PermissionId) -> Bool {
+  every key: Name, figure: Figure {
+    figure_without(now, id, key, figure) == figure_without(was, id, key, figure)
+  }
+}
+
+proof fn figures_follow(was: Permissions, now: Permissions, id: PermissionId) {
+  require now.differs_only_at(was, id)
+  claim figures_differ_only_at(was, now, id)
+
+  prove every key: Name, figure: Figure {
+    figure_without(now, id, key, figure) == figure_without(was, id, key, figure)
+  } by {
+    prove rows_in(now, key, figure).without(id) == rows_in(was, key, figure).without(id)
+    prove rows_in(now, key, figure).without(id).size()
+      == rows_in(was, key, figure).without(id).size()
+  }
+}
+
+pub spec fn State.is_valid(self) -> Bool { @are_customers_valid() and @are_keys_valid() }
+
+// No registered key is over its limit.
+spec fn State.are_keys_valid(self) -> Bool {
+  every key: Name {
+    if @registrations.row(key) is some(registration) { @counted_for_key(key) <= registration.limit }
+  }
+}
+
 // Nobody is over their allowance, and each figure in the saved usage is right. The unresolved cuts
 // are what's left of the total.
-pub spec fn State.is_valid(self) -> Bool {
+spec fn State.are_customers_valid(self) -> Bool {
   every name: Name {
     match @customers.row(name) {
       some(customer) => @counted(name) <= customer.allowance
@@ -242,6 +310,11 @@ pub fn State.registration(self, key: Name) -> Registration {
 
 // Counts every customer's permissions for this key, without visiting them.
 pub fn State.key_usage(self, key: Name) -> Usage {
+  // The store stops counting at 2^50, which is far above any limit.
+  claim result.finished == min(rows_in(@permissions, key, :finished).size(), 1 << 50)
+  claim result.unresolved == min(rows_in(@permissions, key, :unresolved).size(), 1 << 50)
+  claim result.unused == min(rows_in(@permissions, key, :unused).size(), 1 << 50)
+
   Usage {
     finished: @permissions.count_by(it => it.finished_by_key, key),
     unresolved: @permissions.count_by(it => it.unresolved_by_key, key),
@@ -279,6 +352,8 @@ fn State.check_limit(self, key: Name) {
 }
 
 fn State.owns_a_key(self, customer: Name) -> Bool {
+  claim result == any key: Name { @registrations.row(key)?.owner == customer }
+
   @registrations.count_by(it => it.owner, customer) > 0
 }
 
@@ -290,6 +365,8 @@ pub fn State.permission(self, id: PermissionId) -> Permission {
 
 // `id` has to be new.
 pub fn State.issue(edit self, id: PermissionId, name: Name, key: Name, stamp: Stamp) {
+  claim figures_differ_only_at(old @permissions, @permissions, id)
+
   var customer = @customer(name)
   @check_owner(key, name)
   if not @registrations.has(key) and @owns_a_key(name) { fail Refusal.unknown_key }
@@ -298,12 +375,15 @@ pub fn State.issue(edit self, id: PermissionId, name: Name, key: Name, stamp: St
   customer.usage.unused += 1
   @customers.put(name, customer)
   @permissions.insert(id, Permission(name, key, stamp))
+  proof figures_follow(old @permissions, @permissions, id)
 }
 
 // Takes a permission through one step, and brings its customer's usage up to date. A step that
 // starts its cut needs a key that's nobody else's, and one that makes it count again needs a copy
 // left, both of the allowance and of the key's limit.
 pub fn State.advance(edit self, id: PermissionId, step: fn(edit Permission) fails Refusal) {
+  claim figures_differ_only_at(old @permissions, @permissions, id)
+
   var permission = @permission(id)
   var customer = @customers.get(permission.customer) else panic("customers are never removed")
   counted_before = customer.usage.total()
@@ -323,4 +403,5 @@ pub fn State.advance(edit self, id: PermissionId, step: fn(edit Permission) fail
 
   @customers.put(permission.customer, customer)
   @permissions.put(id, permission)
+  proof figures_follow(old @permissions, @permissions, id)
 }
