@@ -114,7 +114,7 @@ pub State is saved_state.Stored {
     )
     copies_fit = after.permissions.all_changes(
       before.permissions,
-      (_, _, later) => later is some(permission) and after.is_within_limit(permission.key),
+      (_, earlier, later) => after.respects_limit(earlier, later),
     )
     keys_fit = limits_fit and copies_fit
     tx.guard_rule("no key is over its limit", keys_fit)
@@ -178,12 +178,21 @@ fn State.is_within_limit(self, key: Name) -> Bool {
   @key_usage(key).total() <= registration.limit
 }
 
+// A permission only begins to count against a key that has room for it. Other steps can't raise the
+// key's total, so they're spared the count.
+fn State.respects_limit(self, earlier: Permission?, later: Permission?) -> Bool {
+  to = later else return true
+  counted_already = earlier is some(from) and copies_counted(from) > 0
+  counted_already or @is_within_limit(to.key)
+}
+
 // A permission for a registered key is issued or started only for that key's owner.
 fn State.respects_owner(self, earlier: Permission?, later: Permission?) -> Bool {
   to = later else return true
+  is_started = earlier is some(from) and from.stage is :unused and to.stage.start() is not none
+  if earlier is not none and not is_started { return true }
   registration = @registrations.get(to.key) else return true
-  is_started = earlier?.stage is some(:unused) and to.stage.start() is not none
-  registration.owner == to.customer or not (earlier is none or is_started)
+  registration.owner == to.customer
 }
 
 fn copies_counted(permission: Permission) -> Int {

@@ -154,6 +154,17 @@ test "a key's limit can't drop below what's in use, or be passed by a new permis
   }) == rule
 }
 
+test "a key's limit can't be passed by a destroyed cut that counts again" {
+  var before = State.new()
+  before.set_allowance("ada", 2)
+  before.permissions.put("cut", after_steps("start destroy"))
+  before.register("door", "ada", 0, stamp("lou"))
+  expect broken_from(before, state => {
+    state.permissions.put("cut", after_steps("start destroy overrule"))
+    state.customers.put("ada", Customer { allowance: 2, usage: Usage { finished: 1 } })
+  }) == "no key is over its limit"
+}
+
 test "a registered key can't be issued or started for anyone but its owner" {
   (owner, rule) = each(("ada", ""), ("bo", "a registered key is only cut for its owner"))
   registration = Registration { owner: Name(owner), limit: 9, registered: stamp("lou") }
