@@ -1,27 +1,32 @@
 # Notes
 
 ## Open questions
-None.
+- Should `CORRECT` be able to put a key over its limit? Its ticket lists no refusal for a full key, but doesn't lift rule 10 either, so rule 10 stands. Moving a finished key, an interrupted cut or an unused permission to a full key gets `ERR key_full`, after all of the ticket's checks. The locksmith can raise the limit or free a copy, and send it again. A canceled, destroyed or disputed permission doesn't count, so it needs no room.
 
 ## Rules that must always hold
 1. A customer's finished keys, unresolved cuts and unused permissions never add up to more than their allowance, and nobody is refused a copy that they have left, unless rule 10, 11 or 12 calls for it. A disputed cut is none of those, and doesn't count.
 2. A permission starts one cut at most, even if two stations present it together.
-3. A cut that has started keeps counting until a locksmith records its blank as destroyed. A finished key counts for good.
+3. A cut that has started keeps counting until a locksmith records its blank as destroyed. A finished key counts for good. A correction changes only which key it counts against.
 4. Only a locksmith can record a blank as destroyed or change an allowance, and a stranger can do nothing.
 5. A blank can't be written off while the station that's cutting it is still connected and hasn't given up.
 6. Whatever the server has answered with OK survives a disconnect, a restart or a power failure.
 7. Once a station has been told `ERR destroyed` for confirming its own cut, that cut stays in `REVIEW`, through restarts, until a locksmith has dismissed or confirmed it.
 8. No confirmation, by anyone, puts a customer over their allowance.
 9. A locksmith can't confirm a cut that's still `cutting`.
-10. A registered key's finished copies, unresolved cuts and unused permissions never add up to more than its limit, even when stations ask together. They count whichever customer they're for, and even if they're from before the registration.
+10. A registered key's finished copies, unresolved cuts and unused permissions never add up to more than its limit, even when stations ask together. They count whichever customer they're for, and even if they're from before the registration or were corrected to that key.
 11. While a key is registered, no permission for it is issued or started for anyone but its owner.
 12. A customer who owns a registered key gets no new permission for a key that isn't registered.
 13. Only a locksmith changes a key's owner or limit.
+14. Only a locksmith changes a permission's key, and the name that the station asked for is never lost.
+15. A correction never changes a customer's balance or a permission's status.
 
 ## Other rules
 - The allowance is for each customer, across all their keys. A key that isn't registered has no limit of its own, and nothing checks that it's that customer's.
 - Keys and customers have separate names, so a key may have the same name as a customer.
 - `UNREGISTER` keeps no record of the registration, or of who removed it. The next `REGISTER` has its own name and time, even with the same owner and limit.
+- `CORRECT` checks only the new name. So a permission can be moved off any key, even another customer's, and that frees its copy of that key. It can be moved back only if the old name is registered to its customer.
+- A record keeps only the first name of its key and the latest correction, and nothing of the corrections in between.
+- A station isn't told that its unused permission was corrected. `START` goes by the new name.
 - "Still connected" means the connection that sent `START`, so a station has to keep that very connection open until it confirms.
 - Machines that share a name are one station, so one can abort or confirm the other's cut.
 - Unused permissions outlive a restart, and a restored backup needs the steps in README.md.
