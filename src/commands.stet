@@ -26,6 +26,7 @@ table may_run(command: Command, role: Role) -> Bool {
   :unregister(_)     | :locksmith => true
   :destroy(_)        | :locksmith => true
   :dismiss(_)        | :locksmith => true
+  :correct(_, _)     | :locksmith => true
   :request(_, _)     | :station   => true
   :start(_)          | :station   => true
   :abort(_)          | :station   => true
@@ -107,6 +108,7 @@ spec fn subject_of(command: Command, context: Context) -> PermissionId? {
     :allow(_, _) | :register(_, _, _) | :unregister(_) => none
     :request(_, _) => context.new_id
     :cancel(id) | :start(id) | :confirm(id) | :abort(id) | :destroy(id) | :dismiss(id) => id
+    :correct(id, _) => id
   }
 }
 
@@ -136,6 +138,7 @@ spec fn is_carried_out(command: Command, state: State, id: PermissionId) -> Bool
     :abort(_) => stage is some(:aborted(_))
     :destroy(_) => stage is some(:destroyed(_, _))
     :dismiss(_) => was_disputed(state, id) and dismissal_of(state, id) is not none
+    :correct(_, key) => state.permissions.row(id)?.key == key
   }
 }
 
@@ -437,6 +440,7 @@ pub fn run(edit state: State, command: Command, context: Context) -> Text {
     :abort(id) => state.advance(id, permission => permission.abort(stamp.by))
     :destroy(id) => state.advance(id, permission => permission.destroy(stamp, context.sessions))
     :dismiss(id) => state.advance(id, permission => permission.dismiss(stamp))
+    :correct(id, key) => state.correct(id, key, stamp, context.sessions)
   }
 
   "OK"

@@ -21,7 +21,8 @@ type Step =
   | register(Connection, KeyName, Client, Small)
   | unregister(Connection, KeyName)
   | request(Connection, Client, KeyName)
-  | present(Connection, Verb, Small)  // The number counts back from the latest permission.
+  | present(Connection, Verb, Small)     // The number counts back from the latest permission.
+  | correct(Connection, Small, KeyName)  // So does this one.
   | reconnect(Connection)
   | restart
 
@@ -32,12 +33,14 @@ fn id_at(position: Int) -> Text {
 
 // ## The model
 
-// `steps` is the end of the permission's record, which says who did what and when.
+// `steps` is the part of the permission's record that says who did what and when.
 type Slip {
   id: Text,
   client: Client,
   key: KeyName,
+  asked_for: KeyName,
   steps: Text,
+  corrected: Text? = none,
   status: Text = "unused",
   was_disputed: Bool = false,
   started_on: Connection? = none,
@@ -130,7 +133,8 @@ fn Model.apply(edit self, step: Step, now: Moment) -> Text {
       if @used(client) >= allowance { return "ERR allowance_full" }
       if @is_key_full(key) { return "ERR key_full" }
       id = id_at(@slips.size)
-      @slips.push(Slip { id, client, key, steps: "issued={connection.person.name}@{now}" })
+      steps = "issued={connection.person.name}@{now}"
+      @slips.push(Slip { id, client, key, asked_for: key, steps })
       "OK {id}"
     }
     :present(connection, verb, age) => {
@@ -151,6 +155,11 @@ fn Model.apply(edit self, step: Step, now: Moment) -> Text {
       if is_lou and verb == :confirm { return @slips[at].confirm_as_lou(is_full, is_key_full, now) }
       @slips[at].present(connection, verb, now)
     }
+    :correct(connection, age, key) => {
+      if connection.person != :lou { return "ERR forbidden" }
+      if age >= @slips.size { return "ERR unknown_permission" }
+      @correct(@slips.size - 1 - age, key, now)
+    }
     :reconnect(_) | :restart => {
       for edit slip in @slips {
         is_affected = if step is :reconnect(ended) { slip.started_on == ended } else { true }
@@ -160,6 +169,21 @@ fn Model.apply(edit self, step: Step, now: Moment) -> Text {
       ""
     }
   }
+}
+
+fn Model.correct(edit self, at: Int, key: KeyName, now: Moment) -> Text {
+  slip = @slips[at]
+  if slip.key == key { return "OK" }
+  if not @cards.has(key) { return "ERR unknown_key" }
+  if @is_anothers(key, slip.client) { return "ERR other_customer" }
+  if slip.status == "cutting" { return "ERR still_cutting" }
+  if slip.status is "finished" | "interrupted" | "unused" and @is_key_full(key) {
+    return "ERR key_full"
+  }
+
+  @slips[at].key = key
+  @slips[at].corrected = "lou@{now}"
+  "OK"
 }
 
 fn Slip.present(edit self, connection: Connection, verb: Verb, now: Moment) -> Text {
@@ -212,7 +236,10 @@ fn Slip.confirm_as_lou(edit self, is_full: Bool, is_key_full: Bool, now: Moment)
   }
 }
 
-fn Slip.record(self) -> Text { "{@id} {@status} {@client.name} {@key.name} {@steps}" }
+fn Slip.record(self) -> Text {
+  ending = @corrected.map(signature => " corrected={signature} was={@asked_for.name}") else ""
+  "{@id} {@status} {@client.name} {@key.name} {@steps}{ending}"
+}
 
 fn listing(slips: [Slip]) -> Text {
   "OK {slips.size} end" + slips.map(slip => "\n{slip.record()}").join("")
@@ -293,6 +320,9 @@ fn Server.apply(edit self, step: Step) -> Text {
     :request(connection, client, key) => @send(connection, "REQUEST {client.name} {key.name}")
     :present(connection, verb, age) => {
       @send(connection, "{verb.name.upper_ascii()} {id_at(@state.permissions.size() - 1 - age)}")
+    }
+    :correct(connection, age, key) => {
+      @send(connection, "CORRECT {id_at(@state.permissions.size() - 1 - age)} {key.name}")
     }
     :reconnect(connection) => {
       if @connections.swap_remove(connection) is some(session) { @sessions.end(session) }
@@ -446,6 +476,55 @@ test "any steps in a shop with a registered key agree with the model" (steps: Li
     :present(:front, :start, 0),
     :restart,
     :present(:lou, :destroy, 0),
+  ]
+  expect_agreement(opening + steps)
+}
+
+test "each correction agrees with the model, at each stage, whoever has the new key" {
+  paths = paths_to_each_stage()
+  var steps: List<Step> = [
+    :allow(:lou, :ada, 1),
+    :allow(:lou, :bo, 1),
+    :request(:back, :ada, :door),
+  ]
+  steps.extend(paths[each(0..paths.size)])
+  if each(false, true) {
+    steps.push(:register(:lou, :shed, each(Client.all), each(0, 1)))
+  }
+
+  // The door is the key that it already has, and no permission has the age 1.
+  for key in KeyName.all {
+    steps += [:correct(:front, 0, key), :correct(:front, 1, key), :correct(:lou, 1, key)]
+    for _ in 0..2 { steps.push(:correct(:lou, 0, key)) }
+  }
+
+  expect_agreement(steps)
+}
+
+test "each command agrees with the model, at each stage, between a correction and its undoing" {
+  paths = paths_to_each_stage()
+  var steps: List<Step> = [:allow(:lou, :ada, 1), :request(:back, :ada, :door)]
+  steps.extend(paths[each(0..paths.size)])
+  steps += [
+    :register(:lou, :shed, :ada, each(0, 1)),
+    :correct(:lou, 0, :shed),
+    :present(each(:front, :lou), each(Verb.all), 0),
+    :register(:lou, :door, :ada, 1),
+    :correct(:lou, 0, :door),
+  ]
+  expect_agreement(steps)
+}
+
+test "any steps after a correction off another's key agree with the model" (steps: List<Step>) {
+  opening: List<Step> = [
+    :allow(:lou, :ada, 3),
+    :allow(:lou, :bo, 3),
+    :request(:front, :bo, :door),
+    :request(:front, :ada, :door),
+    :request(:front, :ada, :door),
+    :register(:lou, :door, :bo, 3),
+    :register(:lou, :shed, :ada, 2),
+    :correct(:lou, 0, :shed),
   ]
   expect_agreement(opening + steps)
 }

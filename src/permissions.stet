@@ -38,6 +38,9 @@ pub fn Stage.start(self) -> Stamp? {
 // What a client is told. A cut that is `cutting` or `interrupted` is unresolved.
 pub type Status = unused | canceled | cutting | interrupted | finished | destroyed | disputed
 
+// The latest correction of a permission's key, and the name that it had before the first.
+pub data Correction { corrected: Stamp, requested_key: Name }
+
 pub type Permission {
   pub readonly customer: Name,
   pub readonly key: Name,
@@ -46,6 +49,7 @@ pub type Permission {
   pub readonly overruled_destruction: Stamp? = none,  // if it was destroyed, and then confirmed
   pub readonly dispute: Stamp? = none,  // its station's first confirmation after the destruction
   pub readonly dismissal: Stamp? = none,  // a locksmith's finding that the dispute was mistaken
+  pub readonly correction: Correction? = none,
 }
 
 pub Permission is store.Row
@@ -53,6 +57,9 @@ pub Permission is store.Row
 pub fn Permission.new(customer: Name, key: Name, issued: Stamp) -> Permission {
   Permission { customer, key, issued, stage: :unused }
 }
+
+// The name that the station asked for.
+pub fn Permission.requested_key(self) -> Name { @correction?.requested_key else @key }
 
 // A disputed cut is a destroyed one that a locksmith has to look at again. So it doesn't count.
 pub fn Permission.is_disputed(self) -> Bool {
@@ -147,6 +154,13 @@ pub fn Permission.destroy(edit self, stamp: Stamp, sessions: Sessions) {
 pub fn Permission.dismiss(edit self, stamp: Stamp) {
   if @stage is not :destroyed(_, _) or @dispute is none { fail Refusal.not_disputed }
   if @dismissal is none { @dismissal = stamp }
+}
+
+// Makes this a permission for another key. That isn't a step, and leaves its stage alone.
+pub fn Permission.correct(edit self, key: Name, stamp: Stamp, sessions: Sessions) {
+  if @status(sessions) is :cutting { fail Refusal.still_cutting }
+  @correction = Correction { corrected: stamp, requested_key: @requested_key() }
+  @key = key
 }
 
 fn Permission.check_station(self, station: Name) {

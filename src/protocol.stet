@@ -17,6 +17,7 @@ pub type Command =
   | abort(PermissionId)
   | destroy(PermissionId)
   | dismiss(PermissionId)
+  | correct(id: PermissionId, key: Name)
 
 // A request that only reads.
 pub type Query =
@@ -52,6 +53,7 @@ pub fn parse(line: [u8]) -> Request {
     ["ABORT", id] => :command(:abort(parse_id(id)))
     ["DESTROY", id] => :command(:destroy(parse_id(id)))
     ["DISMISS", id] => :command(:dismiss(parse_id(id)))
+    ["CORRECT", id, key] => :command(:correct(parse_id(id), parse_name(key)))
     ["PING"] => :query(:ping)
     ["BALANCE", customer] => :query(:balance(parse_name(customer)))
     ["SHOW", id] => :query(:show(parse_id(id)))
@@ -72,7 +74,7 @@ pub fn parse(line: [u8]) -> Request {
 fn is_verb(word: Str) -> Bool {
   word is "ALLOW" | "REQUEST" | "CANCEL" | "START" | "CONFIRM" | "ABORT" | "DESTROY" | "DISMISS"
     or word is "PING" | "BALANCE" | "SHOW" | "HISTORY" | "REVIEW"
-    or word is "REGISTER" | "UNREGISTER" | "KEY" | "KEYS" | "COPIES"
+    or word is "REGISTER" | "UNREGISTER" | "KEY" | "KEYS" | "COPIES" | "CORRECT"
 }
 
 fn parse_name(word: Str) -> Name { Name.of(word) else fail Refusal.bad_arguments }

@@ -28,6 +28,13 @@ test "DISMISS takes just an id" {
   expect parse(each("DISMISS", "DISMISS 0f", "DISMISS {id} {id}")) fails :bad_arguments
 }
 
+test "CORRECT takes an id and a key" {
+  id = "0f".repeat(16)
+  expect parse("CORRECT {id} door") == :command(:correct(id, "door"))
+  expect parse(each("CORRECT", "CORRECT door", "CORRECT 0f door")) fails :bad_arguments
+  expect parse("CORRECT {id} {each("", "Door", "door shed")}") fails :bad_arguments
+}
+
 test "a key's limit is a whole number from 0 to a billion" {
   expect parse("REGISTER door ada 0") == :command(:register("door", "ada", 0))
   expect parse("REGISTER door ada 1000000000") == :command(:register("door", "ada", 1_000_000_000))

@@ -1,6 +1,6 @@
 // Answers the requests that only read. Both roles may make them.
 import ./names { Name }
-import ./permissions { Permission, PermissionId, Stamp }
+import ./permissions { Correction, Permission, PermissionId, Stamp }
 import ./protocol { Query }
 import ./refusal { Refusal }
 import ./sessions { Sessions }
@@ -151,7 +151,12 @@ fn describe(id: PermissionId, permission: Permission, sessions: Sessions) -> Tex
   }
 
   summary = "{id} {permission.status(sessions).name} {permission.customer} {permission.key}"
-  summary + step("issued", permission.issued) + later_steps
+  correction = permission.correction.map(describe_correction) else ""
+  summary + step("issued", permission.issued) + later_steps + correction
+}
+
+fn describe_correction(correction: Correction) -> Text {
+  step("corrected", correction.corrected) + " was={correction.requested_key}"
 }
 
 // A destruction, and any dispute and dismissal that followed it.

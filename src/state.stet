@@ -4,6 +4,7 @@ import server/store
 import ./names { Name }
 import ./permissions { Permission, PermissionId, Stage, Stamp }
 import ./refusal { Refusal }
+import ./sessions { Sessions }
 
 pub type Allowance = Int where 0 <= it <= 1_000_000_000
 pub type Limit = Int where 0 <= it <= 1_000_000_000
@@ -135,12 +136,13 @@ pub State is saved_state.Stored {
   }
 }
 
-// A permission begins unused, is never removed, and keeps all that's been recorded about it.
+// A permission begins unused, is never removed, and keeps its customer, its steps and the name
+// that its station asked for.
 fn is_step_forward(earlier: Permission?, later: Permission?) -> Bool {
   to = later else return earlier is none
   from = earlier else return to == Permission(to.customer, to.key, to.issued)
   to.customer == from.customer
-    and to.key == from.key
+    and keeps_key(from, to)
     and to.issued == from.issued
     and (from.stage.start() is none or to.stage.start() == from.stage.start())
     and (to.stage == from.stage or can_follow(from.stage, to.stage))
@@ -154,6 +156,15 @@ table can_follow(from: Stage, to: Stage) -> Bool {
   :started(_, _) or :aborted(_) | :finished(_, _) or :destroyed(_, _) => true
   :destroyed(_, _)              | :finished(_, _)                     => true
   _                             | _                                   => false
+}
+
+// A key changes only by a correction, which takes no step and keeps the name that was asked for.
+fn keeps_key(from: Permission, to: Permission) -> Bool {
+  if to.key == from.key { return to.correction == from.correction }
+  to.correction?.requested_key == from.requested_key()
+    and to.stage == from.stage
+    and to.dispute == from.dispute
+    and to.dismissal == from.dismissal
 }
 
 // A destruction that's overruled stays in the record, and none is made up.
@@ -182,7 +193,7 @@ fn State.is_within_limit(self, key: Name) -> Bool {
 // key's total, so they're spared the count.
 fn State.respects_limit(self, earlier: Permission?, later: Permission?) -> Bool {
   to = later else return true
-  counted_already = earlier is some(from) and copies_counted(from) > 0
+  counted_already = earlier is some(from) and from.key == to.key and copies_counted(from) > 0
   counted_already or @is_within_limit(to.key)
 }
 
@@ -413,4 +424,15 @@ pub fn State.advance(edit self, id: PermissionId, step: fn(edit Permission) fail
   @customers.put(permission.customer, customer)
   @permissions.put(id, permission)
   proof figures_follow(old @permissions, @permissions, id)
+}
+
+// Moves a permission to one of its customer's registered keys, which needs room for it if it
+// counts. Naming the key that it already has changes nothing.
+pub fn State.correct(edit self, id: PermissionId, key: Name, stamp: Stamp, sessions: Sessions) {
+  var permission = @permission(id)
+  if permission.key == key { return }
+  if @registration(key).owner != permission.customer { fail Refusal.other_customer }
+  permission.correct(key, stamp, sessions)
+  if copies_counted(permission) > 0 { @check_limit(key) }
+  @permissions.put(id, permission)
 }

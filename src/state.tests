@@ -52,7 +52,7 @@ test "a permission's customer, key and issue can't be rewritten" {
 }
 
 // Returns a permission that has taken these steps. One with a * is a second later, and `start#` is
-// on another connection.
+// on another connection. A key's name is a correction to that key.
 fn after_steps(steps: Str) -> Permission {
   var permission = Permission("ada", "door", stamp("front"))
   for step in steps.words() {
@@ -66,6 +66,9 @@ fn after_steps(steps: Str) -> Permission {
       "destroy" => permission.destroy(signed, Sessions("new"))
       "dismiss" => permission.dismiss(signed)
       "overrule" => permission.confirm_as_locksmith(signed, Sessions("new"))
+      "door" | "shed" | "gate" => {
+        permission.correct(Name(step.trim_suffix("*")), signed, Sessions("new"))
+      }
       else => panic("there's no such step")
     }
   }
@@ -128,6 +131,31 @@ test "these are the only ways for a permission to move" {
   }
 }
 
+test "a correction takes no step, and no step loses or rewrites a correction" {
+  (from, to, is_allowed) = each(
+    ("", "shed", true),
+    ("shed", "shed gate*", true),
+    ("shed", "shed door*", true),
+    ("shed", "shed start", true),
+    ("start confirm", "start confirm shed", true),
+    ("", "door", false),
+    ("", "shed start", false),
+    ("start destroy", "start destroy dispute shed", false),
+    ("start destroy dispute", "start destroy dispute dismiss shed", false),
+    ("shed", "", false),
+    ("shed", "shed*", false),
+    ("shed door", "start", false),
+  )
+  expect is_step_forward(after_steps(from), after_steps(to)) == is_allowed
+}
+
+test "the name that a station asked for can't be rewritten or made up" {
+  var forgery = Permission("ada", "safe", stamp("front"))
+  forgery.correct(Name(each("shed", "gate")), stamp("front"), Sessions("new"))
+  expect not is_step_forward(after_steps(each("", "shed")), forgery)
+  expect not is_step_forward(none, forgery)
+}
+
 test "an allowance can't drop below what's in use" {
   customer = Customer { allowance: 0, usage: Usage { unresolved: 1 } }
   expect broken_by(state => state.customers.put("ada", customer))
@@ -163,6 +191,15 @@ test "a key's limit can't be passed by a destroyed cut that counts again" {
     state.permissions.put("cut", after_steps("start destroy overrule"))
     state.customers.put("ada", Customer { allowance: 2, usage: Usage { finished: 1 } })
   }) == "no key is over its limit"
+}
+
+test "a key's limit can't be passed by a correction" {
+  var before = State.new()
+  before.set_allowance("ada", 2)
+  before.issue("cut", "ada", "door", stamp("front"))
+  before.register("shed", "ada", 0, stamp("lou"))
+  expect broken_from(before, state => state.permissions.put("cut", after_steps("shed")))
+    == "no key is over its limit"
 }
 
 test "a registered key can't be issued or started for anyone but its owner" {
