@@ -873,6 +873,100 @@ test "each registered key is kept to its owner and its limit" {
   })
 }
 
+// ## A shop that corrects a misspelled key
+// These cases run in order on one server.
+
+// Returns the ids of the three misspelled permissions.
+fn lou_corrects_a_finished_key() -> (Text, Text, Text) {
+  for line in ["ALLOW acme 9", "ALLOW eve 2"] { expect send("lou", line) == "OK" }
+  a = request_key("front", "acme", "mastr")
+  b = request_key("front", "acme", "mastr")
+  c = request_key("front", "acme", "mastr")
+  for verb in ["START", "CONFIRM"] { expect send("front", "{verb} {a}") == "OK" }
+  for registration in ["master acme 5", "shed acme 4", "gate eve 2"] {
+    expect send("lou", "REGISTER {registration}") == "OK"
+  }
+
+  expect send("lou", "CORRECT {a} master") == "OK"
+  steps = "issued=front started=front confirmed=front"
+  expect record_of(a) == "{a} finished acme master {steps} corrected=lou was=mastr"
+  expect key_line("master")
+    == "master acme limit=5 finished=1 unresolved=0 unused=0 available=4 registered=lou"
+  expect send("lou", "BALANCE acme")
+    == "OK allowance=9 finished=1 unresolved=0 unused=2 available=6"
+  (a, b, c)
+}
+
+fn a_refused_or_needless_correction_changes_nothing(b: Str) {
+  expect send("front", "CORRECT {b} master") == "ERR forbidden"
+  expect send("lou", "CORRECT {b} till") == "ERR unknown_key"
+  expect send("lou", "CORRECT {b} gate") == "ERR other_customer"
+  expect send("lou", "CORRECT {b}") == "ERR bad_arguments"
+  expect send("lou", "CORRECT {b} Master") == "ERR bad_arguments"
+  expect send("lou", "CORRECT {"0".repeat(32)} till") == "ERR unknown_permission"
+  expect send("lou", "CORRECT {b} mastr") == "OK"
+  expect record_of(b) == "{b} unused acme mastr issued=front"
+}
+
+fn a_cut_is_corrected_once_it_is_interrupted(b: Str) {
+  expect send("front", "START {b}") == "OK"
+  expect send("lou", "CORRECT {b} shed") == "ERR still_cutting"
+  expect send("front", "ABORT {b}") == "OK"
+  expect send("lou", "CORRECT {b} shed") == "OK"
+  expect listing("REVIEW")
+    == ["OK 1 end", "{b} interrupted acme shed issued=front started=front corrected=lou was=mastr"]
+  expect key_line("shed")
+    == "shed acme limit=4 finished=0 unresolved=1 unused=0 available=3 registered=lou"
+}
+
+fn mia_corrects_it_again(b: Str) {
+  log_in("mia")
+  expect send("mia", "CORRECT {b} master") == "OK"
+  expect send("front", "CONFIRM {b}") == "OK"
+  expect send("lou", "CORRECT {b} master") == "OK"
+  steps = "issued=front started=front confirmed=front"
+  expect record_of(b) == "{b} finished acme master {steps} corrected=mia was=mastr"
+  expect key_line("shed")
+    == "shed acme limit=4 finished=0 unresolved=0 unused=0 available=4 registered=lou"
+}
+
+fn the_corrections_outlive_a_crash(a: Str, b: Str, c: Str) {
+  records = [a, b].map(id => copy send("lou", "SHOW {id}").trim_prefix("OK "))
+  expect send("lou", "CANCEL {c}") == "OK"
+  expect send("lou", "CORRECT {c} master") == "OK"
+  restart(kill)
+
+  expect send("lou", "COPIES mastr") == "OK 0 end"
+  expect send("lou", "COPIES master").starts_with("OK 3 end\n{records.join("\n")}\n")
+  expect listing("COPIES master")[3..]
+    == ["{c} canceled acme master issued=front canceled=lou corrected=lou was=mastr"]
+  expect key_line("master")
+    == "master acme limit=5 finished=2 unresolved=0 unused=0 available=3 registered=lou"
+}
+
+fn a_correction_that_is_undone_still_shows() {
+  close("mia")
+  log_in("mia")
+  d = request_key("front", "acme", "shed")
+  expect send("lou", "CORRECT {d} master") == "OK"
+  expect send("mia", "CORRECT {d} shed") == "OK"
+  expect send("front", "START {d}") == "OK"
+  expect record_of(d) == "{d} cutting acme shed issued=front started=front corrected=mia was=shed"
+}
+
+test "a locksmith can put a key's name right, and the name that was asked for is kept" {
+  with_server(() => {
+    log_in("front")
+    log_in("back")
+    (a, b, c) = lou_corrects_a_finished_key()
+    a_refused_or_needless_correction_changes_nothing(b)
+    a_cut_is_corrected_once_it_is_interrupted(b)
+    mia_corrects_it_again(b)
+    the_corrections_outlive_a_crash(a, b, c)
+    a_correction_that_is_undone_still_shows()
+  })
+}
+
 // ## Listings
 
 // Returns a reply's lines without their times, so that "issued=front@…" is "issued=front".
