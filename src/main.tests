@@ -873,6 +873,99 @@ test "each registered key is kept to its owner and its limit" {
   })
 }
 
+// ## Corrections
+
+test "a finished key isn't corrected to a full key, until that has room" {
+  is_raised = each(true, false)
+  with_shop(2, () => {
+    id = start_cut("front")
+    expect send("lou", "REGISTER shed ada 1") == "OK"
+    other = request_key("back", "ada", "shed")
+    expect send("lou", "CORRECT {id} shed") == "ERR still_cutting"
+    expect send("front", "CONFIRM {id}") == "OK"
+    expect send("lou", "CORRECT {id} shed") == "ERR key_full"
+    expect record_of(id) == "{id} finished ada door issued=front started=front confirmed=front"
+
+    expect send("lou", if is_raised { "REGISTER shed ada 2" } else { "CANCEL {other}" }) == "OK"
+    for _ in 0..2 { expect send("lou", "CORRECT {id} shed") == "OK" }
+    expect send("lou", "ALLOW ada 9") == "OK"
+    expect send("back", "REQUEST ada shed") == "ERR key_full"
+  })
+}
+
+test "a disputed cut can be corrected to a full key, and stays in the review" {
+  with_shop(1, () => {
+    id = disputed_cut()
+    expect send("lou", "REGISTER shed ada 0") == "OK"
+    expect send("lou", "CORRECT {id} shed") == "OK"
+    expect send("lou", "CONFIRM {id}") == "ERR key_full"
+    steps = "issued=front started=front destroyed=lou disputed=front"
+    expect listing("REVIEW")
+      == ["OK 1 end", "{id} disputed ada shed {steps} corrected=lou was=door"]
+  })
+}
+
+// These are README.md's steps.
+test "two customers who both have a door each get a key that counts just their own copies" {
+  with_shop(1, () => {
+    expect send("lou", "ALLOW bo 1") == "OK"
+    doors = ["ada", "bo"].map(customer => (copy customer, request_key("front", customer, "door")))
+    for (customer, id) in doors {
+      expect send("lou", "REGISTER {customer}-door {customer} 1") == "OK"
+      expect send("lou", "CORRECT {id} {customer}-door") == "OK"
+      expect send("front", "START {id}") == "OK"
+      figures = "limit=1 finished=0 unresolved=1 unused=0 available=0"
+      expect key_line("{customer}-door") == "{customer}-door {customer} {figures} registered=lou"
+    }
+
+    expect send("lou", "COPIES door") == "OK 0 end"
+  })
+}
+
+test "when two permissions are corrected as a station asks for a key's last copy, one gets it" {
+  with_shop(9, () => {
+    log_in("mia")
+    requests: List<(Text, Text)> = [
+      ("lou", "CORRECT {request("front")} shed"),
+      ("mia", "CORRECT {request("front")} shed"),
+      ("back", "REQUEST ada shed"),
+    ]
+    expect send("lou", "REGISTER shed ada 1") == "OK"
+    replies = simulate(only: [], () => tasks.map(requests, ((caller, line)) => send(caller, line)))
+
+    expect replies.count(reply => reply.starts_with("OK")) == 1
+    expect replies.count(reply => reply == "ERR key_full") == 2
+  })
+}
+
+test "a correction that races with a station's login and start comes before the cut, or not at all" {
+  with_shop(1, () => {
+    id = request("back")
+    expect send("lou", "REGISTER shed ada 1") == "OK"
+
+    // Changes wait in line, each with an older view of who's connected.
+    set_disk_fault(:slow(50ms))
+    (_, started, corrected) = simulate(
+      only: [],
+      () => tasks.all(
+        () => send("lou", "ALLOW bo 1"),
+        () => send("front 2", "LOGIN station test-token-for-front\nSTART {id}"),
+        () => send("mia", "LOGIN locksmith test-token-for-mia\nCORRECT {id} shed"),
+      ),
+    )
+
+    expect started == "OK front\nOK"
+    steps = "issued=back started=front"
+    if corrected == "OK mia\nOK" {
+      expect record_of(id) == "{id} cutting ada shed {steps} corrected=mia was=door"
+      expect time_of(id, "corrected") <= time_of(id, "started")
+    } else {
+      expect corrected == "OK mia\nERR still_cutting"
+      expect record_of(id) == "{id} cutting ada door {steps}"
+    }
+  })
+}
+
 // ## A shop that corrects a misspelled key
 // These cases run in order on one server.
 
@@ -1068,6 +1161,24 @@ test "a key has the time of the latest registration that changed something" {
       registered =
         time.parse(send("lou", "KEY door").cut('@').1 else "") else panic("it has no time")
       expect earliest <= registered <= latest
+    }
+  })
+}
+
+test "a record has the time of the latest correction that changed something" {
+  with_shop(1, () => {
+    id = request("front")
+    for key in ["shed", "gate"] {
+      expect send("lou", "REGISTER {key} ada 1") == "OK"
+      _ = expect_timed("corrected", () => {
+        expect send("lou", "CORRECT {id} {key}") == "OK"
+        id
+      })
+
+      record = send("lou", "SHOW {id}")
+      restart(power_loss)
+      expect send("lou", "CORRECT {id} {key}") == "OK"
+      expect send("lou", "SHOW {id}") == record
     }
   })
 }
@@ -1313,6 +1424,23 @@ test "whatever fails, a key's last copy isn't given out twice" {
   })
 }
 
+test "whatever fails, an acknowledged correction is kept, and can safely be sent again" {
+  with_shop(1, () => {
+    id = request("front")
+    expect send("lou", "REGISTER shed ada 1") == "OK"
+    before = record_of(id)
+    after = "{id} unused ada shed issued=front corrected=lou was=door"
+    reply = simulate(() => send("lou", "CORRECT {id} shed"))
+
+    restart(power_loss)
+    expect_promise_kept(reply, record_of(id), before, after)
+
+    expect send("lou", "CORRECT {id} shed") == "OK"
+    expect listing("COPIES shed") == ["OK 1 end", after]
+    expect listing("COPIES door") == ["OK 0 end"]
+  })
+}
+
 // The second of these writes nothing, so it could be answered before the first is saved.
 test "whatever fails, a station that's told ERR destroyed has its cut in the review" {
   with_shop(1, () => {
@@ -1401,6 +1529,8 @@ test "a stranger gets the same reply whether or not what they name exists, and c
       for verb in ["START", "CONFIRM", "ABORT", "DESTROY", "DISMISS", "CANCEL", "SHOW"] {
         lines.push("{verb} {id}")
       }
+
+      for key in ["door", "shed"] { lines.push("CORRECT {id} {key}") }
     }
 
     for line in lines {
