@@ -1,6 +1,6 @@
 #!/usr/bin/env python3
 """Runs the built server with real sockets and a real disk: races, hang-ups, a kill, long listings,
-disputes, registered keys, old records and a crowd.
+disputes, registered keys, corrections, old records and a crowd.
 
 The test runner sets PROGRAM and PORT. Set CUTS to try a larger shop.
 """
@@ -17,7 +17,7 @@ COMMAND = [os.environ["PROGRAM"], "--listen", f"127.0.0.1:{PORT}"]
 STATIONS = [f"station-{n}".ljust(64, "x") for n in range(100)]
 ROUNDS = int(os.environ.get("CUTS", 10_000)) // len(STATIONS)
 CUTS = ROUNDS * len(STATIONS)
-CUSTOMER, KEY = "c" * 64, "k" * 64
+CUSTOMER, KEY, RIGHT_KEY = "c" * 64, "k" * 64, "r" * 64
 ENVIRONMENT = {
     **os.environ,
     "DATA": "data",
@@ -200,6 +200,29 @@ def check_keys(keys):
     assert lou.ask(f"KEYS {CUSTOMER}") == "OK 0 end"
 
 
+def correct_all():
+    """Moves the long history to a key that's one copy short of room for it, and returns its rows."""
+    lou = Client("locksmith", "lou")
+    rows, balance = list_all(lou, f"COPIES {KEY}"), lou.ask(f"BALANCE {CUSTOMER}")
+    corrections = [f"{row[0]} {RIGHT_KEY}" for row in rows]
+    assert lou.ask(f"REGISTER {RIGHT_KEY} {CUSTOMER} {CUTS + 2}") == "OK"
+    assert sorted(lou_sends("CORRECT", corrections)) == ["ERR key_full"] + ["OK"] * (CUTS + 3)
+
+    assert lou.ask(f"REGISTER {RIGHT_KEY} {CUSTOMER} {CUTS + 3}") == "OK"
+    assert set(lou_sends("CORRECT", corrections)) == {"OK"}
+    assert lou.ask(f"BALANCE {CUSTOMER}") == balance
+    return rows
+
+
+def check_corrected(rows, was, key):
+    """Checks that these records have all moved from one key to the other, and are otherwise the same."""
+    lou = Client("locksmith", "lou")
+    assert lou.ask(f"COPIES {was}") == "OK 0 end"
+    listed = list_all(lou, f"COPIES {key}")
+    assert [row[:-2] for row in listed] == [row[:3] + [key] + row[4:] for row in rows]
+    assert {(row[-2].split("@")[0], row[-1]) for row in listed} == {("corrected=lou", f"was={was}")}
+
+
 def unpack_old_records(name):
     """Unpacks an older build's data folder, and returns the records as that build showed them."""
     zipfile.ZipFile(os.path.join(os.path.dirname(__file__), f"{name}.zip")).extractall(name)
@@ -242,6 +265,22 @@ def check_records_before_keys():
     assert front.ask(f"START {eves_unused}") == "ERR other_customer"
     assert lou.ask(f"CONFIRM {disputed}") == "ERR key_full"
     assert lou.ask(f"CANCEL {eves_unused}") == "OK" and lou.ask(f"CONFIRM {disputed}") == "OK"
+    server.terminate()
+    assert server.wait(timeout=30) == 0
+
+
+def check_records_before_corrections():
+    """Opens what the server saved before corrections, with a misspelled permission at each stage."""
+    history = unpack_old_records("before-corrections")
+
+    server = start_server(DATA="before-corrections/data")
+    lou = Client("locksmith", "lou")
+    assert list_all(lou, "COPIES mastr") == history
+
+    assert set(lou_sends("CORRECT", [f"{row[0]} master" for row in history])) == {"OK"}
+    check_corrected(history, was="mastr", key="master")
+    line = "OK master acme limit=4 finished=1 unresolved=2 unused=1 available=0 registered=lou"
+    assert lou.ask("KEY master").split("@")[0] == line
     server.terminate()
     assert server.wait(timeout=30) == 0
 
@@ -308,11 +347,18 @@ def main():
     server.wait()
     server = start_server()
     check_keys(keys)
+    rows = correct_all()
+
+    server.kill()
+    server.wait()
+    server = start_server()
+    check_corrected(rows, was=KEY, key=RIGHT_KEY)
     server.terminate()
     assert server.wait(timeout=30) == 0
 
     check_records_before_disputes()
     check_records_before_keys()
+    check_records_before_corrections()
     check_crowds()
 
 
