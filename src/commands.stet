@@ -102,6 +102,14 @@ spec fn has_copy_left(state: State, id: PermissionId) -> Bool {
     and state.counted(permission.customer) < allowance_of(state, permission.customer)
 }
 
+// Whether a permission at this stage counts against its customer and its key.
+spec fn holds_a_copy(stage: Stage?) -> Bool { stage is some(:unused) or may_have_made_a_key(stage) }
+
+// The name that a record gives as `was`, or else as its key.
+spec fn name_asked_for(permission: Permission) -> Name {
+  if permission.correction is some(correction) { correction.requested_key } else { permission.key }
+}
+
 // The permission that a command is about.
 spec fn subject_of(command: Command, context: Context) -> PermissionId? {
   match command {
@@ -169,8 +177,12 @@ spec fn is_true_reason(reason: Refusal, state: State, command: Command, context:
   stage = if subject_of(command, context) is some(id) { stage_of(state, id) } else { none }
   match reason {
     :forbidden => match context.caller.role {
-      :station =>
-        command is :allow(_, _) | :register(_, _, _) | :unregister(_) | :destroy(_) | :dismiss(_)
+      :station => command is :allow(_, _)
+          | :register(_, _, _)
+          | :unregister(_)
+          | :destroy(_)
+          | :dismiss(_)
+        or command is :correct(_, _)
       :locksmith => command is :request(_, _) | :start(_) | :abort(_)
     }
     :unknown_customer =>
@@ -183,6 +195,7 @@ spec fn is_true_reason(reason: Refusal, state: State, command: Command, context:
     :key_full => match command {
       :request(_, key) => is_key_full(state, key)
       :confirm(id) => stage is some(:destroyed(_, _)) and is_for_full_key(state, id)
+      :correct(_, key) => holds_a_copy(stage) and is_key_full(state, key)
       else => false
     }
     :below_usage => match command {
@@ -194,12 +207,14 @@ spec fn is_true_reason(reason: Refusal, state: State, command: Command, context:
       and command is not :allow(_, _) | :register(_, _, _) | :unregister(_) | :request(_, _)
     :unknown_key => match command {
       :request(name, key) => may_be_misspelled(state, key, name)
-      :unregister(key) => state.registrations.row(key) is none
+      :unregister(key) | :correct(_, key) => state.registrations.row(key) is none
       else => false
     }
     :other_customer => match command {
       :request(name, key) | :register(key, name, _) => is_anothers(state, key, name)
       :start(id) => stage is some(:unused) and is_for_anothers_key(state, id)
+      :correct(id, key) =>
+        state.permissions.row(id) is some(it) and is_anothers(state, key, it.customer)
       else => false
     }
     :already_used => may_have_made_a_key(stage) or stage is some(:destroyed(_, _))
@@ -237,6 +252,8 @@ pub fn run(edit state: State, command: Command, context: Context) -> Text {
     (old state).permissions.row(context.new_id) is none
       and state.permissions.row(context.new_id)?.customer == name
       and state.permissions.row(context.new_id)?.key == key
+      and state.permissions.row(context.new_id) is some(issued)
+      and issued.correction is none
       and stage_of(state, context.new_id) is some(:unused)
   }
 
@@ -396,6 +413,54 @@ pub fn run(edit state: State, command: Command, context: Context) -> Text {
     succeeds
       == (is_own_cut(stage_of(old state, id), context.caller)
         and stage_of(old state, id) is some(:started(_, _) | :aborted(_)))
+  }
+
+  // A locksmith can name the key that a permission already has. They can name another exactly when
+  // it's registered to the same customer and has any room that's needed, and no cut is under way.
+  claim if command is :correct(id, key) {
+    succeeds
+      == (is_locksmith
+        and (old state).permissions.row(id) is some(earlier)
+        and (earlier.key == key
+          or ((old state).registrations.row(key)?.owner == earlier.customer
+            and not (holds_a_copy(earlier.stage) and is_key_full(old state, key))
+            and (earlier.stage is not :started(_, _)
+              or is_interrupted(earlier.stage, context.sessions)))))
+  }
+
+  // Nothing but a locksmith's CORRECT of that very permission changes its key. That signs the
+  // record anew, and nothing else touches its correction. The name that was asked for is never
+  // lost.
+  claim every id: PermissionId {
+    if (old state).permissions.row(id) is some(earlier) {
+      state.permissions.row(id) is some(later)
+        and name_asked_for(later) == name_asked_for(earlier)
+        and if later.key == earlier.key {
+          later.correction == earlier.correction
+        } else {
+          is_locksmith
+            and command == :correct(id, later.key)
+            and later.correction is some(correction)
+            and is_signed(correction.corrected, context)
+        }
+    }
+  }
+
+  // A correction changes no customer's balance.
+  claim if command is :correct(_, _) {
+    every name: Name { state.customers.row(name) == (old state).customers.row(name) }
+  }
+
+  // Nor does it change its permission's status, customer or steps.
+  claim if command is :correct(id, _) and (old state).permissions.row(id) is some(earlier) {
+    state.permissions.row(id) is some(later)
+      and later.status(context.sessions) == earlier.status(context.sessions)
+      and later.customer == earlier.customer
+      and later.issued == earlier.issued
+      and later.stage == earlier.stage
+      and later.overruled_destruction == earlier.overruled_destruction
+      and later.dispute == earlier.dispute
+      and later.dismissal == earlier.dismissal
   }
 
   // A command that gets OK has been carried out.

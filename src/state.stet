@@ -429,10 +429,13 @@ pub fn State.advance(edit self, id: PermissionId, step: fn(edit Permission) fail
 // Moves a permission to one of its customer's registered keys, which needs room for it if it
 // counts. Naming the key that it already has changes nothing.
 pub fn State.correct(edit self, id: PermissionId, key: Name, stamp: Stamp, sessions: Sessions) {
+  claim figures_differ_only_at(old @permissions, @permissions, id)
+
   var permission = @permission(id)
   if permission.key == key { return }
   if @registration(key).owner != permission.customer { fail Refusal.other_customer }
   permission.correct(key, stamp, sessions)
   if copies_counted(permission) > 0 { @check_limit(key) }
   @permissions.put(id, permission)
+  proof figures_follow(old @permissions, @permissions, id)
 }
