@@ -178,11 +178,11 @@ spec fn is_true_reason(reason: Refusal, state: State, command: Command, context:
   match reason {
     :forbidden => match context.caller.role {
       :station => command is :allow(_, _)
-          | :register(_, _, _)
-          | :unregister(_)
-          | :destroy(_)
-          | :dismiss(_)
-        or command is :correct(_, _)
+        | :register(_, _, _)
+        | :unregister(_)
+        | :destroy(_)
+        | :dismiss(_)
+        | :correct(_, _)
       :locksmith => command is :request(_, _) | :start(_) | :abort(_)
     }
     :unknown_customer =>
