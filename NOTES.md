@@ -1,7 +1,7 @@
 # Notes
 
 ## Open questions
-- Should `CORRECT` be able to put a key over its limit? Its ticket lists no refusal for a full key, but doesn't lift rule 10 either, so rule 10 stands. Moving a finished key, an interrupted cut or an unused permission to a full key gets `ERR key_full`, after all of the ticket's checks. The locksmith can raise the limit or free a copy, and send it again. A canceled, destroyed or disputed permission doesn't count, so it needs no room.
+None.
 
 ## Rules that must always hold
 1. A customer's finished keys, unresolved cuts and unused permissions never add up to more than their allowance, and nobody is refused a copy that they have left, unless rule 10, 11 or 12 calls for it. A disputed cut is none of those, and doesn't count.
