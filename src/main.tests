@@ -1060,6 +1060,47 @@ test "a locksmith can put a key's name right, and the name that was asked for is
   })
 }
 
+// ## Keys that shouldn't be cut
+// These cases run in order on one server.
+
+fn a_master_is_not_cut_as_a_shed_key() {
+  for line in ["ALLOW acme 9", "REGISTER master acme 1", "REGISTER shed acme 5"] {
+    expect send("lou", line) == "OK"
+  }
+
+  a = request_key("front", "acme", "master")
+  expect send("lou", "CORRECT {a} shed") == "OK"
+  expect send("front", "START {a}") == "ERR corrected"
+  expect record_of(a) == "{a} unused acme shed issued=front corrected=lou was=master"
+
+  expect send("lou", "CORRECT {a} master") == "OK"
+  for verb in ["START", "CONFIRM"] { expect send("front", "{verb} {a}") == "OK" }
+  expect send("front", "REQUEST acme master") == "ERR key_full"
+}
+
+fn only_a_corrected_misspelling_starts() {
+  expect send("lou", "ALLOW eve 5") == "OK"
+  b = request_key("front", "eve", "gate")
+  c = request_key("front", "eve", "tll")
+  expect send("lou", "REGISTER till eve 5") == "OK"
+  for id in [b, c] { expect send("lou", "CORRECT {id} till") == "OK" }
+  expect send("lou", "REGISTER gate acme 1") == "OK"
+
+  expect send("front", "START {b}") == "ERR corrected"
+  for verb in ["START", "CONFIRM"] { expect send("front", "{verb} {c}") == "OK" }
+  expect send("lou", "CANCEL {b}") == "OK"
+  expect send("front", "START {b}") == "ERR canceled"
+}
+
+test "a key that shouldn't be cut isn't" {
+  with_server(() => {
+    log_in("front")
+    log_in("back")
+    a_master_is_not_cut_as_a_shed_key()
+    only_a_corrected_misspelling_starts()
+  })
+}
+
 // ## Listings
 
 // Returns a reply's lines without their times, so that "issued=front@…" is "issued=front".
