@@ -127,6 +127,13 @@ pub State is saved_state.Stored {
     kept_for_owners = tx.keeps_rule("a registered key is only cut for its owner", only_for_owners)
     proved require kept_for_owners
 
+    names_match = after.permissions.all_changes(
+      before.permissions,
+      (_, earlier, later) => after.respects_request(earlier, later),
+    )
+    kept_names = tx.keeps_rule("a registered key is only cut under its own name", names_match)
+    proved require kept_names
+
     if not tx.skips_proof {
       proved require if before.are_customers_valid() { after.are_customers_valid() }
       proved require if before.are_keys_valid() { after.are_keys_valid() }
@@ -200,10 +207,21 @@ fn State.respects_limit(self, earlier: Permission?, later: Permission?) -> Bool 
 // A permission for a registered key is issued or started only for that key's owner.
 fn State.respects_owner(self, earlier: Permission?, later: Permission?) -> Bool {
   to = later else return true
-  is_started = earlier is some(from) and from.stage is :unused and to.stage.start() is not none
-  if earlier is not none and not is_started { return true }
+  if earlier is not none and not is_start(earlier, to) { return true }
   registration = @registrations.get(to.key) else return true
   registration.owner == to.customer
+}
+
+// A station cuts the key that it asked for. If that's registered, it's the key that the cut begins
+// to count against.
+fn State.respects_request(self, earlier: Permission?, later: Permission?) -> Bool {
+  to = later else return true
+  cuts_registered_key = is_start(earlier, to) and @registrations.has(to.requested_key())
+  not cuts_registered_key or to.key == to.requested_key()
+}
+
+fn is_start(earlier: Permission?, to: Permission) -> Bool {
+  earlier is some(from) and from.stage is :unused and to.stage.start() is not none
 }
 
 fn copies_counted(permission: Permission) -> Int {

@@ -216,3 +216,22 @@ test "a registered key can't be issued or started for anyone but its owner" {
   expect state.respects_owner(after_steps(""), after_steps("cancel"))
   expect state.respects_owner(after_steps("start"), after_steps("start confirm"))
 }
+
+test "a registered key's cut can't start under another name" {
+  (registered, corrections, rule) = each(
+    ("door", "shed", "a registered key is only cut under its own name"),
+    ("door", "shed gate", "a registered key is only cut under its own name"),
+    ("door", "shed door", ""),
+    ("shed", "shed", ""),
+    ("shed", "shed gate", ""),
+  )
+  var before = State.new()
+  before.set_allowance("ada", 2)
+  before.issue("cut", "ada", "door", stamp("front"))
+  before.permissions.put("cut", after_steps(corrections))
+  before.register(Name(registered), "ada", 9, stamp("lou"))
+  expect broken_from(before, state => {
+    state.permissions.put("cut", after_steps("{corrections} start"))
+    state.customers.put("ada", Customer { allowance: 2, usage: Usage { unresolved: 1 } })
+  }) == rule
+}
