@@ -19,6 +19,7 @@ None.
 13. Only a locksmith changes a key's owner or limit.
 14. Only a locksmith changes a permission's key, and the name that the station asked for is never lost.
 15. A correction never changes a customer's balance or a permission's status.
+16. If the name that a station asked for is registered, its cut starts only under that name.
 
 ## Other rules
 - The allowance is for each customer, across all their keys. A key that isn't registered has no limit of its own, and nothing checks that it's that customer's.
@@ -26,7 +27,7 @@ None.
 - `UNREGISTER` keeps no record of the registration, or of who removed it. The next `REGISTER` has its own name and time, even with the same owner and limit.
 - `CORRECT` checks only the new name. So a permission can be moved off any key, even another customer's, and that frees its copy of that key. It can be moved back only if the old name is registered to its customer.
 - A record keeps only the first name of its key and the latest correction, and nothing of the corrections in between.
-- A station isn't told that its unused permission was corrected. `START` goes by the new name.
+- If the name that a station asked for isn't registered, the station isn't told that its unused permission was corrected, and `START` goes by the new name.
 - "Still connected" means the connection that sent `START`, so a station has to keep that very connection open until it confirms.
 - Machines that share a name are one station, so one can abort or confirm the other's cut.
 - Unused permissions outlive a restart, and a restored backup needs the steps in README.md.

@@ -110,6 +110,13 @@ spec fn name_asked_for(permission: Permission) -> Name {
   if permission.correction is some(correction) { correction.requested_key } else { permission.key }
 }
 
+// Whether the name that the station asked for is registered, and isn't this permission's key.
+spec fn is_moved_off_registered_key(state: State, id: PermissionId) -> Bool {
+  state.permissions.row(id) is some(permission)
+    and state.registrations.row(name_asked_for(permission)) is not none
+    and name_asked_for(permission) != permission.key
+}
+
 // The permission that a command is about.
 spec fn subject_of(command: Command, context: Context) -> PermissionId? {
   match command {
@@ -217,6 +224,8 @@ spec fn is_true_reason(reason: Refusal, state: State, command: Command, context:
         state.permissions.row(id) is some(it) and is_anothers(state, key, it.customer)
       else => false
     }
+    :corrected =>
+      command is :start(id) and stage is some(:unused) and is_moved_off_registered_key(state, id)
     :already_used => may_have_made_a_key(stage) or stage is some(:destroyed(_, _))
     :canceled => stage is some(:canceled(_))
     :not_started => stage is some(:unused)
@@ -257,13 +266,14 @@ pub fn run(edit state: State, command: Command, context: Context) -> Text {
       and stage_of(state, context.new_id) is some(:unused)
   }
 
-  // A station may start a cut exactly when the permission is unused and its key is nobody else's,
-  // and that uses it up.
+  // A station may start a cut exactly when the permission is unused, its key is nobody else's and
+  // it hasn't been moved off a registered key that was asked for. That uses it up.
   claim if command is :start(id) {
     succeeds
         == (is_station
           and stage_of(old state, id) is some(:unused)
-          and not is_for_anothers_key(old state, id))
+          and not is_for_anothers_key(old state, id)
+          and not is_moved_off_registered_key(old state, id))
       and (fails or stage_of(state, id) is some(:started(_, _)))
   }
 

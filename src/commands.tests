@@ -146,8 +146,9 @@ fn Model.apply(edit self, step: Step, now: Moment) -> Text {
       if age >= @slips.size { return "ERR unknown_permission" }
       at = @slips.size - 1 - age
       slip = @slips[at]
-      if verb == :start and slip.status == "unused" and @is_anothers(slip.key, slip.client) {
-        return "ERR other_customer"
+      if verb == :start and slip.status == "unused" {
+        if @is_anothers(slip.key, slip.client) { return "ERR other_customer" }
+        if @cards.has(slip.asked_for) and slip.asked_for != slip.key { return "ERR corrected" }
       }
 
       is_full = @used(slip.client) >= @allowances[slip.client]
@@ -527,4 +528,21 @@ test "any steps after a correction off another's key agree with the model" (step
     :correct(:lou, 0, :shed),
   ]
   expect_agreement(opening + steps)
+}
+
+test "a corrected permission's start agrees with the model, at each stage, whoever has each name" {
+  paths = paths_to_each_stage()
+  var steps: List<Step> = [
+    :allow(:lou, :ada, 1),
+    :allow(:lou, :bo, 1),
+    :request(:back, :ada, :door),
+  ]
+  steps.extend(paths[each(0..paths.size)])
+  steps += [:register(:lou, :shed, :ada, 1), :correct(:lou, 0, :shed), :unregister(:lou, :shed)]
+  for key in KeyName.all {
+    if each(false, true) { steps.push(:register(:lou, key, each(Client.all), 1)) }
+  }
+
+  steps += [:present(:front, :start, 0), :unregister(:lou, :door), :present(:front, :start, 0)]
+  expect_agreement(steps)
 }

@@ -11,6 +11,7 @@ pub type Refusal =
   | unknown_permission  // No permission has that id.
   | unknown_key  // The key isn't registered.
   | other_customer  // The key is registered to someone else.
+  | corrected  // The name that the station asked for is registered, and isn't the permission's key.
   | allowance_full  // Finished keys, unresolved cuts and unused permissions fill the allowance.
   | key_full  // Those for that key, whichever customer they're for, fill the key's limit.
   | below_usage  // The new allowance or limit is less than what already counts against it.

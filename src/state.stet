@@ -417,8 +417,8 @@ pub fn State.issue(edit self, id: PermissionId, name: Name, key: Name, stamp: St
 }
 
 // Takes a permission through one step, and brings its customer's usage up to date. A step that
-// starts its cut needs a key that's nobody else's, and one that makes it count again needs a copy
-// left, both of the allowance and of the key's limit.
+// starts its cut needs a key that's nobody else's, and that doesn't stand in for a registered one.
+// One that makes it count again needs a copy left, both of the allowance and of the key's limit.
 pub fn State.advance(edit self, id: PermissionId, step: fn(edit Permission) fails Refusal) {
   claim figures_differ_only_at(old @permissions, @permissions, id)
 
@@ -431,7 +431,11 @@ pub fn State.advance(edit self, id: PermissionId, step: fn(edit Permission) fail
   customer.usage.adjust(permission.stage, 1)
 
   starts_a_cut = was_unused and permission.stage is :started(_, _)
-  if starts_a_cut { @check_owner(permission.key, permission.customer) }
+  if starts_a_cut {
+    @check_owner(permission.key, permission.customer)
+    requested = permission.requested_key()
+    if requested != permission.key and @registrations.has(requested) { fail Refusal.corrected }
+  }
 
   takes_a_copy = customer.usage.total() > counted_before
   if takes_a_copy {
