@@ -511,6 +511,13 @@ test "a disputed cut stays in the review, in the order of issue, and doesn't cou
   })
 }
 
+test "a disputed cut's copy isn't given out again" {
+  with_shop(1, () => {
+    _ = disputed_cut()
+    expect send("back", "REQUEST ada door") == "ERR disputed"
+  })
+}
+
 test "a dispute that can't be saved isn't answered with ERR destroyed" {
   with_shop(1, () => {
     id = destroyed_cut()
@@ -1092,12 +1099,59 @@ fn only_a_corrected_misspelling_starts() {
   expect send("front", "START {b}") == "ERR canceled"
 }
 
+// Front starts this permission's cut and gives up, and Lou records the blank as destroyed.
+fn spoil(id: Str) {
+  for verb in ["START", "ABORT"] { expect send("front", "{verb} {id}") == "OK" }
+  expect send("lou", "DESTROY {id}") == "OK"
+}
+
+// Returns the id of the permission that Ada gets in the end.
+fn a_dispute_holds_a_customers_copy() -> Text {
+  expect send("lou", "ALLOW ada 1") == "OK"
+  d = disputed_cut()
+  restart(kill)
+  expect balance() == "allowance=1 finished=0 unresolved=0 unused=0 available=0"
+  expect send("back", "REQUEST ada door") == "ERR disputed"
+
+  log_in("mia")
+  expect send("mia", "DISMISS {d}") == "OK"
+  request("back")
+}
+
+fn a_dispute_holds_a_keys_copy() {
+  expect send("lou", "REGISTER safe acme 1") == "OK"
+  f = request_key("front", "acme", "safe")
+  spoil(f)
+  expect send("front", "CONFIRM {f}") == "ERR destroyed"
+  expect send("front", "REQUEST acme safe") == "ERR disputed"
+  _ = request_key("front", "acme", "shed")
+  expect key_line("safe")
+    == "safe acme limit=1 finished=0 unresolved=0 unused=0 available=0 registered=lou"
+  expect send("lou", "BALANCE acme")
+    == "OK allowance=9 finished=1 unresolved=0 unused=1 available=6"
+
+  expect send("mia", "CONFIRM {f}") == "OK"
+  expect send("front", "REQUEST acme safe") == "ERR key_full"
+}
+
+fn a_permission_from_before_the_dispute_starts(e: Str) {
+  spoil(e)
+  h = request("back")
+  expect send("front", "CONFIRM {e}") == "ERR destroyed"
+  expect balance() == "allowance=1 finished=0 unresolved=0 unused=1 available=0"
+  expect send("back", "REQUEST ada door") == "ERR allowance_full"
+  expect send("back", "START {h}") == "OK"
+}
+
 test "a key that shouldn't be cut isn't" {
   with_server(() => {
     log_in("front")
     log_in("back")
     a_master_is_not_cut_as_a_shed_key()
     only_a_corrected_misspelling_starts()
+    e = a_dispute_holds_a_customers_copy()
+    a_dispute_holds_a_keys_copy()
+    a_permission_from_before_the_dispute_starts(e)
   })
 }
 
