@@ -266,6 +266,21 @@ pub fn run(edit state: State, command: Command, context: Context) -> Text {
       and stage_of(state, context.new_id) is some(:unused)
   }
 
+  // Whatever adds a permission leaves room for every disputed cut to turn out to be a key, both in
+  // the allowance and in the key's limit.
+  claim every id: PermissionId {
+    if (old state).is_valid()
+        and (old state).permissions.row(id) is none
+        and state.permissions.row(id) is some(added) {
+      state.counted(added.customer) + (old state).disputed(added.customer)
+          <= allowance_of(state, added.customer)
+        and if state.registrations.row(added.key) is some(registration) {
+          state.counted_for_key(added.key) + (old state).disputed_for_key(added.key)
+            <= registration.limit
+        }
+    }
+  }
+
   // A station may start a cut exactly when the permission is unused, its key is nobody else's and
   // it hasn't been moved off a registered key that was asked for. That uses it up.
   claim if command is :start(id) {

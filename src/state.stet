@@ -271,6 +271,21 @@ pub spec fn State.counted_for_key(self, key: Name) -> Int {
     + rows_in(@permissions, key, :unused).size()
 }
 
+// Whether a station has confirmed this destroyed cut, and no locksmith has answered that.
+spec fn has_open_dispute(permission: Permission) -> Bool {
+  permission.stage is :destroyed(_, _)
+    and permission.dispute is not none
+    and permission.dismissal is none
+}
+
+pub spec fn State.disputed(self, name: Name) -> Int {
+  @permissions.contents().filter((_, it) => it.customer == name and has_open_dispute(it)).size()
+}
+
+pub spec fn State.disputed_for_key(self, key: Name) -> Int {
+  @permissions.contents().filter((_, it) => it.key == key and has_open_dispute(it)).size()
+}
+
 // One of a key's figures, leaving out this permission.
 spec fn figure_without(
   permissions: Permissions,
