@@ -4,7 +4,7 @@
 None.
 
 ## Rules that must always hold
-1. A customer's finished keys, unresolved cuts and unused permissions never add up to more than their allowance, and nobody is refused a copy that they have left, unless rule 10, 11 or 12 calls for it. A disputed cut is none of those, and doesn't count.
+1. A customer's finished keys, unresolved cuts and unused permissions never add up to more than their allowance, and nobody is refused a copy that they have left, unless rule 10, 11, 12 or 17 calls for it. A disputed cut is none of those, and doesn't count.
 2. A permission starts one cut at most, even if two stations present it together.
 3. A cut that has started keeps counting until a locksmith records its blank as destroyed. A finished key counts for good. A correction changes only which key it counts against.
 4. Only a locksmith can record a blank as destroyed or change an allowance, and a stranger can do nothing.
@@ -20,6 +20,7 @@ None.
 14. Only a locksmith changes a permission's key, and the name that the station asked for is never lost.
 15. A correction never changes a customer's balance or a permission's status.
 16. If the name that a station asked for is registered, its cut starts only under that name.
+17. No new permission takes a copy that a disputed cut would need, in the allowance or in the key's limit.
 
 ## Other rules
 - The allowance is for each customer, across all their keys. A key that isn't registered has no limit of its own, and nothing checks that it's that customer's.

@@ -67,6 +67,14 @@ spec fn allowance_of(state: State, name: Name) -> Int {
   state.customers.row(name)?.allowance else 0
 }
 
+// Whether disputed cuts and what counts together fill this customer's allowance or this key's
+// limit.
+spec fn is_full_with_disputes(state: State, name: Name, key: Name) -> Bool {
+  state.counted(name) + state.disputed(name) >= allowance_of(state, name)
+    or (state.registrations.row(key) is some(registration)
+      and state.counted_for_key(key) + state.disputed_for_key(key) >= registration.limit)
+}
+
 spec fn is_interrupted(stage: Stage?, sessions: Sessions) -> Bool {
   match stage {
     some(:started(_, session)) => sessions.has_ended(session)
@@ -205,6 +213,7 @@ spec fn is_true_reason(reason: Refusal, state: State, command: Command, context:
       :correct(_, key) => holds_a_copy(stage) and is_key_full(state, key)
       else => false
     }
+    :disputed => command is :request(name, key) and is_full_with_disputes(state, name, key)
     :below_usage => match command {
       :allow(name, allowance) => allowance < state.counted(name)
       :register(key, _, limit) => limit < state.counted_for_key(key)
@@ -246,14 +255,16 @@ pub fn run(edit state: State, command: Command, context: Context) -> Text {
     is_station and command is :confirm(cut) and stage_of(old state, cut) is some(:destroyed(_, _))
 
   // A station gets a permission exactly when the customer has a copy left, and the key is either
-  // theirs with room in its limit, or unregistered while they own no registered key.
+  // theirs with room in its limit, or unregistered while they own no registered key. A copy that a
+  // disputed cut would need isn't left.
   claim if command is :request(name, key) and (old state).is_valid() {
     succeeds
       == (is_station
         and (old state).counted(name) < allowance_of(old state, name)
         and not is_anothers(old state, key, name)
         and not may_be_misspelled(old state, key, name)
-        and not is_key_full(old state, key))
+        and not is_key_full(old state, key)
+        and not is_full_with_disputes(old state, name, key))
   }
 
   // That permission is new, and is recorded against the customer and the key that were named.

@@ -132,6 +132,12 @@ fn Model.apply(edit self, step: Step, now: Moment) -> Text {
 
       if @used(client) >= allowance { return "ERR allowance_full" }
       if @is_key_full(key) { return "ERR key_full" }
+      if @used(client) + @count(client, ["disputed"]) >= allowance { return "ERR disputed" }
+      if @cards.has(key)
+          and @used_of_key(key) + @count_of_key(key, ["disputed"]) >= @cards[key].limit {
+        return "ERR disputed"
+      }
+
       id = id_at(@slips.size)
       steps = "issued={connection.person.name}@{now}"
       @slips.push(Slip { id, client, key, asked_for: key, steps })
@@ -257,16 +263,21 @@ fn Model.history(self, client: Client) -> Text {
 
 fn Model.copies(self, key: KeyName) -> Text { listing(@slips.filter(slip => slip.key == key)) }
 
+fn Model.available(self, client: Client) -> Int {
+  max(0, @allowances[client] - @used(client) - @count(client, ["disputed"]))
+}
+
 fn Model.balance(self, client: Client) -> Text {
   allowance = @allowances.get(client) else return "ERR unknown_customer"
   "OK allowance={allowance} finished={@count(client, ["finished"])} "
     + "unresolved={@count(client, ["cutting", "interrupted"])} "
-    + "unused={@count(client, ["unused"])} available={allowance - @used(client)}"
+    + "unused={@count(client, ["unused"])} available={@available(client)}"
 }
 
 fn Model.key_line(self, key: KeyName) -> Text {
   Card { owner, limit, signature } = @cards[key]
-  available = min(limit - @used_of_key(key), @allowances[owner] - @used(owner))
+  left = max(0, limit - @used_of_key(key) - @count_of_key(key, ["disputed"]))
+  available = min(left, @available(owner))
   "{key.name} {owner.name} limit={limit} finished={@count_of_key(key, ["finished"])} "
     + "unresolved={@count_of_key(key, ["cutting", "interrupted"])} "
     + "unused={@count_of_key(key, ["unused"])} available={available} registered={signature}"
@@ -544,5 +555,27 @@ test "a corrected permission's start agrees with the model, at each stage, whoev
   }
 
   steps += [:present(:front, :start, 0), :unregister(:lou, :door), :present(:front, :start, 0)]
+  expect_agreement(steps)
+}
+
+test "a disputed cut holds a copy as in the model, whoever it's for and whichever key it has now" {
+  client = each(Client.all)
+  var steps: List<Step> = [:allow(:lou, :ada, each(1, 2, 3)), :allow(:lou, :bo, 1)]
+  for _ in 0..2 {
+    steps += [
+      :request(:front, client, :door),
+      :present(:front, :start, 0),
+      :restart,
+      :present(:lou, :destroy, 0),
+    ]
+  }
+
+  steps.push(:present(:front, :confirm, 0))
+  if each(false, true) { steps.push(:present(:front, :confirm, 1)) }
+  steps += [:register(:lou, :door, :ada, each(0, 1, 2)), :register(:lou, :shed, client, 1)]
+  if each(false, true) { steps.push(:correct(:lou, 0, :shed)) }
+
+  steps += [:request(:back, :ada, :door), :request(:back, client, :shed)]
+  steps += [:request(:back, :ada, :door), :correct(:lou, 0, :shed)]
   expect_agreement(steps)
 }

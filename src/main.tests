@@ -518,6 +518,28 @@ test "a disputed cut's copy isn't given out again" {
   })
 }
 
+test "when two stations ask for the one copy that a dispute leaves, one gets it" {
+  line = each("ALLOW ada 2", "REGISTER door ada 2")
+  with_shop(9, () => {
+    _ = disputed_cut()
+    expect send("lou", line) == "OK"
+    replies = simulate(only: [], () => {
+      tasks.map(["front", "back"], station => send(station, "REQUEST ada door"))
+    })
+
+    expect replies.count(reply => reply.starts_with("OK ")) == 1
+    expect replies.has("ERR disputed")
+  })
+}
+
+test "a dispute that's still being saved already holds its copy" {
+  with_shop(1, () => {
+    abandon("front", "CONFIRM {destroyed_cut()}")
+    expect listing("REVIEW") == ["OK 0 end"]
+    expect send("back", "REQUEST ada door") == "ERR disputed"
+  })
+}
+
 test "a dispute that can't be saved isn't answered with ERR destroyed" {
   with_shop(1, () => {
     id = destroyed_cut()
@@ -615,7 +637,7 @@ fn front_disputes_a_write_off() -> Text {
   expect send("front", "CONFIRM {b}") == "ERR destroyed"
   expect listing("REVIEW")
     == ["OK 1 end", "{b} disputed bo gate issued=front started=front destroyed=lou disputed=front"]
-  expect send("lou", "BALANCE bo") == "OK allowance=1 finished=0 unresolved=0 unused=0 available=1"
+  expect send("lou", "BALANCE bo") == "OK allowance=1 finished=0 unresolved=0 unused=0 available=0"
   b
 }
 
@@ -630,8 +652,10 @@ fn the_dispute_outlives_a_crash(b: Str) {
 
 fn mia_frees_a_copy_and_confirms(b: Str) {
   log_in("mia")
-  reply = send("back", "REQUEST bo gate")
-  c = reply.strip_prefix("OK ") else panic("the request was refused")
+  expect send("back", "REQUEST bo gate") == "ERR disputed"
+  expect send("mia", "ALLOW bo 2") == "OK"
+  c = request_key("back", "bo", "gate")
+  expect send("mia", "ALLOW bo 1") == "OK"
   expect send("mia", "CONFIRM {b}") == "ERR allowance_full"
   expect status(b) == "disputed"
 

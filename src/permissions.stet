@@ -61,7 +61,8 @@ pub fn Permission.new(customer: Name, key: Name, issued: Stamp) -> Permission {
 // The name that the station asked for.
 pub fn Permission.requested_key(self) -> Name { @correction?.requested_key else @key }
 
-// A disputed cut is a destroyed one that a locksmith has to look at again. So it doesn't count.
+// A disputed cut is a destroyed one that a locksmith has to look at again. So it doesn't count,
+// though no new permission may take its copy.
 pub fn Permission.is_disputed(self) -> Bool {
   @stage is :destroyed(_, _) and @dispute is not none and @dismissal is none
 }

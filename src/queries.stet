@@ -15,7 +15,7 @@ type KeyRow = (Name, Registration)
 pub fn run(state: State, sessions: Sessions, query: Query) -> Text {
   match query {
     :ping => "OK"
-    :balance(customer) => balance(state.customer(customer))
+    :balance(customer) => balance(state, customer, state.customer(customer))
     :show(id) => "OK {describe(id, state.permission(id), sessions)}"
     :history(customer, after) => {
       if not state.customers.has(customer) { fail Refusal.unknown_customer }
@@ -108,16 +108,16 @@ fn key_rows(state: State, customer: Name, after: Name?) -> List<KeyRow> {
   rows.limit(page_size + 1).to_list()
 }
 
-fn balance(customer: Customer) -> Text {
+fn balance(state: State, name: Name, customer: Customer) -> Text {
   Customer { allowance, usage } = customer
-  "OK allowance={allowance} {counts(usage)} available={allowance - usage.total()}"
+  "OK allowance={allowance} {counts(usage)} available={state.available(name, customer)}"
 }
 
 fn describe_key(state: State, key: Name, registration: Registration) -> Text {
   Registration { owner, limit, registered } = registration
   customer = state.customers.get(owner) else panic("customers are never removed")
   usage = state.key_usage(key)
-  available = min(limit - usage.total(), customer.allowance - customer.usage.total())
+  available = min(state.available_for_key(key, limit), state.available(owner, customer))
   summary = "{key} {owner} limit={limit} {counts(usage)} available={available}"
   summary + step("registered", registered)
 }

@@ -14,6 +14,7 @@ pub type Refusal =
   | corrected  // The name that the station asked for is registered, and isn't the permission's key.
   | allowance_full  // Finished keys, unresolved cuts and unused permissions fill the allowance.
   | key_full  // Those for that key, whichever customer they're for, fill the key's limit.
+  | disputed  // Disputed cuts would need all that's left of the allowance, or of the key's limit.
   | below_usage  // The new allowance or limit is less than what already counts against it.
   | already_used  // The permission has started a cut.
   | canceled  // The permission was canceled.

@@ -37,8 +37,8 @@ pub RegistrationIndexes is store.Indexes<Name, Registration> {
 
 pub type Registrations = store.Table<Name, Registration, store.InMemory, RegistrationIndexes>
 
-// `unresolved` is what REVIEW lists, so it has the disputed cuts too. The last three count each
-// key's usage. That isn't saved, so it covers permissions from before a key was registered.
+// `unresolved` is what REVIEW lists, so it has the disputed cuts too. Those after it count each
+// key's usage, and the disputed cuts. Those counts aren't saved, so they cover older records too.
 pub data PermissionIndexes {
   customer: store.Index<Name>,
   key: store.Index<Name>,
@@ -46,6 +46,8 @@ pub data PermissionIndexes {
   finished_by_key: store.Index<Name>,
   unresolved_by_key: store.Index<Name>,
   unused_by_key: store.Index<Name>,
+  disputed_by_key: store.Index<Name>,
+  disputed_by_customer: store.Index<Name>,
 }
 
 pub PermissionIndexes is store.Indexes<PermissionId, Permission> {
@@ -54,6 +56,11 @@ pub PermissionIndexes is store.Indexes<PermissionId, Permission> {
     @key.add(permission.key)
     if permission.stage is :started(_, _) | :aborted(_) or permission.is_disputed() {
       @unresolved.add(id)
+    }
+
+    if permission.is_disputed() {
+      @disputed_by_key.add(permission.key)
+      @disputed_by_customer.add(permission.customer)
     }
 
     match permission.stage {
@@ -348,6 +355,13 @@ pub fn State.customer(self, name: Name) -> Customer {
   @customers.get(name) else fail Refusal.unknown_customer
 }
 
+// What's left of a customer's allowance for new permissions. Their disputed cuts may need more than
+// all of it, since a cut can be disputed after its copy was given out again.
+pub fn State.available(self, name: Name, customer: Customer) -> Int {
+  disputed = @permissions.count_by(it => it.disputed_by_customer, name)
+  max(customer.allowance - customer.usage.total() - disputed, 0)
+}
+
 // Adds the customer if they're new.
 pub fn State.set_allowance(edit self, name: Name, allowance: Allowance) {
   usage = @customers.get(name)?.usage else Usage {}
@@ -373,6 +387,12 @@ pub fn State.key_usage(self, key: Name) -> Usage {
     unresolved: @permissions.count_by(it => it.unresolved_by_key, key),
     unused: @permissions.count_by(it => it.unused_by_key, key),
   }
+}
+
+// What's left of a key's limit for new permissions, after every customer's disputed cuts of it.
+pub fn State.available_for_key(self, key: Name, limit: Limit) -> Int {
+  disputed = @permissions.count_by(it => it.disputed_by_key, key)
+  max(limit - @key_usage(key).total() - disputed, 0)
 }
 
 // A repeat changes nothing, and so keeps the first one's name and time.
@@ -425,6 +445,11 @@ pub fn State.issue(edit self, id: PermissionId, name: Name, key: Name, stamp: St
   if not @registrations.has(key) and @owns_a_key(name) { fail Refusal.unknown_key }
   if customer.usage.total() >= customer.allowance { fail Refusal.allowance_full }
   @check_limit(key)
+  if @available(name, customer) == 0 { fail Refusal.disputed }
+  if @registrations.get(key)?.limit is some(limit) and @available_for_key(key, limit) == 0 {
+    fail Refusal.disputed
+  }
+
   customer.usage.unused += 1
   @customers.put(name, customer)
   @permissions.insert(id, Permission(name, key, stamp))

@@ -164,8 +164,13 @@ def settle_all(started):
     lou = Client("locksmith", "lou")
     listed = [row[:2] for row in list_all(lou, "REVIEW")]
     assert listed == [[permission, "disputed"] for permission in started]
+    station = Client("station", STATIONS[0])
+    assert station.ask(f"REQUEST {CUSTOMER} {KEY}") == "ERR disputed"
+    assert lou.ask(f"BALANCE {CUSTOMER}").endswith(" unused=1 available=0")
+
     assert set(lou_sends("DISMISS", started)) == {"OK"}
     assert lou.ask("REVIEW") == "OK 0 end"
+    assert lou.ask(f"BALANCE {CUSTOMER}").endswith(f" unused=1 available={CUTS - 1}")
 
     # One copy has gone to the permission that check_recovery got.
     assert sorted(lou_sends("CONFIRM", started)) == ["ERR allowance_full"] + ["OK"] * (CUTS - 1)
@@ -264,7 +269,9 @@ def check_records_before_keys():
     assert lou.ask("KEY master").split("@")[0] == line
     assert front.ask(f"START {eves_unused}") == "ERR other_customer"
     assert lou.ask(f"CONFIRM {disputed}") == "ERR key_full"
-    assert lou.ask(f"CANCEL {eves_unused}") == "OK" and lou.ask(f"CONFIRM {disputed}") == "OK"
+    assert lou.ask(f"CANCEL {eves_unused}") == "OK" and lou.ask("ALLOW acme 99") == "OK"
+    assert front.ask("REQUEST acme master") == "ERR disputed"
+    assert lou.ask(f"CONFIRM {disputed}") == "OK"
     server.terminate()
     assert server.wait(timeout=30) == 0
 
