@@ -1167,6 +1167,27 @@ fn a_permission_from_before_the_dispute_starts(e: Str) {
   expect send("back", "START {h}") == "OK"
 }
 
+// Expects the server to exit with 2 before it listens, naming the setting and not this token.
+fn expect_token_refused(settings: [Text], setting: Str, token: Str) {
+  since = checkpoint()
+  start(settings)
+  expect since.exit_codes() == [2] and since.output().is_empty()
+  expect since.was_logged(setting) and not since.was_logged(token)
+}
+
+fn a_short_token_stops_the_server_from_starting() {
+  send_sigterm()
+  expect_token_refused(["LOCKSMITH_TOKENS=lou:1234"], "LOCKSMITH_TOKENS", "1234")
+
+  locksmiths = "LOCKSMITH_TOKENS=lou:test-token-for-lou"
+  stations = "STATION_TOKENS=front:0123456789abcdef,back:fedcba987654321"
+  expect_token_refused([locksmiths, stations], "STATION_TOKENS", "fedcba987654321")
+
+  start([locksmiths, "{stations}0"])
+  expect send("front 2", "LOGIN station 0123456789abcdef") == "OK front"
+  expect send("back 2", "LOGIN station fedcba9876543210") == "OK back"
+}
+
 test "a key that shouldn't be cut isn't" {
   with_server(() => {
     log_in("front")
@@ -1176,6 +1197,7 @@ test "a key that shouldn't be cut isn't" {
     e = a_dispute_holds_a_customers_copy()
     a_dispute_holds_a_keys_copy()
     a_permission_from_before_the_dispute_starts(e)
+    a_short_token_stops_the_server_from_starting()
   })
 }
 
