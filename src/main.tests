@@ -1747,6 +1747,42 @@ test "the server doesn't start with a token in both roles, or with a bad name" {
   })
 }
 
+// The library reads tokens as `name:token` pairs or as JSON, where a character may be an escape.
+type TokenForm = pairs | json | escaped_json
+
+fn token_setting(form: TokenForm, staff: [(Text, Text)]) -> Text {
+  entries = staff.map(((name, token)) => match form {
+    :pairs => "{name}:{token}"
+    :json => "\"{token}\":\"{name}\""
+    :escaped_json => "\"{token.char_list().map(c => "\\u{Int(c).hex(4)}").join("")}\": \"{name}\""
+  })
+
+  if form is :pairs { entries.join(",") } else { " \{{entries.join(",")}}" }
+}
+
+test "the server starts exactly when every token has 16 bytes, wherever and however it's written" {
+  (setting, role) = each(("STATION_TOKENS", "station"), ("LOCKSMITH_TOKENS", "locksmith"))
+  size = each(4, 15, 16, 17)
+  beginning = each("", "z:", "é")
+  token = beginning + "z".repeat(size - beginning.size)
+
+  // A long name mustn't make up for a short token, nor a short name spoil a long one.
+  name = "n".repeat(20)
+  var staff: List<(Text, Text)> = [("a", "a".repeat(16)), ("b", "b".repeat(16))]
+  staff.insert(each(0..=2), (name, token))
+  settings = ["{setting}={token_setting(each(TokenForm.all), staff)}"]
+
+  with_server(() => {
+    send_sigterm()
+    if size < 16 {
+      expect_token_refused(settings, setting, token)
+    } else {
+      start(settings)
+      expect send(name, "LOGIN {role} {token}") == "OK {name}"
+    }
+  })
+}
+
 // ## Connections
 
 test "a line that isn't a command closes the connection, but a bad argument doesn't" {

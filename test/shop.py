@@ -320,6 +320,16 @@ def check_crowds():
     assert station.ask(f"CONFIRM {cut}") == "OK"
 
 
+def check_short_tokens():
+    """The port is taken, so a server that tried to listen would exit with another code."""
+    for setting in ["STATION_TOKENS", "LOCKSMITH_TOKENS"]:
+        environment = {**ENVIRONMENT, "DATA": "untouched", setting: "eve:guessable"}
+        refused = subprocess.run(COMMAND, env=environment, capture_output=True, text=True, timeout=60)
+        assert (refused.returncode, refused.stdout) == (2, ""), refused
+        assert setting in refused.stderr and "guessable" not in refused.stderr, refused
+        assert not os.path.exists("untouched")
+
+
 def main():
     server = start_server()
     lou = Client("locksmith", "lou")
@@ -337,6 +347,7 @@ def main():
     moved = {**ENVIRONMENT, "DATA": "elsewhere", "DATA_THERE": "1"}
     third = subprocess.run(COMMAND[:2] + [f"127.0.0.1:{PORT + 1}"], env=moved, timeout=60)
     assert third.returncode == 2, third.returncode
+    check_short_tokens()
 
     server.kill()
     server.wait()
