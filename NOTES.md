@@ -21,6 +21,7 @@ None.
 15. A correction never changes a customer's balance or a permission's status.
 16. If the name that a station asked for is registered, its cut starts only under that name.
 17. No new permission takes a copy that a disputed cut would need, in the allowance or in the key's limit.
+18. The server never runs with a token under 16 bytes.
 
 ## Other rules
 - The allowance is for each customer, across all their keys. A key that isn't registered has no limit of its own, and nothing checks that it's that customer's.

@@ -12,3 +12,6 @@ limits src/main.stet
 
   // A session ends only when its connection's task lets go of it.
   only src/sessions may use src/sessions.LiveSessions.end
+
+  // The tokens' text is read only to measure it.
+  only src/staff may use settings.Secret.expose

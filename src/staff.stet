@@ -1,9 +1,13 @@
 // The stations and locksmiths that may use the server, each known by a token of its own.
+import json
 import net
+import settings
 import server/auth_throttle
 import server/config
 import ./names { Name }
 import ./refusal { Refusal }
+
+const min_token_size = 16
 
 pub type Role = station | locksmith
 
@@ -12,8 +16,8 @@ pub data Caller { role: Role, name: Name }
 pub type Staff { stations: config.Tokens, locksmiths: config.Tokens }
 
 pub fn Staff.from_env() -> Staff {
-  stations = config.tokens_from_env("STATION_TOKENS")
-  locksmiths = config.tokens_from_env("LOCKSMITH_TOKENS")
+  stations = read_tokens("STATION_TOKENS")
+  locksmiths = read_tokens("LOCKSMITH_TOKENS")
   if stations.overlaps(locksmiths) {
     fail config.exit_error(2, "a station and a locksmith can't have the same token")
   }
@@ -25,6 +29,28 @@ pub fn Staff.from_env() -> Staff {
   }
 
   Staff { stations, locksmiths }
+}
+
+// The library only warns of a short token, and keeps just its hash. So this reads the setting too.
+fn read_tokens(setting: Literal) -> config.Tokens {
+  tokens = config.tokens_from_env(setting)
+  written = settings.secret(setting) else panic("the library has just read this setting")
+  if token_sizes(written.expose()).any(size => size < min_token_size) {
+    fail config.invalid(setting, "each token must be at least {min_token_size} bytes")
+  }
+
+  tokens
+}
+
+// `written` is a setting that the library has accepted. That's either `name:token` pairs, or a JSON
+// object that maps each token to a name.
+fn token_sizes(written: Str) -> List<Int> {
+  if written.trim().starts_with(`{`) {
+    names = json.try_decode<Map<Text, Text>>(written) else panic("the library has read this JSON")
+    names.map((token, _) => token.size)
+  } else {
+    written.split(',').map(pair => pair.cut(':').1?.size else panic("each pair has a colon"))
+  }
 }
 
 pub fn Staff.identify(self, socket: net.Conn, role: Role, token: Str) -> Caller {
