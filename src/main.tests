@@ -1167,6 +1167,25 @@ fn a_permission_from_before_the_dispute_starts(e: Str) {
   expect send("back", "START {h}") == "OK"
 }
 
+fn every_customer_is_listed() {
+  expect send("lou", "ALLOW acmee 0") == "OK"
+  eve = "eve allowance=5 finished=1 unresolved=0 unused=0 available=4"
+  expect send("front", "CUSTOMERS").lines() == [
+    "OK 4 end",
+    "acme allowance=9 finished=2 unresolved=0 unused=1 available=6",
+    "acmee allowance=0 finished=0 unresolved=0 unused=0 available=0",
+    "ada allowance=1 finished=0 unresolved=1 unused=0 available=0",
+    eve,
+  ]
+  expect send("front", "CUSTOMERS b") == "OK 1 end\n{eve}"
+  expect send("front", "CUSTOMERS Ada") == "ERR bad_arguments"
+
+  for number in 0..97 { expect send("lou", "ALLOW c{number.zero_pad(2)} 1") == "OK" }
+  page = listing("CUSTOMERS")
+  expect page.size == 101 and page[0] == "OK 100 more" and page[100].starts_with("c96 ")
+  expect send("front", "CUSTOMERS c96") == "OK 1 end\n{eve}"
+}
+
 // Expects the server to exit with 2 before it listens, naming the setting and not this token.
 fn expect_token_refused(settings: [Text], setting: Str, token: Str) {
   since = checkpoint()
@@ -1197,6 +1216,7 @@ test "a key that shouldn't be cut isn't" {
     e = a_dispute_holds_a_customers_copy()
     a_dispute_holds_a_keys_copy()
     a_permission_from_before_the_dispute_starts(e)
+    every_customer_is_listed()
     a_short_token_stops_the_server_from_starting()
   })
 }
