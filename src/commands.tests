@@ -274,6 +274,11 @@ fn Model.balance(self, client: Client) -> Text {
     + "unused={@count(client, ["unused"])} available={@available(client)}"
 }
 
+fn Model.customers(self) -> Text {
+  lines = @allowances.map((client, _) => "\n{client.name} {@balance(client).trim_prefix("OK ")}")
+  "OK {lines.size} end" + lines.sorted().join("")
+}
+
 fn Model.key_line(self, key: KeyName) -> Text {
   Card { owner, limit, signature } = @cards[key]
   left = max(0, limit - @used_of_key(key) - @count_of_key(key, ["disputed"]))
@@ -360,6 +365,7 @@ fn expect_agreement(steps: [Step]) {
     // Either role may read.
     reader: Connection = if model.slips.size % 2 == 0 { :lou } else { :back }
     expect server.send(reader, "REVIEW") == model.review()
+    expect server.send(reader, "CUSTOMERS") == model.customers()
     for client in Client.all {
       expect server.send(reader, "BALANCE {client.name}") == model.balance(client)
       expect server.send(reader, "HISTORY {client.name}") == model.history(client)
