@@ -1676,7 +1676,7 @@ test "a stranger gets the same reply whether or not what they name exists, and c
     expect send("lou", "REGISTER door ada 2") == "OK"
     registration = send("lou", "KEY door")
 
-    var lines: List<Text> = ["REVIEW", "PING"]
+    var lines: List<Text> = ["REVIEW", "CUSTOMERS", "PING"]
     for name in ["ada", "bo"] {
       lines += ["ALLOW {name} 9", "REQUEST {name} door", "BALANCE {name}", "HISTORY {name}"]
       lines.push("KEYS {name}")

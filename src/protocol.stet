@@ -23,6 +23,7 @@ pub type Command =
 pub type Query =
   | ping
   | balance(customer: Name)
+  | customers(after: Name?)
   | show(PermissionId)
   | history(customer: Name, after: PermissionId?)
   | review(after: PermissionId?)
@@ -56,6 +57,8 @@ pub fn parse(line: [u8]) -> Request {
     ["CORRECT", id, key] => :command(:correct(parse_id(id), parse_name(key)))
     ["PING"] => :query(:ping)
     ["BALANCE", customer] => :query(:balance(parse_name(customer)))
+    ["CUSTOMERS"] => :query(:customers(none))
+    ["CUSTOMERS", after] => :query(:customers(parse_name(after)))
     ["SHOW", id] => :query(:show(parse_id(id)))
     ["HISTORY", customer] => :query(:history(parse_name(customer), none))
     ["HISTORY", customer, after] => :query(:history(parse_name(customer), parse_id(after)))
@@ -73,7 +76,7 @@ pub fn parse(line: [u8]) -> Request {
 
 fn is_verb(word: Str) -> Bool {
   word is "ALLOW" | "REQUEST" | "CANCEL" | "START" | "CONFIRM" | "ABORT" | "DESTROY" | "DISMISS"
-    or word is "PING" | "BALANCE" | "SHOW" | "HISTORY" | "REVIEW"
+    or word is "PING" | "BALANCE" | "CUSTOMERS" | "SHOW" | "HISTORY" | "REVIEW"
     or word is "REGISTER" | "UNREGISTER" | "KEY" | "KEYS" | "COPIES" | "CORRECT"
 }
 

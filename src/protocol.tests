@@ -54,6 +54,12 @@ test "KEYS takes a customer, and may take any name" {
   expect parse(each("KEYS", "KEYS Ada", "KEYS ada N", "KEYS ada m n")) fails :bad_arguments
 }
 
+test "CUSTOMERS may take any name" {
+  expect parse("CUSTOMERS") == :query(:customers(none))
+  expect parse("CUSTOMERS n") == :query(:customers("n"))
+  expect parse(each("CUSTOMERS N", "CUSTOMERS m n")) fails :bad_arguments
+}
+
 test "COPIES takes a key, and may take an id" {
   id = "0f".repeat(16)
   expect parse("COPIES door") == :query(:copies("door", none))

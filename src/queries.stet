@@ -10,12 +10,17 @@ const page_size = 100
 
 type Row = (PermissionId, Permission)
 type KeyRow = (Name, Registration)
+type CustomerRow = (Name, Customer)
 
 // Returns the reply.
 pub fn run(state: State, sessions: Sessions, query: Query) -> Text {
   match query {
     :ping => "OK"
-    :balance(customer) => balance(state, customer, state.customer(customer))
+    :balance(customer) => "OK {balance(state, customer, state.customer(customer))}"
+    :customers(after) => {
+      rows = customer_rows(state, after)
+      page(rows, ((name, customer)) => "{name} {balance(state, name, customer)}")
+    }
     :show(id) => "OK {describe(id, state.permission(id), sessions)}"
     :history(customer, after) => {
       if not state.customers.has(customer) { fail Refusal.unknown_customer }
@@ -108,9 +113,22 @@ fn key_rows(state: State, customer: Name, after: Name?) -> List<KeyRow> {
   rows.limit(page_size + 1).to_list()
 }
 
+fn customer_rows(state: State, after: Name?) -> List<CustomerRow> {
+  // This has only real customers, and leaves none out.
+  claim every row in result { state.customers.row(row.0) == row.1 }
+
+  claim every name: Name {
+    if state.customers.row(name) is not none and is_covered(name, after, result) {
+      any row in result { row.0 == name }
+    }
+  }
+
+  state.customers.all().after(after).limit(page_size + 1).to_list()
+}
+
 fn balance(state: State, name: Name, customer: Customer) -> Text {
   Customer { allowance, usage } = customer
-  "OK allowance={allowance} {counts(usage)} available={state.available(name, customer)}"
+  "allowance={allowance} {counts(usage)} available={state.available(name, customer)}"
 }
 
 fn describe_key(state: State, key: Name, registration: Registration) -> Text {

@@ -46,11 +46,13 @@ fn state_with_keys(names: [Name]) -> State {
   state
 }
 
-// Returns a page's heading, and then the name of each key on it.
-fn adas_keys(state: State, after: Name?) -> List<Text> {
-  lines = run(state, Sessions("new"), :keys("ada", after)).lines()
+// Returns a page's heading, and then the name that begins each of its lines.
+fn names_listed(state: State, query: Query) -> List<Text> {
+  lines = run(state, Sessions("new"), query).lines()
   [copy lines[0]] + lines[1..].map(line => copy line.cut(' ').0)
 }
+
+fn adas_keys(state: State, after: Name?) -> List<Text> { names_listed(state, :keys("ada", after)) }
 
 test "a customer's keys are listed in byte order, after any name" {
   state = state_with_keys(["b", "a_", "aa", "a9", "a10", "a.", "a-", "a"])
@@ -65,6 +67,30 @@ test "a customer's keys come in pages of 100" {
   state = state_with_keys(names)
   first = adas_keys(state, none)
   last = adas_keys(state, "099")
+  expect first[0] == "OK 100 more" and last[0] == "OK 100 end"
+  expect (first[1..] + last[1..]).join(" ") == names.join(" ")
+}
+
+fn state_with_customers(names: [Name]) -> State {
+  var state = State.new()
+  for name in names { state.set_allowance(name, 0) }
+  state
+}
+
+test "customers are listed in byte order, after any name" {
+  state = state_with_customers(["b", "a_", "aa", "a9", "a10", "a.", "a-", "a"])
+  expect names_listed(state, :customers(none))
+    == ["OK 8 end", "a", "a-", "a.", "a10", "a9", "a_", "aa", "b"]
+  expect names_listed(state, :customers("a9")) == ["OK 3 end", "a_", "aa", "b"]
+  expect names_listed(state, :customers("a2")) == ["OK 4 end", "a9", "a_", "aa", "b"]
+  expect names_listed(state, :customers("b")) == ["OK 0 end"]
+}
+
+test "customers come in pages of 100" {
+  names = List.filled_by(200, number => Name(number.zero_pad(3)))
+  state = state_with_customers(names)
+  first = names_listed(state, :customers(none))
+  last = names_listed(state, :customers("099"))
   expect first[0] == "OK 100 more" and last[0] == "OK 100 end"
   expect (first[1..] + last[1..]).join(" ") == names.join(" ")
 }

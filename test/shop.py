@@ -228,6 +228,15 @@ def check_corrected(rows, was, key):
     assert {(row[-2].split("@")[0], row[-1]) for row in listed} == {("corrected=lou", f"was={was}")}
 
 
+def check_many_customers():
+    lou = Client("locksmith", "lou")
+    earlier = [[name] + lou.ask(f"BALANCE {name}").split()[1:] for name in ["ada", "bo", CUSTOMER]]
+    names = [str(number).ljust(64, "-") for number in range(CUTS)]
+    assert set(lou_sends("ALLOW", [f"{name} 1000000000" for name in names])) == {"OK"}
+    figures = "allowance=1000000000 finished=0 unresolved=0 unused=0 available=1000000000".split()
+    assert list_all(lou, "CUSTOMERS") == [[name] + figures for name in sorted(names)] + earlier
+
+
 def unpack_old_records(name):
     """Unpacks an older build's data folder, and returns the records as that build showed them."""
     zipfile.ZipFile(os.path.join(os.path.dirname(__file__), f"{name}.zip")).extractall(name)
@@ -371,6 +380,7 @@ def main():
     server.wait()
     server = start_server()
     check_corrected(rows, was=KEY, key=RIGHT_KEY)
+    check_many_customers()
     server.terminate()
     assert server.wait(timeout=30) == 0
 
