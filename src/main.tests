@@ -2,8 +2,8 @@
 import tasks
 import time
 import server/scenarios {
-  checkpoint, close, count_writes_containing, kill, move_clock, power_loss, send_sigterm,
-  set_disk_fault, start, stored_rows, wait, write_bytes,
+  checkpoint, close, count_writes_containing, kill, main_host, move_clock, power_loss, remove_file,
+  send_sigterm, set_disk_fault, start, stored_rows, wait, write_bytes, write_file,
 }
 
 with scenarios
@@ -1186,6 +1186,45 @@ fn every_customer_is_listed() {
   expect send("front", "CUSTOMERS c96") == "OK 1 end\n{eve}"
 }
 
+// The simulated disk has nothing but the records.
+fn saved_files() -> List<(Text, List<u8>)> {
+  main_host().edit_disk(disk => disk.files.map((path, contents) => (copy path, copy contents)))
+}
+
+fn lou_restores_a_backup() {
+  for line in ["ALLOW cy 2", "ALLOW bo 5"] { expect send("lou", line) == "OK" }
+  send_sigterm()
+  backup = saved_files()
+  start([])
+  reconnect()
+
+  for ending in ["CONFIRM", "ABORT"] {
+    id = request_key("front", "cy", "door")
+    for verb in ["START", ending] { expect send("front", "{verb} {id}") == "OK" }
+  }
+
+  expect send("lou", "ALLOW bo 0") == "OK"
+
+  send_sigterm()
+  for (path, _) in saved_files() { remove_file(path) }
+  for (path, contents) in backup { write_file(path, contents) }
+  start([`STATION_TOKENS={}`])
+  for name in ["lou", "front"] { close(name) }
+  log_in("lou")
+  expect send("front", "LOGIN station test-token-for-front") == "ERR bad_token"
+  expect send("lou", "HISTORY cy") == "OK 0 end"
+
+  // README.md has Lou lower Cy's allowance by the key that the backup doesn't have.
+  expect send("lou", "ALLOW cy 1") == "OK"
+
+  send_sigterm()
+  start(["STATION_TOKENS=front:test-token-for-front,back:test-token-for-back"])
+  reconnect()
+  for name in ["cy", "bo"] {
+    expect send("front", "REQUEST {name} door") == "ERR allowance_full"
+  }
+}
+
 // Expects the server to exit with 2 before it listens, naming the setting and not this token.
 fn expect_token_refused(settings: [Text], setting: Str, token: Str) {
   since = checkpoint()
@@ -1217,6 +1256,7 @@ test "a key that shouldn't be cut isn't" {
     a_dispute_holds_a_keys_copy()
     a_permission_from_before_the_dispute_starts(e)
     every_customer_is_listed()
+    lou_restores_a_backup()
     a_short_token_stops_the_server_from_starting()
   })
 }
