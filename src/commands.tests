@@ -585,3 +585,100 @@ test "a disputed cut holds a copy as in the model, whoever it's for and whicheve
   steps += [:request(:back, :ada, :door), :correct(:lou, 0, :shed)]
   expect_agreement(steps)
 }
+
+// ## Restoring a backup
+// The model remembers what the backup forgets, so it stands for the shop's own notes.
+
+// Returns the words of each line of a listing.
+fn Server.rows(edit self, query: Str) -> List<List<Text>> {
+  @send(:lou, query).lines()[1..].map(line => line.words().map(word => copy word))
+}
+
+// Follows README.md's steps.
+fn Server.catch_up(edit self, shop: Model) {
+  for row in @rows("CUSTOMERS") {
+    for record in @rows("HISTORY {row[0]}") {
+      if record[1] == "unused" { expect @send(:lou, "CANCEL {record[0]}") == "OK" }
+    }
+  }
+
+  for key in KeyName.all { _ = @send(:lou, "UNREGISTER {key.name}") }
+  missing =
+    shop.slips.filter(slip => slip.status == "finished" and not @state.permissions.has(slip.id))
+  for client in Client.all {
+    allowance = @state.customers.get(client.name)?.allowance else continue
+    _ = @send(:lou, "ALLOW {client.name} {allowance - missing.count(it => it.client == client)}")
+  }
+
+  for key, card in shop.cards {
+    limit = card.limit - missing.count(it => it.key == key)
+    _ = @send(:lou, "REGISTER {key.name} {card.owner.name} {limit}")
+  }
+
+  for slip in shop.slips { _ = @send(:lou, "CORRECT {slip.id} {slip.key.name}") }
+}
+
+// Returns one of the figures in a reply, or none if it's a refusal.
+fn figure(reply: Str, name: Str) -> Int? { (try reply.cut_text(" {name}=").1).cut(' ').0.to_int() }
+
+// A restore should cost the shop its unused permissions, and leave it the same copies to give out.
+fn expect_restored(earlier: [Step], later: [Step]) {
+  var server = Server {}, shop = Model {}
+  for step in earlier { expect server.apply(step) == shop.apply(step, server.now) }
+  expect server.apply(:restart) == shop.apply(:restart, server.now)
+  var restored = copy server
+  for step in later { expect server.apply(step) == shop.apply(step, server.now) }
+
+  restored.catch_up(shop)
+  for edit slip in shop.slips {
+    if slip.status == "unused" { slip.status = "canceled" }
+    expect restored.send(:front, "START {slip.id}") != "OK"
+  }
+
+  for client in Client.all {
+    balance = restored.send(:lou, "BALANCE {client.name}")
+    expect figure(balance, "available") == figure(shop.balance(client), "available")
+  }
+
+  for key in KeyName.all {
+    line = restored.send(:lou, "KEY {key.name}")
+    expect line.cut_text(" limit=").0 == shop.key(key).cut_text(" limit=").0
+    expect figure(line, "available") == figure(shop.key(key), "available")
+  }
+}
+
+test "a restore frees no copy, wherever in a permission's life the backup was taken" {
+  paths = paths_to_each_stage()
+  var steps: List<Step> = [
+    :allow(:lou, :ada, 3),
+    :register(:lou, :door, :ada, 2),
+    :request(:back, :ada, :door),
+  ]
+  steps.extend(paths[each(0..paths.size)])
+  if each(false, true) {
+    steps += [:register(:lou, :shed, :ada, 1), :correct(:lou, 0, :shed), :unregister(:lou, :door)]
+  }
+
+  if each(false, true) { steps.push(:allow(:lou, :ada, 1)) }
+  backup_at = each(0..=steps.size)
+  expect_restored(steps[..backup_at], steps[backup_at..])
+}
+
+test "a restore frees no copy, whatever came before and after" (
+  earlier: List<Step>,
+  later: List<Step>,
+) {
+  // Ada's one copy has gone to a second cut, and after the backup the first is disputed.
+  opening: List<Step> = [
+    :allow(:lou, :ada, 1),
+    :register(:lou, :door, :ada, 1),
+    :request(:front, :ada, :door),
+    :present(:front, :start, 0),
+    :restart,
+    :present(:lou, :destroy, 0),
+    :request(:front, :ada, :door),
+    :present(:front, :start, 0),
+  ]
+  dispute: List<Step> = [:present(:front, :confirm, 1)]
+  expect_restored(opening + earlier, dispute + later)
+}
