@@ -32,7 +32,7 @@ None.
 - If the name that a station asked for isn't registered, the station isn't told that its unused permission was corrected, and `START` goes by the new name.
 - "Still connected" means the connection that sent `START`, so a station has to keep that very connection open until it confirms.
 - Machines that share a name are one station, so one can abort or confirm the other's cut.
-- Unused permissions outlive a restart, and a restored backup needs the steps in README.md.
+- Unused permissions outlive a restart.
 - A station's requests aren't limited. One that requests and cancels in a loop can fill memory, and then new requests get `ERR not_saved`.
 - A cut that a locksmith has confirmed behaves as any finished cut, whatever came before. So its station's `CONFIRM` gets `OK`, `DESTROY` gets `ERR finished`, and `DISMISS` gets `ERR not_disputed`.
 - Every `CONFIRM` that gets `ERR destroyed` is logged as a warning, even after a dismissal.

@@ -306,6 +306,7 @@ type Server {
   connections: Map<Connection, SessionId> = Map(),
   restarts: Int = 0,
   now: Moment = Moment.epoch(),
+  accepted: List<Text> = [],  // the commands that got OK
 }
 
 fn Server.send(edit self, connection: Connection, line: Str) -> Text {
@@ -320,7 +321,11 @@ fn Server.send(edit self, connection: Connection, line: Str) -> Text {
   }
 
   match protocol.parse(line) {
-    :command(command) => run(edit @state, command, context)
+    :command(command) => {
+      reply = run(edit @state, command, context)
+      if reply.starts_with("OK") { @accepted.push(line) }
+      reply
+    }
     :query(query) => queries.run(@state, @sessions, query)
   } catch reason {
     "ERR {reason.name}"
@@ -587,35 +592,57 @@ test "a disputed cut holds a copy as in the model, whoever it's for and whicheve
 }
 
 // ## Restoring a backup
-// The model remembers what the backup forgets, so it stands for the shop's own notes.
+// The model and the list of accepted commands stand for the shop's own notes.
 
 // Returns the words of each line of a listing.
 fn Server.rows(edit self, query: Str) -> List<List<Text>> {
   @send(:lou, query).lines()[1..].map(line => line.words().map(word => copy word))
 }
 
-// Follows README.md's steps.
-fn Server.catch_up(edit self, shop: Model) {
+// These three follow README.md's steps.
+
+fn Server.cancel_unused(edit self) {
   for row in @rows("CUSTOMERS") {
+    if row.has("unused=0") { continue }
     for record in @rows("HISTORY {row[0]}") {
       if record[1] == "unused" { expect @send(:lou, "CANCEL {record[0]}") == "OK" }
     }
   }
+}
 
-  for key in KeyName.all { _ = @send(:lou, "UNREGISTER {key.name}") }
-  missing =
-    shop.slips.filter(slip => slip.status == "finished" and not @state.permissions.has(slip.id))
-  for client in Client.all {
-    allowance = @state.customers.get(client.name)?.allowance else continue
-    _ = @send(:lou, "ALLOW {client.name} {allowance - missing.count(it => it.client == client)}")
+fn Server.send_again(edit self, accepted: [Text]) {
+  for line in accepted {
+    if line.cut(' ').0 is "REQUEST" | "START" | "ABORT" | "CANCEL" { continue }
+    reply = @send(:lou, line)
+    expect reply is "OK" | "ERR unknown_permission" | "ERR canceled" | "ERR not_disputed"
+  }
+}
+
+fn Server.take_off_missing_copies(edit self, shop: Model) {
+  var missing: List<Slip> = []
+  for slip in shop.slips {
+    if slip.status is not "finished" | "cutting" | "interrupted" | "disputed" { continue }
+    shown = @send(:lou, "SHOW {slip.id}")
+    if shown.words().list() is ["ERR", _] | [_, _, "canceled" | "destroyed", ..] {
+      missing.push(slip)
+    }
+  }
+
+  for client, allowance in shop.allowances {
+    lowered = allowance - missing.count(slip => slip.client == client)
+    least = what_counts(@send(:lou, "BALANCE {client.name}"))
+    expect @send(:lou, "ALLOW {client.name} {max(lowered, least)}") == "OK"
   }
 
   for key, card in shop.cards {
-    limit = card.limit - missing.count(it => it.key == key)
-    _ = @send(:lou, "REGISTER {key.name} {card.owner.name} {limit}")
+    lowered = card.limit - missing.count(slip => slip.key == key)
+    least = what_counts(@send(:lou, "KEY {key.name}"))
+    expect @send(:lou, "REGISTER {key.name} {card.owner.name} {max(lowered, least)}") == "OK"
   }
+}
 
-  for slip in shop.slips { _ = @send(:lou, "CORRECT {slip.id} {slip.key.name}") }
+fn what_counts(reply: Str) -> Int {
+  ["finished", "unresolved", "unused"].sum(name => figure(reply, name) else panic("it was refused"))
 }
 
 // Returns one of the figures in a reply, or none if it's a refusal.
@@ -627,9 +654,13 @@ fn expect_restored(earlier: [Step], later: [Step]) {
   for step in earlier { expect server.apply(step) == shop.apply(step, server.now) }
   expect server.apply(:restart) == shop.apply(:restart, server.now)
   var restored = copy server
+  server.accepted.clear()
   for step in later { expect server.apply(step) == shop.apply(step, server.now) }
 
-  restored.catch_up(shop)
+  restored.cancel_unused()
+  restored.send_again(server.accepted)
+  restored.take_off_missing_copies(shop)
+
   for edit slip in shop.slips {
     if slip.status == "unused" { slip.status = "canceled" }
     expect restored.send(:front, "START {slip.id}") != "OK"

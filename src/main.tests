@@ -1214,8 +1214,14 @@ fn lou_restores_a_backup() {
   expect send("front", "LOGIN station test-token-for-front") == "ERR bad_token"
   expect send("lou", "HISTORY cy") == "OK 0 end"
 
-  // README.md has Lou lower Cy's allowance by the key that the backup doesn't have.
-  expect send("lou", "ALLOW cy 1") == "OK"
+  // As README.md says, Lou cancels what's unused, repeats his ALLOW, and takes off Cy's two copies.
+  customers = listing("CUSTOMERS") + listing("CUSTOMERS c95")
+  expect customers.filter(line => line.contains(" unused=") and not line.contains(" unused=0 "))
+    == ["acme allowance=9 finished=2 unresolved=0 unused=1 available=6"]
+  history = listing("HISTORY acme")
+  unused = history.first_where(line => line.contains(" unused ")) else panic("Acme has one")
+  expect send("lou", "CANCEL {unused.cut(' ').0}") == "OK"
+  for line in ["ALLOW bo 0", "ALLOW cy 0"] { expect send("lou", line) == "OK" }
 
   send_sigterm()
   start(["STATION_TOKENS=front:test-token-for-front,back:test-token-for-back"])

@@ -1,11 +1,12 @@
 #!/usr/bin/env python3
 """Runs the built server with real sockets and a real disk: races, hang-ups, a kill, long listings,
-disputes, registered keys, corrections, old records and a crowd.
+disputes, registered keys, corrections, short tokens, old records, a backup and a crowd.
 
 The test runner sets PROGRAM and PORT. Set CUTS to try a larger shop.
 """
 import os
 import resource
+import shutil
 import socket
 import struct
 import subprocess
@@ -301,6 +302,32 @@ def check_records_before_corrections():
     assert server.wait(timeout=30) == 0
 
 
+def check_backup():
+    """Takes a backup and restores it as README.md says, after its unused permission has made a key."""
+    server = start_server(DATA="small")
+    assert Client("locksmith", "lou").ask("ALLOW di 1") == "OK"
+    permission = Client("station", STATIONS[0]).ask("REQUEST di door")[3:]
+    server.terminate()
+    assert server.wait(timeout=30) == 0
+    shutil.copytree("small", "backup")
+
+    server = start_server(DATA="small")
+    station = Client("station", STATIONS[0])
+    assert [station.ask(f"{verb} {permission}") for verb in ["START", "CONFIRM"]] == ["OK", "OK"]
+    server.kill()
+    server.wait()
+
+    os.rename("small", "aside")
+    shutil.copytree("backup", "small")
+    server = start_server(DATA="small", DATA_THERE="1", STATION_TOKENS="{}")
+    lou = Client("locksmith", "lou")
+    assert [(row[0], row[4]) for row in list_all(lou, "CUSTOMERS")] == [("di", "unused=1")]
+    assert [row[:2] for row in list_all(lou, "HISTORY di")] == [[permission, "unused"]]
+    assert lou.ask(f"CANCEL {permission}") == "OK" and lou.ask("ALLOW di 0") == "OK"
+    server.terminate()
+    assert server.wait(timeout=30) == 0
+
+
 def check_crowds():
     """Fills a small server with strangers, and then with stations, while a cut is under way."""
     files = 128
@@ -387,6 +414,7 @@ def main():
     check_records_before_disputes()
     check_records_before_keys()
     check_records_before_corrections()
+    check_backup()
     check_crowds()
 
 
