@@ -244,6 +244,8 @@ pub spec fn State.counted(self, name: Name) -> Int {
   })
 }
 
+proof fn counted_is_not_negative(state: State, name: Name) { claim state.counted(name) >= 0 }
+
 spec fn State.finished_keys(self, name: Name) -> Int {
   @permissions.sum(it => if it.customer == name and it.stage is :finished(_, _) { 1 } else { 0 })
 }
@@ -358,8 +360,18 @@ pub fn State.customer(self, name: Name) -> Customer {
 // What's left of a customer's allowance for new permissions. Their disputed cuts may need more than
 // all of it, since a cut can be disputed after its copy was given out again.
 pub fn State.available(self, name: Name, customer: Customer) -> Int {
-  disputed = @permissions.count_by(it => it.disputed_by_customer, name)
-  max(customer.allowance - customer.usage.total() - disputed, 0)
+  claim if @are_customers_valid() and @customers.row(name) == customer {
+    result == max(customer.allowance - @counted(name) - @disputed(name), 0)
+  }
+
+  proof counted_is_not_negative(self, name)
+  max(customer.allowance - customer.usage.total() - @count_disputes(name), 0)
+}
+
+fn State.count_disputes(self, name: Name) -> Int {
+  claim result == min(@disputed(name), 1 << 50)
+
+  @permissions.count_by(it => it.disputed_by_customer, name)
 }
 
 // Adds the customer if they're new.
@@ -391,8 +403,15 @@ pub fn State.key_usage(self, key: Name) -> Usage {
 
 // What's left of a key's limit for new permissions, after every customer's disputed cuts of it.
 pub fn State.available_for_key(self, key: Name, limit: Limit) -> Int {
-  disputed = @permissions.count_by(it => it.disputed_by_key, key)
-  max(limit - @key_usage(key).total() - disputed, 0)
+  claim result == max(limit - @counted_for_key(key) - @disputed_for_key(key), 0)
+
+  max(limit - @key_usage(key).total() - @count_disputes_for_key(key), 0)
+}
+
+fn State.count_disputes_for_key(self, key: Name) -> Int {
+  claim result == min(@disputed_for_key(key), 1 << 50)
+
+  @permissions.count_by(it => it.disputed_by_key, key)
 }
 
 // A repeat changes nothing, and so keeps the first one's name and time.
