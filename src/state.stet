@@ -463,11 +463,12 @@ pub fn State.issue(edit self, id: PermissionId, name: Name, key: Name, stamp: St
   @check_owner(key, name)
   if not @registrations.has(key) and @owns_a_key(name) { fail Refusal.unknown_key }
   if customer.usage.total() >= customer.allowance { fail Refusal.allowance_full }
-  @check_limit(key)
-  if @available(name, customer) == 0 { fail Refusal.disputed }
   if @registrations.get(key)?.limit is some(limit) and @available_for_key(key, limit) == 0 {
+    @check_limit(key)  // A key that's full without its disputed cuts gets that reason.
     fail Refusal.disputed
   }
+
+  if @available(name, customer) == 0 { fail Refusal.disputed }
 
   customer.usage.unused += 1
   @customers.put(name, customer)
