@@ -8,6 +8,8 @@ import server/scenarios {
 
 with scenarios
 
+// ## The server and its connections
+
 // Starts the server, with the locksmith Lou logged in on the connection "lou".
 fn with_server(scenario: fn()) {
   scenarios.run(
@@ -25,6 +27,16 @@ fn with_server(scenario: fn()) {
   )
 }
 
+// Starts the server with both stations logged in too, and an allowance for the customer Ada.
+fn with_shop(allowance: Int, scenario: fn()) {
+  with_server(() => {
+    log_in("front")
+    log_in("back")
+    expect send("lou", "ALLOW ada {allowance}") == "OK"
+    scenario()
+  })
+}
+
 // Logs in on a connection that has the caller's name, or a name such as "front 2" for another one.
 fn log_in(connection: Str) {
   name = connection.cut(' ').0
@@ -39,34 +51,12 @@ fn send(connection: Str, request: Str) -> Text {
   received.trim_suffix("BYE stopping\n").trim_end()
 }
 
-// Starts the server with both stations logged in too, and an allowance for the customer Ada.
-fn with_shop(allowance: Int, scenario: fn()) {
-  with_server(() => {
-    log_in("front")
-    log_in("back")
-    expect send("lou", "ALLOW ada {allowance}") == "OK"
-    scenario()
-  })
-}
-
-// Gets a permission to copy Ada's key, and returns its id.
-fn request(station: Str) -> Text { request_key(station, "ada", "door") }
-
-fn request_key(station: Str, customer: Str, key: Str) -> Text {
-  reply = send(station, "REQUEST {customer} {key}")
-  reply.strip_prefix("OK ") else panic("the request was refused")
-}
-
-// Gets a permission, starts its cut, and returns its id.
-fn start_cut(station: Str) -> Text {
-  id = request(station)
-  expect send(station, "START {id}") == "OK"
-  id
-}
-
-fn status(id: Str) -> Text {
-  ["OK", _, word, ..] = send("lou", "SHOW {id}").words().list() else panic("SHOW was refused")
-  word
+// Sends a request to a slow disk, and hangs up and logs in again before it's saved.
+fn abandon(connection: Str, request: Str) {
+  set_disk_fault(:slow(2s))
+  expect write_bytes(connection, "{request}\n", 100ms).bytes().is_empty()
+  close(connection)
+  log_in(connection)
 }
 
 // Replaces every connection, as the clients do after the server has restarted.
@@ -77,7 +67,134 @@ fn reconnect() {
   }
 }
 
-fn balance() -> Text { send("lou", "BALANCE ada").trim_prefix("OK ") }
+fn restart(stop: fn()) {
+  stop()
+  start([])
+  reconnect()
+}
+
+// ## Reading the records
+
+// Returns a reply's lines without their times, so that "issued=front@…" is "issued=front".
+fn listing(query: Str) -> List<Text> {
+  send("lou", query).lines().map(line => line.words().map(word => copy word.cut('@').0).join(" "))
+}
+
+// Returns what SHOW or KEY shows, without its OK or its times, or else the refusal.
+fn shown(query: Str) -> Text { listing(query).join("\n").trim_prefix("OK ") }
+
+fn status(id: Str) -> Text {
+  ["OK", _, word, ..] = send("lou", "SHOW {id}").words().list() else panic("SHOW was refused")
+  word
+}
+
+fn balance(customer: Str = "ada") -> Text { send("lou", "BALANCE {customer}").trim_prefix("OK ") }
+
+// Returns the time of a step in a permission's record.
+fn time_of(id: Str, step: Str) -> Moment {
+  word = send("lou", "SHOW {id}").words().first_where(word => word.starts_with("{step}="))
+    else panic("the record doesn't have that step")
+  time.parse(word.cut('@').1 else "") else panic("the step has no time")
+}
+
+// ## Bringing a permission to each stage
+
+// Gets a permission, and returns its id.
+fn request(station: Str, customer: Str = "ada", key: Str = "door") -> Text {
+  reply = send(station, "REQUEST {customer} {key}")
+  reply.strip_prefix("OK ") else panic("the request was refused")
+}
+
+// Takes a permission through one step, and returns its id.
+fn present(caller: Str, verb: Str, id: Str) -> Text {
+  expect send(caller, "{verb} {id}") == "OK"
+  id
+}
+
+// Gets a permission, starts its cut, and returns its id.
+fn start_cut(station: Str, customer: Str = "ada", key: Str = "door") -> Text {
+  present(station, "START", request(station, customer, key))
+}
+
+type Interruption =
+  | abort
+  | disconnect
+  | bad_line
+  | long_line
+  | silence
+  | shutdown
+  | crash
+  | power_failure
+
+// Interrupts a cut that front started, and leaves Lou and both stations logged in.
+fn interrupt(id: Str, interruption: Interruption) {
+  match interruption {
+    :abort => expect send("front", "ABORT {id}") == "OK"
+    :disconnect => {
+      close("front")
+      log_in("front")
+    }
+    :bad_line | :long_line => {
+      line = if interruption is :bad_line { "HELLO" } else { "a".repeat(2_000) }
+      expect write_bytes("front", "{line}\n", 1s).is_closed()
+      expect status(id) == "interrupted"
+      close("front")
+      log_in("front")
+    }
+    :silence => {
+      for _ in 0..2 {
+        wait(3m)
+        for name in ["lou", "back"] { expect send(name, "PING") == "OK" }
+      }
+
+      expect write_bytes("front", "", 1s).bytes() == "BYE idle\n"
+      expect status(id) == "interrupted"
+      close("front")
+      log_in("front")
+    }
+    :shutdown => restart(send_sigterm)
+    :crash => restart(kill)
+    :power_failure => restart(power_loss)
+  }
+}
+
+// Returns the id of a cut that front gave up on, and whose blank Lou has recorded as destroyed.
+fn destroyed_cut(customer: Str = "ada", key: Str = "door") -> Text {
+  id = start_cut("front", customer, key)
+  interrupt(id, :abort)
+  present("lou", "DESTROY", id)
+}
+
+// Returns the id of a destroyed cut that front has then confirmed.
+fn disputed_cut(customer: Str = "ada", key: Str = "door") -> Text {
+  id = destroyed_cut(customer, key)
+  expect send("front", "CONFIRM {id}") == "ERR destroyed"
+  id
+}
+
+// ## Expectations
+
+// Takes a step a little later, and expects the record to have a time from while it was under way.
+// `act` returns the permission's id.
+fn expect_timed(step: Str, act: fn() -> Text) -> Text {
+  wait(10s)
+  earliest = Clock.now()
+  id = act()
+  latest = Clock.now()
+  expect earliest <= time_of(id, step) <= latest
+  id
+}
+
+// Expects what's seen after a fault to be what the reply promised. Look just once, since an
+// unanswered change may still be on its way to the disk.
+fn expect_promise_kept(reply: Str, seen: Str, before: Str, after: Str) {
+  match reply {
+    "OK" => expect seen == after
+    "ERR not_saved" => expect seen == before
+    "ERR maybe_saved" | "" => expect seen == before or seen == after
+    else => panic("no fault explains that reply")
+  }
+}
 
 // ## Allowances
 
@@ -161,53 +278,6 @@ test "a permission that's started and canceled together ends up as just one of t
 }
 
 // ## Interrupted cuts
-
-type Interruption =
-  | abort
-  | disconnect
-  | bad_line
-  | long_line
-  | silence
-  | shutdown
-  | crash
-  | power_failure
-
-fn interrupt(id: Str, interruption: Interruption) {
-  match interruption {
-    :abort => expect send("front", "ABORT {id}") == "OK"
-    :disconnect => {
-      close("front")
-      log_in("front")
-    }
-    :bad_line | :long_line => {
-      line = if interruption is :bad_line { "HELLO" } else { "a".repeat(2_000) }
-      expect write_bytes("front", "{line}\n", 1s).is_closed()
-      expect status(id) == "interrupted"
-      close("front")
-      log_in("front")
-    }
-    :silence => {
-      for _ in 0..2 {
-        wait(3m)
-        for name in ["lou", "back"] { expect send(name, "PING") == "OK" }
-      }
-
-      expect write_bytes("front", "", 1s).bytes() == "BYE idle\n"
-      expect status(id) == "interrupted"
-      close("front")
-      log_in("front")
-    }
-    :shutdown => restart(send_sigterm)
-    :crash => restart(kill)
-    :power_failure => restart(power_loss)
-  }
-}
-
-fn restart(stop: fn()) {
-  stop()
-  start([])
-  reconnect()
-}
 
 test "an interrupted cut keeps counting and can't start again, but its station can confirm it" {
   interruption = each(Interruption.all)
@@ -437,13 +507,6 @@ test "a locksmith can confirm a cut once it's interrupted, and its station's rep
   })
 }
 
-// Returns the id of a cut that front started, and whose blank Lou has recorded as destroyed.
-fn destroyed_cut() -> Text {
-  id = start_cut("front")
-  interrupt(id, :abort)
-  present("lou", "DESTROY", id)
-}
-
 test "a locksmith can confirm a destroyed cut once there's a copy left for it" {
   is_raised = each(true, false)
   with_shop(1, () => {
@@ -478,12 +541,6 @@ test "when two destroyed cuts are confirmed as a station asks for the last copy,
 }
 
 // ## Disputes
-
-fn disputed_cut() -> Text {
-  id = destroyed_cut()
-  expect send("front", "CONFIRM {id}") == "ERR destroyed"
-  id
-}
 
 test "a disputed cut stays in the review, in the order of issue, and doesn't count" {
   stop = each(Interruption.shutdown, :crash, :power_failure)
@@ -600,22 +657,14 @@ test "a station and a locksmith who share a name each confirm in their own role"
 // ## Accounting for every key
 // These cases run in order on one server.
 
-// Allows a new customer one copy, starts its cut, and returns its id.
-fn start_only_copy(station: Str, customer: Str, key: Str) -> Text {
-  expect send("lou", "ALLOW {customer} 1") == "OK"
-  reply = send(station, "REQUEST {customer} {key}")
-  present(station, "START", reply.strip_prefix("OK ") else panic("the request was refused"))
-}
-
-fn record_of(id: Str) -> Text { listing("SHOW {id}").join("\n").trim_prefix("OK ") }
-
 fn lou_confirms_an_interrupted_cut() {
-  a = start_only_copy("front", "ada", "door")
+  expect send("lou", "ALLOW ada 1") == "OK"
+  a = start_cut("front", "ada", "door")
   expect send("lou", "CONFIRM {a}") == "ERR still_cutting"
   close("front")
   wait(1s)
   expect send("lou", "CONFIRM {a}") == "OK"
-  expect record_of(a) == "{a} finished ada door issued=front started=front confirmed=lou"
+  expect shown("SHOW {a}") == "{a} finished ada door issued=front started=front confirmed=lou"
   expect send("lou", "REVIEW") == "OK 0 end"
 
   shown = send("lou", "SHOW {a}")
@@ -626,7 +675,8 @@ fn lou_confirms_an_interrupted_cut() {
 
 // Returns the cut's id.
 fn front_disputes_a_write_off() -> Text {
-  b = start_only_copy("front", "bo", "gate")
+  expect send("lou", "ALLOW bo 1") == "OK"
+  b = start_cut("front", "bo", "gate")
   close("front")
   wait(1s)
   expect send("lou", "DESTROY {b}") == "OK"
@@ -654,14 +704,14 @@ fn mia_frees_a_copy_and_confirms(b: Str) {
   log_in("mia")
   expect send("back", "REQUEST bo gate") == "ERR disputed"
   expect send("mia", "ALLOW bo 2") == "OK"
-  c = request_key("back", "bo", "gate")
+  c = request("back", "bo", "gate")
   expect send("mia", "ALLOW bo 1") == "OK"
   expect send("mia", "CONFIRM {b}") == "ERR allowance_full"
   expect status(b) == "disputed"
 
   expect send("mia", "CANCEL {c}") == "OK"
   expect send("mia", "CONFIRM {b}") == "OK"
-  expect record_of(b)
+  expect shown("SHOW {b}")
     == "{b} finished bo gate issued=front started=front destroyed=lou disputed=front confirmed=mia"
   expect send("lou", "BALANCE bo") == "OK allowance=1 finished=1 unresolved=0 unused=0 available=0"
   expect send("lou", "DESTROY {b}") == "ERR finished"
@@ -669,7 +719,8 @@ fn mia_frees_a_copy_and_confirms(b: Str) {
 }
 
 fn mia_dismisses_a_dispute() {
-  d = start_only_copy("front", "cy", "shed")
+  expect send("lou", "ALLOW cy 1") == "OK"
+  d = start_cut("front", "cy", "shed")
   expect send("front", "ABORT {d}") == "OK"
   expect send("lou", "DESTROY {d}") == "OK"
   expect send("lou", "DISMISS {d}") == "ERR not_disputed"
@@ -678,16 +729,18 @@ fn mia_dismisses_a_dispute() {
   for locksmith in ["mia", "lou"] { expect send(locksmith, "DISMISS {d}") == "OK" }
   expect send("front", "CONFIRM {d}") == "ERR destroyed"
   expect send("lou", "REVIEW") == "OK 0 end"
-  expect record_of(d)
+  expect shown("SHOW {d}")
     == "{d} destroyed cy shed issued=front started=front destroyed=lou disputed=front dismissed=mia"
 }
 
 fn lou_puts_a_mistake_right() {
-  e = start_only_copy("back", "di", "till")
+  expect send("lou", "ALLOW di 1") == "OK"
+  e = start_cut("back", "di", "till")
   expect send("back", "ABORT {e}") == "OK"
   expect send("lou", "DESTROY {e}") == "OK"
   expect send("lou", "CONFIRM {e}") == "OK"
-  expect record_of(e) == "{e} finished di till issued=back started=back destroyed=lou confirmed=lou"
+  expect shown("SHOW {e}")
+    == "{e} finished di till issued=back started=back destroyed=lou confirmed=lou"
   expect send("back", "REQUEST di till") == "ERR allowance_full"
 }
 
@@ -788,18 +841,16 @@ test "a registration that's still being saved already keeps the key from other c
 // ## A shop that registers its keys
 // These cases run in order on one server.
 
-fn key_line(key: Str) -> Text { listing("KEY {key}").join("\n").trim_prefix("OK ") }
-
 // Returns the id of the master key's permission.
 fn each_key_has_its_own_limit() -> Text {
   for line in ["ALLOW acme 5", "REGISTER shed acme 9", "REGISTER master acme 1"] {
     expect send("lou", line) == "OK"
   }
 
-  a = request_key("front", "acme", "master")
+  a = request("front", "acme", "master")
   expect send("front", "REQUEST acme master") == "ERR key_full"
   expect send("front", "REQUEST acme mastr") == "ERR unknown_key"
-  _ = request_key("front", "acme", "shed")
+  _ = request("front", "acme", "shed")
 
   master = "master acme limit=1 finished=0 unresolved=0 unused=1 available=0 registered=lou"
   shed = "shed acme limit=9 finished=0 unresolved=0 unused=1 available=3 registered=lou"
@@ -812,7 +863,7 @@ fn each_key_has_its_own_limit() -> Text {
 fn eve_gets_only_an_unregistered_key() -> Text {
   expect send("lou", "ALLOW eve 5") == "OK"
   expect send("front", "REQUEST eve master") == "ERR other_customer"
-  c = request_key("front", "eve", "gate")
+  c = request("front", "eve", "gate")
 
   expect send("lou", "REGISTER master eve 9") == "ERR other_customer"
   expect send("lou", "REGISTER master acme 0") == "ERR below_usage"
@@ -830,7 +881,7 @@ fn mia_raises_a_limit_to_settle_a_dispute(a: Str) {
   wait(1s)
   expect send("back", "REQUEST acme master") == "ERR key_full"
   expect send("lou", "DESTROY {a}") == "OK"
-  d = request_key("back", "acme", "master")
+  d = request("back", "acme", "master")
   for verb in ["START", "CONFIRM"] { expect send("back", "{verb} {d}") == "OK" }
 
   log_in("front")
@@ -842,20 +893,20 @@ fn mia_raises_a_limit_to_settle_a_dispute(a: Str) {
   expect send("mia", "REGISTER master acme 2") == "OK"
   expect send("mia", "CONFIRM {a}") == "OK"
   expect send("lou", "REGISTER master acme 2") == "OK"
-  expect key_line("master")
+  expect shown("KEY master")
     == "master acme limit=2 finished=2 unresolved=0 unused=0 available=0 registered=mia"
 }
 
 // Returns the id of Eve's permission that can't start.
 fn a_registration_counts_earlier_permissions(c: Str) -> Text {
   expect send("front", "START {c}") == "OK"
-  e = request_key("front", "eve", "gate")
+  e = request("front", "eve", "gate")
   expect send("lou", "REGISTER gate acme 1") == "ERR below_usage"
   expect send("lou", "REGISTER gate acme 3") == "OK"
   expect send("front", "CONFIRM {c}") == "OK"
   expect send("front", "START {e}") == "ERR other_customer"
 
-  expect key_line("gate")
+  expect shown("KEY gate")
     == "gate acme limit=3 finished=1 unresolved=0 unused=1 available=1 registered=lou"
   expect listing("COPIES gate") == [
     "OK 2 end",
@@ -873,7 +924,7 @@ fn the_registration_outlives_a_crash(e: Str) {
   expect send("lou", "KEY gate") == gate
 
   for line in ["CANCEL {e}", "ALLOW acme 3"] { expect send("lou", line) == "OK" }
-  expect key_line("gate")
+  expect shown("KEY gate")
     == "gate acme limit=3 finished=1 unresolved=0 unused=0 available=0 registered=lou"
   for key in ["gate", "master"] {
     expect send("front", "REQUEST acme {key}") == "ERR allowance_full"
@@ -888,7 +939,7 @@ fn a_key_changes_its_owner() {
   expect send("front", "REQUEST eve till") == "ERR unknown_key"
 
   expect send("lou", "UNREGISTER gate") == "OK"
-  _ = request_key("front", "eve", "till")
+  _ = request("front", "eve", "till")
 }
 
 test "each registered key is kept to its owner and its limit" {
@@ -911,11 +962,11 @@ test "a finished key isn't corrected to a full key, until that has room" {
   with_shop(2, () => {
     id = start_cut("front")
     expect send("lou", "REGISTER shed ada 1") == "OK"
-    other = request_key("back", "ada", "shed")
+    other = request("back", "ada", "shed")
     expect send("lou", "CORRECT {id} shed") == "ERR still_cutting"
     expect send("front", "CONFIRM {id}") == "OK"
     expect send("lou", "CORRECT {id} shed") == "ERR key_full"
-    expect record_of(id) == "{id} finished ada door issued=front started=front confirmed=front"
+    expect shown("SHOW {id}") == "{id} finished ada door issued=front started=front confirmed=front"
 
     expect send("lou", if is_raised { "REGISTER shed ada 2" } else { "CANCEL {other}" }) == "OK"
     for _ in 0..2 { expect send("lou", "CORRECT {id} shed") == "OK" }
@@ -940,13 +991,13 @@ test "a disputed cut can be corrected to a full key, and stays in the review" {
 test "two customers who both have a door each get a key that counts just their own copies" {
   with_shop(1, () => {
     expect send("lou", "ALLOW bo 1") == "OK"
-    doors = ["ada", "bo"].map(customer => (copy customer, request_key("front", customer, "door")))
+    doors = ["ada", "bo"].map(customer => (copy customer, request("front", customer, "door")))
     for (customer, id) in doors {
       expect send("lou", "REGISTER {customer}-door {customer} 1") == "OK"
       expect send("lou", "CORRECT {id} {customer}-door") == "OK"
       expect send("front", "START {id}") == "OK"
       figures = "limit=1 finished=0 unresolved=1 unused=0 available=0"
-      expect key_line("{customer}-door") == "{customer}-door {customer} {figures} registered=lou"
+      expect shown("KEY {customer}-door") == "{customer}-door {customer} {figures} registered=lou"
     }
 
     expect send("lou", "COPIES door") == "OK 0 end"
@@ -988,11 +1039,11 @@ test "a correction that races with a station's login and start comes before the 
     expect started == "OK front\nOK"
     steps = "issued=back started=front"
     if corrected == "OK mia\nOK" {
-      expect record_of(id) == "{id} cutting ada shed {steps} corrected=mia was=door"
+      expect shown("SHOW {id}") == "{id} cutting ada shed {steps} corrected=mia was=door"
       expect time_of(id, "corrected") <= time_of(id, "started")
     } else {
       expect corrected == "OK mia\nERR still_cutting"
-      expect record_of(id) == "{id} cutting ada door {steps}"
+      expect shown("SHOW {id}") == "{id} cutting ada door {steps}"
     }
   })
 }
@@ -1003,9 +1054,9 @@ test "a correction that races with a station's login and start comes before the 
 // Returns the ids of the three misspelled permissions.
 fn lou_corrects_a_finished_key() -> (Text, Text, Text) {
   for line in ["ALLOW acme 9", "ALLOW eve 2"] { expect send("lou", line) == "OK" }
-  a = request_key("front", "acme", "mastr")
-  b = request_key("front", "acme", "mastr")
-  c = request_key("front", "acme", "mastr")
+  a = request("front", "acme", "mastr")
+  b = request("front", "acme", "mastr")
+  c = request("front", "acme", "mastr")
   for verb in ["START", "CONFIRM"] { expect send("front", "{verb} {a}") == "OK" }
   for registration in ["master acme 5", "shed acme 4", "gate eve 2"] {
     expect send("lou", "REGISTER {registration}") == "OK"
@@ -1013,8 +1064,8 @@ fn lou_corrects_a_finished_key() -> (Text, Text, Text) {
 
   expect send("lou", "CORRECT {a} master") == "OK"
   steps = "issued=front started=front confirmed=front"
-  expect record_of(a) == "{a} finished acme master {steps} corrected=lou was=mastr"
-  expect key_line("master")
+  expect shown("SHOW {a}") == "{a} finished acme master {steps} corrected=lou was=mastr"
+  expect shown("KEY master")
     == "master acme limit=5 finished=1 unresolved=0 unused=0 available=4 registered=lou"
   expect send("lou", "BALANCE acme")
     == "OK allowance=9 finished=1 unresolved=0 unused=2 available=6"
@@ -1029,7 +1080,7 @@ fn a_refused_or_needless_correction_changes_nothing(b: Str) {
   expect send("lou", "CORRECT {b} Master") == "ERR bad_arguments"
   expect send("lou", "CORRECT {"0".repeat(32)} till") == "ERR unknown_permission"
   expect send("lou", "CORRECT {b} mastr") == "OK"
-  expect record_of(b) == "{b} unused acme mastr issued=front"
+  expect shown("SHOW {b}") == "{b} unused acme mastr issued=front"
 }
 
 fn a_cut_is_corrected_once_it_is_interrupted(b: Str) {
@@ -1039,7 +1090,7 @@ fn a_cut_is_corrected_once_it_is_interrupted(b: Str) {
   expect send("lou", "CORRECT {b} shed") == "OK"
   expect listing("REVIEW")
     == ["OK 1 end", "{b} interrupted acme shed issued=front started=front corrected=lou was=mastr"]
-  expect key_line("shed")
+  expect shown("KEY shed")
     == "shed acme limit=4 finished=0 unresolved=1 unused=0 available=3 registered=lou"
 }
 
@@ -1049,8 +1100,8 @@ fn mia_corrects_it_again(b: Str) {
   expect send("front", "CONFIRM {b}") == "OK"
   expect send("lou", "CORRECT {b} master") == "OK"
   steps = "issued=front started=front confirmed=front"
-  expect record_of(b) == "{b} finished acme master {steps} corrected=mia was=mastr"
-  expect key_line("shed")
+  expect shown("SHOW {b}") == "{b} finished acme master {steps} corrected=mia was=mastr"
+  expect shown("KEY shed")
     == "shed acme limit=4 finished=0 unresolved=0 unused=0 available=4 registered=lou"
 }
 
@@ -1064,18 +1115,19 @@ fn the_corrections_outlive_a_crash(a: Str, b: Str, c: Str) {
   expect send("lou", "COPIES master").starts_with("OK 3 end\n{records.join("\n")}\n")
   expect listing("COPIES master")[3..]
     == ["{c} canceled acme master issued=front canceled=lou corrected=lou was=mastr"]
-  expect key_line("master")
+  expect shown("KEY master")
     == "master acme limit=5 finished=2 unresolved=0 unused=0 available=3 registered=lou"
 }
 
 fn a_correction_that_is_undone_still_shows() {
   close("mia")
   log_in("mia")
-  d = request_key("front", "acme", "shed")
+  d = request("front", "acme", "shed")
   expect send("lou", "CORRECT {d} master") == "OK"
   expect send("mia", "CORRECT {d} shed") == "OK"
   expect send("front", "START {d}") == "OK"
-  expect record_of(d) == "{d} cutting acme shed issued=front started=front corrected=mia was=shed"
+  expect shown("SHOW {d}")
+    == "{d} cutting acme shed issued=front started=front corrected=mia was=shed"
 }
 
 test "a locksmith can put a key's name right, and the name that was asked for is kept" {
@@ -1099,10 +1151,10 @@ fn a_master_is_not_cut_as_a_shed_key() {
     expect send("lou", line) == "OK"
   }
 
-  a = request_key("front", "acme", "master")
+  a = request("front", "acme", "master")
   expect send("lou", "CORRECT {a} shed") == "OK"
   expect send("front", "START {a}") == "ERR corrected"
-  expect record_of(a) == "{a} unused acme shed issued=front corrected=lou was=master"
+  expect shown("SHOW {a}") == "{a} unused acme shed issued=front corrected=lou was=master"
 
   expect send("lou", "CORRECT {a} master") == "OK"
   for verb in ["START", "CONFIRM"] { expect send("front", "{verb} {a}") == "OK" }
@@ -1111,8 +1163,8 @@ fn a_master_is_not_cut_as_a_shed_key() {
 
 fn only_a_corrected_misspelling_starts() {
   expect send("lou", "ALLOW eve 5") == "OK"
-  b = request_key("front", "eve", "gate")
-  c = request_key("front", "eve", "tll")
+  b = request("front", "eve", "gate")
+  c = request("front", "eve", "tll")
   expect send("lou", "REGISTER till eve 5") == "OK"
   for id in [b, c] { expect send("lou", "CORRECT {id} till") == "OK" }
   expect send("lou", "REGISTER gate acme 1") == "OK"
@@ -1121,12 +1173,6 @@ fn only_a_corrected_misspelling_starts() {
   for verb in ["START", "CONFIRM"] { expect send("front", "{verb} {c}") == "OK" }
   expect send("lou", "CANCEL {b}") == "OK"
   expect send("front", "START {b}") == "ERR canceled"
-}
-
-// Front starts this permission's cut and gives up, and Lou records the blank as destroyed.
-fn spoil(id: Str) {
-  for verb in ["START", "ABORT"] { expect send("front", "{verb} {id}") == "OK" }
-  expect send("lou", "DESTROY {id}") == "OK"
 }
 
 // Returns the id of the permission that Ada gets in the end.
@@ -1144,12 +1190,10 @@ fn a_dispute_holds_a_customers_copy() -> Text {
 
 fn a_dispute_holds_a_keys_copy() {
   expect send("lou", "REGISTER safe acme 1") == "OK"
-  f = request_key("front", "acme", "safe")
-  spoil(f)
-  expect send("front", "CONFIRM {f}") == "ERR destroyed"
+  f = disputed_cut("acme", "safe")
   expect send("front", "REQUEST acme safe") == "ERR disputed"
-  _ = request_key("front", "acme", "shed")
-  expect key_line("safe")
+  _ = request("front", "acme", "shed")
+  expect shown("KEY safe")
     == "safe acme limit=1 finished=0 unresolved=0 unused=0 available=0 registered=lou"
   expect send("lou", "BALANCE acme")
     == "OK allowance=9 finished=1 unresolved=0 unused=1 available=6"
@@ -1159,7 +1203,8 @@ fn a_dispute_holds_a_keys_copy() {
 }
 
 fn a_permission_from_before_the_dispute_starts(e: Str) {
-  spoil(e)
+  interrupt(present("front", "START", e), :abort)
+  expect send("lou", "DESTROY {e}") == "OK"
   h = request("back")
   expect send("front", "CONFIRM {e}") == "ERR destroyed"
   expect balance() == "allowance=1 finished=0 unresolved=0 unused=1 available=0"
@@ -1199,7 +1244,7 @@ fn lou_restores_a_backup() {
   reconnect()
 
   for ending in ["CONFIRM", "ABORT"] {
-    id = request_key("front", "cy", "door")
+    id = request("front", "cy", "door")
     for verb in ["START", ending] { expect send("front", "{verb} {id}") == "OK" }
   }
 
@@ -1269,11 +1314,6 @@ test "a key that shouldn't be cut isn't" {
 
 // ## Listings
 
-// Returns a reply's lines without their times, so that "issued=front@…" is "issued=front".
-fn listing(query: Str) -> List<Text> {
-  send("lou", query).lines().map(line => line.words().map(word => copy word.cut('@').0).join(" "))
-}
-
 test "a review has the unresolved cuts, and a history says who took each step" {
   with_shop(9, () => {
     finished = start_cut("back")
@@ -1307,29 +1347,6 @@ test "a review has the unresolved cuts, and a history says who took each step" {
 }
 
 // ## Times
-
-// Returns the time of a step in a permission's record.
-fn time_of(id: Str, step: Str) -> Moment {
-  word = send("lou", "SHOW {id}").words().first_where(word => word.starts_with("{step}="))
-    else panic("the record doesn't have that step")
-  time.parse(word.cut('@').1 else "") else panic("the step has no time")
-}
-
-// Takes a step a little later, and expects the record to have a time from while it was under way.
-// `act` returns the permission's id.
-fn expect_timed(step: Str, act: fn() -> Text) -> Text {
-  wait(10s)
-  earliest = Clock.now()
-  id = act()
-  latest = Clock.now()
-  expect earliest <= time_of(id, step) <= latest
-  id
-}
-
-fn present(caller: Str, verb: Str, id: Str) -> Text {
-  expect send(caller, "{verb} {id}") == "OK"
-  id
-}
 
 test "each step has the time that it was taken, which a repeat or a restart doesn't change" {
   (caller, verb, step) = each(
@@ -1452,41 +1469,18 @@ test "whatever fails, the last copy isn't given out twice" {
 }
 
 test "whatever fails, a cut's acknowledged ending is kept, and can safely be sent again" {
-  is_destroyed = each(true, false)
-  (caller, verb, ending) = if is_destroyed {
-    ("lou", "DESTROY", "destroyed")
-  } else {
-    ("front", "CONFIRM", "finished")
-  }
-
+  (caller, verb, ending) = each(("lou", "DESTROY", "destroyed"), ("front", "CONFIRM", "finished"))
   with_shop(1, () => {
     id = start_cut("front")
     interrupt(id, :disconnect)
     reply = simulate(() => send(caller, "{verb} {id}"))
 
     reconnect()
-    match reply {
-      "OK" => expect status(id) == ending
-      "ERR not_saved" => expect status(id) == "interrupted"
-      else => {
-        seen = status(id)  // just once, since the change may still be on its way to the disk
-        expect seen == ending or seen == "interrupted"
-      }
-    }
+    expect_promise_kept(reply, status(id), before: "interrupted", after: ending)
 
     expect send(caller, "{verb} {id}") == "OK"
     expect status(id) == ending
   })
-}
-
-// Expects what's seen after a fault to be what the reply promised.
-fn expect_promise_kept(reply: Str, seen: Str, before: Str, after: Str) {
-  match reply {
-    "OK" => expect seen == after
-    "ERR not_saved" => expect seen == before
-    "ERR maybe_saved" | "" => expect seen == before or seen == after
-    else => panic("no fault explains that reply")
-  }
 }
 
 test "whatever fails, an acknowledged cancellation is kept, and frees one copy" {
@@ -1608,11 +1602,11 @@ test "whatever fails, an acknowledged registration, new limit or removal is kept
   (line, key, after) = changes[each(0..changes.size)]
   with_shop(1, () => {
     expect send("lou", "REGISTER door ada 3") == "OK"
-    before = key_line(key)
+    before = shown("KEY {key}")
     reply = simulate(() => send("lou", line))
 
     restart(power_loss)
-    expect_promise_kept(reply, key_line(key), before, after)
+    expect_promise_kept(reply, shown("KEY {key}"), before, after)
   })
 }
 
@@ -1626,7 +1620,7 @@ test "whatever fails, a key's last copy isn't given out twice" {
     restart(power_loss)
     replies.push(send("back", "REQUEST ada door"))
     expect replies.count(reply => reply.starts_with("OK")) <= 1
-    expect key_line("door")
+    expect shown("KEY door")
       == "door ada limit=1 finished=0 unresolved=0 unused=1 available=0 registered=lou"
   })
 }
@@ -1635,12 +1629,12 @@ test "whatever fails, an acknowledged correction is kept, and can safely be sent
   with_shop(1, () => {
     id = request("front")
     expect send("lou", "REGISTER shed ada 1") == "OK"
-    before = record_of(id)
+    before = shown("SHOW {id}")
     after = "{id} unused ada shed issued=front corrected=lou was=door"
     reply = simulate(() => send("lou", "CORRECT {id} shed"))
 
     restart(power_loss)
-    expect_promise_kept(reply, record_of(id), before, after)
+    expect_promise_kept(reply, shown("SHOW {id}"), before, after)
 
     expect send("lou", "CORRECT {id} shed") == "OK"
     expect listing("COPIES shed") == ["OK 1 end", after]
@@ -1880,14 +1874,6 @@ test "a change that can't be saved isn't answered with OK" {
     set_disk_fault(:ok)
     expect send("lou", "ALLOW ada 1") == "OK"
   })
-}
-
-// Sends a request to a slow disk, and hangs up and logs in again before it's saved.
-fn abandon(connection: Str, request: Str) {
-  set_disk_fault(:slow(2s))
-  expect write_bytes(connection, "{request}\n", 100ms).bytes().is_empty()
-  close(connection)
-  log_in(connection)
 }
 
 test "an unanswered request may not be in the history yet, but it counts against the next" {
