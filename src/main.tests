@@ -507,6 +507,33 @@ test "a locksmith can confirm a cut once it's interrupted, and its station's rep
   })
 }
 
+test "a locksmith can confirm a cut while its station is away" {
+  with_shop(1, () => {
+    id = start_cut("front")
+    expect send("lou", "CONFIRM {id}") == "ERR still_cutting"
+    close("front")
+    wait(1s)
+    expect send("lou", "CONFIRM {id}") == "OK"
+    expect shown("SHOW {id}") == "{id} finished ada door issued=front started=front confirmed=lou"
+    expect send("lou", "REVIEW") == "OK 0 end"
+
+    record = send("lou", "SHOW {id}")
+    log_in("front")
+    expect send("front", "CONFIRM {id}") == "OK"
+    expect send("lou", "SHOW {id}") == record
+  })
+}
+
+test "a locksmith can put a mistaken write-off right, which takes its copy back" {
+  with_shop(1, () => {
+    id = present("back", "ABORT", start_cut("back"))
+    for verb in ["DESTROY", "CONFIRM"] { expect send("lou", "{verb} {id}") == "OK" }
+    expect shown("SHOW {id}")
+      == "{id} finished ada door issued=back started=back destroyed=lou confirmed=lou"
+    expect send("back", "REQUEST ada door") == "ERR allowance_full"
+  })
+}
+
 test "a locksmith can confirm a destroyed cut once there's a copy left for it" {
   is_raised = each(true, false)
   with_shop(1, () => {
@@ -542,6 +569,23 @@ test "when two destroyed cuts are confirmed as a station asks for the last copy,
 
 // ## Disputes
 
+test "only the station that started a cut can dispute its write-off" {
+  with_shop(1, () => {
+    id = start_cut("front")
+    close("front")
+    wait(1s)
+    expect send("lou", "DESTROY {id}") == "OK"
+    expect send("back", "CONFIRM {id}") == "ERR other_station"
+    expect send("lou", "REVIEW") == "OK 0 end"
+
+    log_in("front")
+    expect send("front", "CONFIRM {id}") == "ERR destroyed"
+    steps = "issued=front started=front destroyed=lou disputed=front"
+    expect listing("REVIEW") == ["OK 1 end", "{id} disputed ada door {steps}"]
+    expect balance() == "allowance=1 finished=0 unresolved=0 unused=0 available=0"
+  })
+}
+
 test "a disputed cut stays in the review, in the order of issue, and doesn't count" {
   stop = each(Interruption.shutdown, :crash, :power_failure)
   with_shop(2, () => {
@@ -565,6 +609,18 @@ test "a disputed cut stays in the review, in the order of issue, and doesn't cou
       "{later} interrupted ada door issued=back started=back",
     ]
     expect balance() == "allowance=2 finished=0 unresolved=2 unused=0 available=0"
+  })
+}
+
+test "a dispute outlives a crash, a repeated write-off and a station's dismissal" {
+  with_shop(1, () => {
+    id = disputed_cut()
+    review = send("lou", "REVIEW")
+    restart(kill)
+    expect send("front", "CONFIRM {id}") == "ERR destroyed"
+    expect send("lou", "DESTROY {id}") == "OK"
+    expect send("front", "DISMISS {id}") == "ERR forbidden"
+    expect send("lou", "REVIEW") == review
   })
 }
 
@@ -610,6 +666,42 @@ test "a dispute that can't be saved isn't answered with ERR destroyed" {
   })
 }
 
+test "a disputed cut whose copy has been taken can be confirmed once a copy is freed" {
+  with_shop(1, () => {
+    log_in("mia")
+    id = disputed_cut()
+    expect send("back", "REQUEST ada door") == "ERR disputed"
+    expect send("mia", "ALLOW ada 2") == "OK"
+    other = request("back")
+    expect send("mia", "ALLOW ada 1") == "OK"
+    expect send("mia", "CONFIRM {id}") == "ERR allowance_full"
+    expect status(id) == "disputed"
+
+    expect send("mia", "CANCEL {other}") == "OK"
+    expect send("mia", "CONFIRM {id}") == "OK"
+    steps = "issued=front started=front destroyed=lou disputed=front confirmed=mia"
+    expect shown("SHOW {id}") == "{id} finished ada door {steps}"
+    expect balance() == "allowance=1 finished=1 unresolved=0 unused=0 available=0"
+    expect send("lou", "DESTROY {id}") == "ERR finished"
+    expect send("lou", "DISMISS {id}") == "ERR not_disputed"
+  })
+}
+
+test "a dismissal needs a dispute, and keeps the name of the first locksmith to send it" {
+  with_shop(1, () => {
+    log_in("mia")
+    id = destroyed_cut()
+    expect send("lou", "DISMISS {id}") == "ERR not_disputed"
+    expect send("front", "CONFIRM {id}") == "ERR destroyed"
+
+    for locksmith in ["mia", "lou"] { expect send(locksmith, "DISMISS {id}") == "OK" }
+    expect send("front", "CONFIRM {id}") == "ERR destroyed"
+    expect send("lou", "REVIEW") == "OK 0 end"
+    steps = "issued=front started=front destroyed=lou disputed=front dismissed=mia"
+    expect shown("SHOW {id}") == "{id} destroyed ada door {steps}"
+  })
+}
+
 test "a dismissed cut can't be disputed again, but can be confirmed, and keeps all its steps" {
   with_shop(1, () => {
     id = disputed_cut()
@@ -651,109 +743,6 @@ test "a station and a locksmith who share a name each confirm in their own role"
     expect send("namesake", "DESTROY {id}") == "OK"
     expect send("front", "CONFIRM {id}") == "ERR destroyed"
     expect send("namesake", "CONFIRM {id}") == "OK"
-  })
-}
-
-// ## Accounting for every key
-// These cases run in order on one server.
-
-fn lou_confirms_an_interrupted_cut() {
-  expect send("lou", "ALLOW ada 1") == "OK"
-  a = start_cut("front", "ada", "door")
-  expect send("lou", "CONFIRM {a}") == "ERR still_cutting"
-  close("front")
-  wait(1s)
-  expect send("lou", "CONFIRM {a}") == "OK"
-  expect shown("SHOW {a}") == "{a} finished ada door issued=front started=front confirmed=lou"
-  expect send("lou", "REVIEW") == "OK 0 end"
-
-  shown = send("lou", "SHOW {a}")
-  log_in("front")
-  expect send("front", "CONFIRM {a}") == "OK"
-  expect send("lou", "SHOW {a}") == shown
-}
-
-// Returns the cut's id.
-fn front_disputes_a_write_off() -> Text {
-  expect send("lou", "ALLOW bo 1") == "OK"
-  b = start_cut("front", "bo", "gate")
-  close("front")
-  wait(1s)
-  expect send("lou", "DESTROY {b}") == "OK"
-  expect send("back", "CONFIRM {b}") == "ERR other_station"
-  expect send("lou", "REVIEW") == "OK 0 end"
-
-  log_in("front")
-  expect send("front", "CONFIRM {b}") == "ERR destroyed"
-  expect listing("REVIEW")
-    == ["OK 1 end", "{b} disputed bo gate issued=front started=front destroyed=lou disputed=front"]
-  expect send("lou", "BALANCE bo") == "OK allowance=1 finished=0 unresolved=0 unused=0 available=0"
-  b
-}
-
-fn the_dispute_outlives_a_crash(b: Str) {
-  review = send("lou", "REVIEW")
-  restart(kill)
-  expect send("front", "CONFIRM {b}") == "ERR destroyed"
-  expect send("lou", "DESTROY {b}") == "OK"
-  expect send("front", "DISMISS {b}") == "ERR forbidden"
-  expect send("lou", "REVIEW") == review
-}
-
-fn mia_frees_a_copy_and_confirms(b: Str) {
-  log_in("mia")
-  expect send("back", "REQUEST bo gate") == "ERR disputed"
-  expect send("mia", "ALLOW bo 2") == "OK"
-  c = request("back", "bo", "gate")
-  expect send("mia", "ALLOW bo 1") == "OK"
-  expect send("mia", "CONFIRM {b}") == "ERR allowance_full"
-  expect status(b) == "disputed"
-
-  expect send("mia", "CANCEL {c}") == "OK"
-  expect send("mia", "CONFIRM {b}") == "OK"
-  expect shown("SHOW {b}")
-    == "{b} finished bo gate issued=front started=front destroyed=lou disputed=front confirmed=mia"
-  expect send("lou", "BALANCE bo") == "OK allowance=1 finished=1 unresolved=0 unused=0 available=0"
-  expect send("lou", "DESTROY {b}") == "ERR finished"
-  expect send("lou", "DISMISS {b}") == "ERR not_disputed"
-}
-
-fn mia_dismisses_a_dispute() {
-  expect send("lou", "ALLOW cy 1") == "OK"
-  d = start_cut("front", "cy", "shed")
-  expect send("front", "ABORT {d}") == "OK"
-  expect send("lou", "DESTROY {d}") == "OK"
-  expect send("lou", "DISMISS {d}") == "ERR not_disputed"
-  expect send("front", "CONFIRM {d}") == "ERR destroyed"
-
-  for locksmith in ["mia", "lou"] { expect send(locksmith, "DISMISS {d}") == "OK" }
-  expect send("front", "CONFIRM {d}") == "ERR destroyed"
-  expect send("lou", "REVIEW") == "OK 0 end"
-  expect shown("SHOW {d}")
-    == "{d} destroyed cy shed issued=front started=front destroyed=lou disputed=front dismissed=mia"
-}
-
-fn lou_puts_a_mistake_right() {
-  expect send("lou", "ALLOW di 1") == "OK"
-  e = start_cut("back", "di", "till")
-  expect send("back", "ABORT {e}") == "OK"
-  expect send("lou", "DESTROY {e}") == "OK"
-  expect send("lou", "CONFIRM {e}") == "OK"
-  expect shown("SHOW {e}")
-    == "{e} finished di till issued=back started=back destroyed=lou confirmed=lou"
-  expect send("back", "REQUEST di till") == "ERR allowance_full"
-}
-
-test "the locksmiths can account for every key that was cut" {
-  with_server(() => {
-    log_in("front")
-    log_in("back")
-    lou_confirms_an_interrupted_cut()
-    disputed = front_disputes_a_write_off()
-    the_dispute_outlives_a_crash(disputed)
-    mia_frees_a_copy_and_confirms(disputed)
-    mia_dismisses_a_dispute()
-    lou_puts_a_mistake_right()
   })
 }
 
