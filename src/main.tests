@@ -51,6 +51,11 @@ fn send(connection: Str, request: Str) -> Text {
   received.trim_suffix("BYE stopping\n").trim_end()
 }
 
+// Has Lou send each of these commands, which all have to get OK.
+fn lou_sends(commands: [Text]) {
+  for command in commands { expect send("lou", command) == "OK" }
+}
+
 // Sends a request to a slow disk, and hangs up and logs in again before it's saved.
 fn abandon(connection: Str, request: Str) {
   set_disk_fault(:slow(2s))
@@ -114,6 +119,10 @@ fn present(caller: Str, verb: Str, id: Str) -> Text {
 // Gets a permission, starts its cut, and returns its id.
 fn start_cut(station: Str, customer: Str = "ada", key: Str = "door") -> Text {
   present(station, "START", request(station, customer, key))
+}
+
+fn finished_cut(station: Str, customer: Str = "ada", key: Str = "door") -> Text {
+  present(station, "CONFIRM", start_cut(station, customer, key))
 }
 
 type Interruption =
@@ -748,6 +757,129 @@ test "a station and a locksmith who share a name each confirm in their own role"
 
 // ## Registered keys
 
+test "each key has its own limit, and its owner gets no key that isn't registered" {
+  with_shop(5, () => {
+    lou_sends(["REGISTER shed ada 9", "REGISTER master ada 1"])
+    _ = request("front", key: "master")
+    expect send("front", "REQUEST ada master") == "ERR key_full"
+    expect send("front", "REQUEST ada mastr") == "ERR unknown_key"
+    _ = request("front", key: "shed")
+
+    master = "master ada limit=1 finished=0 unresolved=0 unused=1 available=0 registered=lou"
+    shed = "shed ada limit=9 finished=0 unresolved=0 unused=1 available=3 registered=lou"
+    expect listing("KEYS ada") == ["OK 2 end", master, shed]
+    expect listing("KEYS ada n") == ["OK 1 end", shed]
+  })
+}
+
+test "a customer who owns no key gets only those that aren't registered" {
+  with_shop(5, () => {
+    lou_sends(["REGISTER master ada 1", "ALLOW eve 5"])
+    _ = request("front", "ada", "master")
+    expect send("front", "REQUEST eve master") == "ERR other_customer"
+    _ = request("front", "eve", "gate")
+
+    expect send("lou", "KEY gate") == "ERR unknown_key"
+    expect send("lou", "KEYS eve") == "OK 0 end"
+  })
+}
+
+test "a registration needs a locksmith, a customer, a key that's nobody else's and room for it" {
+  with_shop(5, () => {
+    lou_sends(["REGISTER master ada 1", "ALLOW eve 5"])
+    _ = request("front", "ada", "master")
+
+    expect send("lou", "REGISTER master eve 9") == "ERR other_customer"
+    expect send("lou", "REGISTER master ada 0") == "ERR below_usage"
+    expect send("lou", "REGISTER till nobody 1") == "ERR unknown_customer"
+    expect send("front", "REGISTER master ada 9") == "ERR forbidden"
+    expect send("front", "UNREGISTER master") == "ERR forbidden"
+    for query in ["KEYS eve", "COPIES till"] { expect send("lou", query) == "OK 0 end" }
+  })
+}
+
+test "a registration counts another customer's earlier permissions, and outlives a crash" {
+  with_shop(2, () => {
+    expect send("lou", "ALLOW eve 5") == "OK"
+    started = start_cut("front", "eve", "gate")
+    unused = request("front", "eve", "gate")
+    expect send("lou", "REGISTER gate ada 1") == "ERR below_usage"
+    expect send("lou", "REGISTER gate ada 3") == "OK"
+    expect send("front", "CONFIRM {started}") == "OK"
+    expect send("front", "START {unused}") == "ERR other_customer"
+
+    expect shown("KEY gate")
+      == "gate ada limit=3 finished=1 unresolved=0 unused=1 available=1 registered=lou"
+    expect listing("COPIES gate") == [
+      "OK 2 end",
+      "{started} finished eve gate issued=front started=front confirmed=front",
+      "{unused} unused eve gate issued=front",
+    ]
+    expect balance() == "allowance=2 finished=0 unresolved=0 unused=0 available=2"
+
+    gate = send("lou", "KEY gate")
+    restart(kill)
+    expect send("lou", "KEY gate") == gate
+    expect send("lou", "CANCEL {unused}") == "OK"
+    expect shown("KEY gate")
+      == "gate ada limit=3 finished=1 unresolved=0 unused=0 available=2 registered=lou"
+  })
+}
+
+test "a full allowance stops each of a customer's keys, whether or not its limit is full too" {
+  with_shop(5, () => {
+    lou_sends(["REGISTER master ada 1", "REGISTER gate ada 3"])
+    for key in ["master", "gate"] { _ = finished_cut("front", "ada", key) }
+    expect send("lou", "ALLOW ada 2") == "OK"
+
+    expect shown("KEY gate")
+      == "gate ada limit=3 finished=1 unresolved=0 unused=0 available=0 registered=lou"
+    for key in ["gate", "master"] {
+      expect send("front", "REQUEST ada {key}") == "ERR allowance_full"
+    }
+  })
+}
+
+test "a key keeps its copies when it changes its owner" {
+  with_shop(5, () => {
+    expect send("lou", "ALLOW eve 5") == "OK"
+    _ = finished_cut("front", "eve", "gate")
+    lou_sends(["REGISTER gate ada 3", "UNREGISTER gate"])
+    expect send("lou", "UNREGISTER gate") == "ERR unknown_key"
+
+    expect send("lou", "REGISTER gate eve 1") == "OK"
+    expect send("front", "REQUEST eve gate") == "ERR key_full"
+    expect send("front", "REQUEST eve till") == "ERR unknown_key"
+
+    expect send("lou", "UNREGISTER gate") == "OK"
+    _ = request("front", "eve", "till")
+  })
+}
+
+test "a disputed cut of a full key can be confirmed once its limit is raised" {
+  with_shop(5, () => {
+    expect send("lou", "REGISTER door ada 1") == "OK"
+    id = start_cut("front")
+    close("front")
+    wait(1s)
+    expect send("back", "REQUEST ada door") == "ERR key_full"
+    expect send("lou", "DESTROY {id}") == "OK"
+    _ = finished_cut("back")
+
+    for name in ["front", "mia"] { log_in(name) }
+    expect send("front", "CONFIRM {id}") == "ERR destroyed"
+    expect send("mia", "CONFIRM {id}") == "ERR key_full"
+    expect status(id) == "disputed"
+
+    expect send("mia", "REGISTER door ada 2") == "OK"
+    expect send("mia", "CONFIRM {id}") == "OK"
+    expect send("lou", "REGISTER door ada 2") == "OK"
+    expect shown("KEY door")
+      == "door ada limit=2 finished=2 unresolved=0 unused=0 available=0 registered=mia"
+    expect balance() == "allowance=5 finished=2 unresolved=0 unused=0 available=3"
+  })
+}
+
 test "when two stations ask for a key's last copy together, one gets it" {
   with_shop(9, () => {
     expect send("lou", "REGISTER door ada 1") == "OK"
@@ -824,123 +956,6 @@ test "a registration that's still being saved already keeps the key from other c
 
     line = if is_start { "START {id}" } else { "REQUEST ada door" }
     expect send("front", line) == "ERR other_customer"
-  })
-}
-
-// ## A shop that registers its keys
-// These cases run in order on one server.
-
-// Returns the id of the master key's permission.
-fn each_key_has_its_own_limit() -> Text {
-  for line in ["ALLOW acme 5", "REGISTER shed acme 9", "REGISTER master acme 1"] {
-    expect send("lou", line) == "OK"
-  }
-
-  a = request("front", "acme", "master")
-  expect send("front", "REQUEST acme master") == "ERR key_full"
-  expect send("front", "REQUEST acme mastr") == "ERR unknown_key"
-  _ = request("front", "acme", "shed")
-
-  master = "master acme limit=1 finished=0 unresolved=0 unused=1 available=0 registered=lou"
-  shed = "shed acme limit=9 finished=0 unresolved=0 unused=1 available=3 registered=lou"
-  expect listing("KEYS acme") == ["OK 2 end", master, shed]
-  expect listing("KEYS acme n") == ["OK 1 end", shed]
-  a
-}
-
-// Returns the id of Eve's permission for the gate key.
-fn eve_gets_only_an_unregistered_key() -> Text {
-  expect send("lou", "ALLOW eve 5") == "OK"
-  expect send("front", "REQUEST eve master") == "ERR other_customer"
-  c = request("front", "eve", "gate")
-
-  expect send("lou", "REGISTER master eve 9") == "ERR other_customer"
-  expect send("lou", "REGISTER master acme 0") == "ERR below_usage"
-  expect send("lou", "REGISTER till nobody 1") == "ERR unknown_customer"
-  expect send("front", "REGISTER master acme 9") == "ERR forbidden"
-  expect send("front", "UNREGISTER master") == "ERR forbidden"
-  expect send("lou", "KEY gate") == "ERR unknown_key"
-  for query in ["KEYS eve", "COPIES till"] { expect send("lou", query) == "OK 0 end" }
-  c
-}
-
-fn mia_raises_a_limit_to_settle_a_dispute(a: Str) {
-  expect send("front", "START {a}") == "OK"
-  close("front")
-  wait(1s)
-  expect send("back", "REQUEST acme master") == "ERR key_full"
-  expect send("lou", "DESTROY {a}") == "OK"
-  d = request("back", "acme", "master")
-  for verb in ["START", "CONFIRM"] { expect send("back", "{verb} {d}") == "OK" }
-
-  log_in("front")
-  log_in("mia")
-  expect send("front", "CONFIRM {a}") == "ERR destroyed"
-  expect send("mia", "CONFIRM {a}") == "ERR key_full"
-  expect status(a) == "disputed"
-
-  expect send("mia", "REGISTER master acme 2") == "OK"
-  expect send("mia", "CONFIRM {a}") == "OK"
-  expect send("lou", "REGISTER master acme 2") == "OK"
-  expect shown("KEY master")
-    == "master acme limit=2 finished=2 unresolved=0 unused=0 available=0 registered=mia"
-}
-
-// Returns the id of Eve's permission that can't start.
-fn a_registration_counts_earlier_permissions(c: Str) -> Text {
-  expect send("front", "START {c}") == "OK"
-  e = request("front", "eve", "gate")
-  expect send("lou", "REGISTER gate acme 1") == "ERR below_usage"
-  expect send("lou", "REGISTER gate acme 3") == "OK"
-  expect send("front", "CONFIRM {c}") == "OK"
-  expect send("front", "START {e}") == "ERR other_customer"
-
-  expect shown("KEY gate")
-    == "gate acme limit=3 finished=1 unresolved=0 unused=1 available=1 registered=lou"
-  expect listing("COPIES gate") == [
-    "OK 2 end",
-    "{c} finished eve gate issued=front started=front confirmed=front",
-    "{e} unused eve gate issued=front",
-  ]
-  expect send("lou", "BALANCE acme")
-    == "OK allowance=5 finished=2 unresolved=0 unused=1 available=2"
-  e
-}
-
-fn the_registration_outlives_a_crash(e: Str) {
-  gate = send("lou", "KEY gate")
-  restart(kill)
-  expect send("lou", "KEY gate") == gate
-
-  for line in ["CANCEL {e}", "ALLOW acme 3"] { expect send("lou", line) == "OK" }
-  expect shown("KEY gate")
-    == "gate acme limit=3 finished=1 unresolved=0 unused=0 available=0 registered=lou"
-  for key in ["gate", "master"] {
-    expect send("front", "REQUEST acme {key}") == "ERR allowance_full"
-  }
-}
-
-fn a_key_changes_its_owner() {
-  expect send("lou", "UNREGISTER gate") == "OK"
-  expect send("lou", "UNREGISTER gate") == "ERR unknown_key"
-  expect send("lou", "REGISTER gate eve 1") == "OK"
-  expect send("front", "REQUEST eve gate") == "ERR key_full"
-  expect send("front", "REQUEST eve till") == "ERR unknown_key"
-
-  expect send("lou", "UNREGISTER gate") == "OK"
-  _ = request("front", "eve", "till")
-}
-
-test "each registered key is kept to its owner and its limit" {
-  with_server(() => {
-    log_in("front")
-    log_in("back")
-    master = each_key_has_its_own_limit()
-    gate = eve_gets_only_an_unregistered_key()
-    mia_raises_a_limit_to_settle_a_dispute(master)
-    blocked = a_registration_counts_earlier_permissions(gate)
-    the_registration_outlives_a_crash(blocked)
-    a_key_changes_its_owner()
   })
 }
 
