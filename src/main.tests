@@ -961,6 +961,93 @@ test "a registration that's still being saved already keeps the key from other c
 
 // ## Corrections
 
+test "a misspelled key that's finished counts against its right name once it's corrected" {
+  with_shop(9, () => {
+    id = finished_cut("front", key: "mastr")
+    for _ in 0..2 { _ = request("front", key: "mastr") }
+    lou_sends(["REGISTER master ada 5", "CORRECT {id} master"])
+
+    steps = "issued=front started=front confirmed=front"
+    expect shown("SHOW {id}") == "{id} finished ada master {steps} corrected=lou was=mastr"
+    expect shown("KEY master")
+      == "master ada limit=5 finished=1 unresolved=0 unused=0 available=4 registered=lou"
+    expect balance() == "allowance=9 finished=1 unresolved=0 unused=2 available=6"
+  })
+}
+
+test "a refused or needless correction changes nothing" {
+  with_shop(9, () => {
+    id = request("front", key: "mastr")
+    lou_sends(["REGISTER master ada 5", "ALLOW eve 2", "REGISTER gate eve 2"])
+
+    expect send("front", "CORRECT {id} master") == "ERR forbidden"
+    expect send("lou", "CORRECT {id} till") == "ERR unknown_key"
+    expect send("lou", "CORRECT {id} gate") == "ERR other_customer"
+    expect send("lou", "CORRECT {id}") == "ERR bad_arguments"
+    expect send("lou", "CORRECT {id} Master") == "ERR bad_arguments"
+    expect send("lou", "CORRECT {"0".repeat(32)} till") == "ERR unknown_permission"
+    expect send("lou", "CORRECT {id} mastr") == "OK"
+    expect shown("SHOW {id}") == "{id} unused ada mastr issued=front"
+  })
+}
+
+test "a cut can be corrected once it's interrupted, and keeps its first name and latest correction" {
+  with_shop(9, () => {
+    log_in("mia")
+    id = request("front", key: "mastr")
+    lou_sends(["REGISTER master ada 5", "REGISTER shed ada 4"])
+    expect send("front", "START {id}") == "OK"
+    expect send("lou", "CORRECT {id} shed") == "ERR still_cutting"
+
+    interrupt(id, :abort)
+    expect send("lou", "CORRECT {id} shed") == "OK"
+    steps = "issued=front started=front"
+    expect listing("REVIEW")
+      == ["OK 1 end", "{id} interrupted ada shed {steps} corrected=lou was=mastr"]
+    expect shown("KEY shed")
+      == "shed ada limit=4 finished=0 unresolved=1 unused=0 available=3 registered=lou"
+
+    expect send("mia", "CORRECT {id} master") == "OK"
+    expect send("front", "CONFIRM {id}") == "OK"
+    expect send("lou", "CORRECT {id} master") == "OK"
+    expect shown("SHOW {id}")
+      == "{id} finished ada master {steps} confirmed=front corrected=mia was=mastr"
+    expect shown("KEY shed")
+      == "shed ada limit=4 finished=0 unresolved=0 unused=0 available=4 registered=lou"
+  })
+}
+
+test "corrected permissions are listed and counted under their new key, even after a crash" {
+  with_shop(9, () => {
+    finished = List.filled_by(2, _ => finished_cut("front", key: "mastr"))
+    canceled = present("lou", "CANCEL", request("front", key: "mastr"))
+    expect send("lou", "REGISTER master ada 5") == "OK"
+    lou_sends((finished + [canceled]).map(id => "CORRECT {id} master"))
+    records = finished.map(id => copy send("lou", "SHOW {id}").trim_prefix("OK "))
+    restart(kill)
+
+    expect send("lou", "COPIES mastr") == "OK 0 end"
+    expect send("lou", "COPIES master").starts_with("OK 3 end\n{records.join("\n")}\n")
+    expect listing("COPIES master")[3..]
+      == ["{canceled} canceled ada master issued=front canceled=lou corrected=lou was=mastr"]
+    expect shown("KEY master")
+      == "master ada limit=5 finished=2 unresolved=0 unused=0 available=3 registered=lou"
+  })
+}
+
+test "a correction that's undone still shows" {
+  with_shop(9, () => {
+    log_in("mia")
+    lou_sends(["REGISTER master ada 5", "REGISTER shed ada 4"])
+    id = request("front", key: "shed")
+    expect send("lou", "CORRECT {id} master") == "OK"
+    expect send("mia", "CORRECT {id} shed") == "OK"
+    expect send("front", "START {id}") == "OK"
+    expect shown("SHOW {id}")
+      == "{id} cutting ada shed issued=front started=front corrected=mia was=shed"
+  })
+}
+
 test "a finished key isn't corrected to a full key, until that has room" {
   is_raised = each(true, false)
   with_shop(2, () => {
@@ -1049,101 +1136,6 @@ test "a correction that races with a station's login and start comes before the 
       expect corrected == "OK mia\nERR still_cutting"
       expect shown("SHOW {id}") == "{id} cutting ada door {steps}"
     }
-  })
-}
-
-// ## A shop that corrects a misspelled key
-// These cases run in order on one server.
-
-// Returns the ids of the three misspelled permissions.
-fn lou_corrects_a_finished_key() -> (Text, Text, Text) {
-  for line in ["ALLOW acme 9", "ALLOW eve 2"] { expect send("lou", line) == "OK" }
-  a = request("front", "acme", "mastr")
-  b = request("front", "acme", "mastr")
-  c = request("front", "acme", "mastr")
-  for verb in ["START", "CONFIRM"] { expect send("front", "{verb} {a}") == "OK" }
-  for registration in ["master acme 5", "shed acme 4", "gate eve 2"] {
-    expect send("lou", "REGISTER {registration}") == "OK"
-  }
-
-  expect send("lou", "CORRECT {a} master") == "OK"
-  steps = "issued=front started=front confirmed=front"
-  expect shown("SHOW {a}") == "{a} finished acme master {steps} corrected=lou was=mastr"
-  expect shown("KEY master")
-    == "master acme limit=5 finished=1 unresolved=0 unused=0 available=4 registered=lou"
-  expect send("lou", "BALANCE acme")
-    == "OK allowance=9 finished=1 unresolved=0 unused=2 available=6"
-  (a, b, c)
-}
-
-fn a_refused_or_needless_correction_changes_nothing(b: Str) {
-  expect send("front", "CORRECT {b} master") == "ERR forbidden"
-  expect send("lou", "CORRECT {b} till") == "ERR unknown_key"
-  expect send("lou", "CORRECT {b} gate") == "ERR other_customer"
-  expect send("lou", "CORRECT {b}") == "ERR bad_arguments"
-  expect send("lou", "CORRECT {b} Master") == "ERR bad_arguments"
-  expect send("lou", "CORRECT {"0".repeat(32)} till") == "ERR unknown_permission"
-  expect send("lou", "CORRECT {b} mastr") == "OK"
-  expect shown("SHOW {b}") == "{b} unused acme mastr issued=front"
-}
-
-fn a_cut_is_corrected_once_it_is_interrupted(b: Str) {
-  expect send("front", "START {b}") == "OK"
-  expect send("lou", "CORRECT {b} shed") == "ERR still_cutting"
-  expect send("front", "ABORT {b}") == "OK"
-  expect send("lou", "CORRECT {b} shed") == "OK"
-  expect listing("REVIEW")
-    == ["OK 1 end", "{b} interrupted acme shed issued=front started=front corrected=lou was=mastr"]
-  expect shown("KEY shed")
-    == "shed acme limit=4 finished=0 unresolved=1 unused=0 available=3 registered=lou"
-}
-
-fn mia_corrects_it_again(b: Str) {
-  log_in("mia")
-  expect send("mia", "CORRECT {b} master") == "OK"
-  expect send("front", "CONFIRM {b}") == "OK"
-  expect send("lou", "CORRECT {b} master") == "OK"
-  steps = "issued=front started=front confirmed=front"
-  expect shown("SHOW {b}") == "{b} finished acme master {steps} corrected=mia was=mastr"
-  expect shown("KEY shed")
-    == "shed acme limit=4 finished=0 unresolved=0 unused=0 available=4 registered=lou"
-}
-
-fn the_corrections_outlive_a_crash(a: Str, b: Str, c: Str) {
-  records = [a, b].map(id => copy send("lou", "SHOW {id}").trim_prefix("OK "))
-  expect send("lou", "CANCEL {c}") == "OK"
-  expect send("lou", "CORRECT {c} master") == "OK"
-  restart(kill)
-
-  expect send("lou", "COPIES mastr") == "OK 0 end"
-  expect send("lou", "COPIES master").starts_with("OK 3 end\n{records.join("\n")}\n")
-  expect listing("COPIES master")[3..]
-    == ["{c} canceled acme master issued=front canceled=lou corrected=lou was=mastr"]
-  expect shown("KEY master")
-    == "master acme limit=5 finished=2 unresolved=0 unused=0 available=3 registered=lou"
-}
-
-fn a_correction_that_is_undone_still_shows() {
-  close("mia")
-  log_in("mia")
-  d = request("front", "acme", "shed")
-  expect send("lou", "CORRECT {d} master") == "OK"
-  expect send("mia", "CORRECT {d} shed") == "OK"
-  expect send("front", "START {d}") == "OK"
-  expect shown("SHOW {d}")
-    == "{d} cutting acme shed issued=front started=front corrected=mia was=shed"
-}
-
-test "a locksmith can put a key's name right, and the name that was asked for is kept" {
-  with_server(() => {
-    log_in("front")
-    log_in("back")
-    (a, b, c) = lou_corrects_a_finished_key()
-    a_refused_or_needless_correction_changes_nothing(b)
-    a_cut_is_corrected_once_it_is_interrupted(b)
-    mia_corrects_it_again(b)
-    the_corrections_outlive_a_crash(a, b, c)
-    a_correction_that_is_undone_still_shows()
   })
 }
 
