@@ -633,10 +633,46 @@ test "a dispute outlives a crash, a repeated write-off and a station's dismissal
   })
 }
 
-test "a disputed cut's copy isn't given out again" {
+test "a disputed cut's copy isn't given out again, even after a crash, until it's dismissed" {
   with_shop(1, () => {
-    _ = disputed_cut()
+    id = disputed_cut()
     expect send("back", "REQUEST ada door") == "ERR disputed"
+
+    restart(kill)
+    expect balance() == "allowance=1 finished=0 unresolved=0 unused=0 available=0"
+    expect send("back", "REQUEST ada door") == "ERR disputed"
+
+    log_in("mia")
+    expect send("mia", "DISMISS {id}") == "OK"
+    _ = request("back")
+  })
+}
+
+test "a disputed cut holds a copy of its own key, and of no other" {
+  with_shop(9, () => {
+    log_in("mia")
+    lou_sends(["REGISTER safe ada 1", "REGISTER shed ada 5"])
+    _ = finished_cut("front", key: "shed")
+    id = disputed_cut(key: "safe")
+    expect send("front", "REQUEST ada safe") == "ERR disputed"
+    _ = request("front", key: "shed")
+    expect shown("KEY safe")
+      == "safe ada limit=1 finished=0 unresolved=0 unused=0 available=0 registered=lou"
+    expect balance() == "allowance=9 finished=1 unresolved=0 unused=1 available=6"
+
+    expect send("mia", "CONFIRM {id}") == "OK"
+    expect send("front", "REQUEST ada safe") == "ERR key_full"
+  })
+}
+
+test "a permission from before a dispute still starts" {
+  with_shop(1, () => {
+    destroyed = destroyed_cut()
+    earlier = request("back")
+    expect send("front", "CONFIRM {destroyed}") == "ERR destroyed"
+    expect balance() == "allowance=1 finished=0 unresolved=0 unused=1 available=0"
+    expect send("back", "REQUEST ada door") == "ERR allowance_full"
+    expect send("back", "START {earlier}") == "OK"
   })
 }
 
@@ -1048,6 +1084,34 @@ test "a correction that's undone still shows" {
   })
 }
 
+test "a permission that's corrected off a registered key doesn't start until it's corrected back" {
+  with_shop(9, () => {
+    lou_sends(["REGISTER master ada 1", "REGISTER shed ada 5"])
+    id = request("front", key: "master")
+    expect send("lou", "CORRECT {id} shed") == "OK"
+    expect send("front", "START {id}") == "ERR corrected"
+    expect shown("SHOW {id}") == "{id} unused ada shed issued=front corrected=lou was=master"
+
+    expect send("lou", "CORRECT {id} master") == "OK"
+    for verb in ["START", "CONFIRM"] { expect send("front", "{verb} {id}") == "OK" }
+    expect send("front", "REQUEST ada master") == "ERR key_full"
+  })
+}
+
+test "a corrected misspelling starts, but not a name that has since been registered to anyone" {
+  with_shop(5, () => {
+    gate = request("front", key: "gate")
+    misspelled = request("front", key: "tll")
+    lou_sends(["REGISTER till ada 5", "CORRECT {gate} till", "CORRECT {misspelled} till"])
+    lou_sends(["ALLOW acme 9", "REGISTER gate acme 1"])
+
+    expect send("front", "START {gate}") == "ERR corrected"
+    for verb in ["START", "CONFIRM"] { expect send("front", "{verb} {misspelled}") == "OK" }
+    expect send("lou", "CANCEL {gate}") == "OK"
+    expect send("front", "START {gate}") == "ERR canceled"
+  })
+}
+
 test "a finished key isn't corrected to a full key, until that has room" {
   is_raised = each(true, false)
   with_shop(2, () => {
@@ -1139,172 +1203,50 @@ test "a correction that races with a station's login and start comes before the 
   })
 }
 
-// ## Keys that shouldn't be cut
-// These cases run in order on one server.
-
-fn a_master_is_not_cut_as_a_shed_key() {
-  for line in ["ALLOW acme 9", "REGISTER master acme 1", "REGISTER shed acme 5"] {
-    expect send("lou", line) == "OK"
-  }
-
-  a = request("front", "acme", "master")
-  expect send("lou", "CORRECT {a} shed") == "OK"
-  expect send("front", "START {a}") == "ERR corrected"
-  expect shown("SHOW {a}") == "{a} unused acme shed issued=front corrected=lou was=master"
-
-  expect send("lou", "CORRECT {a} master") == "OK"
-  for verb in ["START", "CONFIRM"] { expect send("front", "{verb} {a}") == "OK" }
-  expect send("front", "REQUEST acme master") == "ERR key_full"
-}
-
-fn only_a_corrected_misspelling_starts() {
-  expect send("lou", "ALLOW eve 5") == "OK"
-  b = request("front", "eve", "gate")
-  c = request("front", "eve", "tll")
-  expect send("lou", "REGISTER till eve 5") == "OK"
-  for id in [b, c] { expect send("lou", "CORRECT {id} till") == "OK" }
-  expect send("lou", "REGISTER gate acme 1") == "OK"
-
-  expect send("front", "START {b}") == "ERR corrected"
-  for verb in ["START", "CONFIRM"] { expect send("front", "{verb} {c}") == "OK" }
-  expect send("lou", "CANCEL {b}") == "OK"
-  expect send("front", "START {b}") == "ERR canceled"
-}
-
-// Returns the id of the permission that Ada gets in the end.
-fn a_dispute_holds_a_customers_copy() -> Text {
-  expect send("lou", "ALLOW ada 1") == "OK"
-  d = disputed_cut()
-  restart(kill)
-  expect balance() == "allowance=1 finished=0 unresolved=0 unused=0 available=0"
-  expect send("back", "REQUEST ada door") == "ERR disputed"
-
-  log_in("mia")
-  expect send("mia", "DISMISS {d}") == "OK"
-  request("back")
-}
-
-fn a_dispute_holds_a_keys_copy() {
-  expect send("lou", "REGISTER safe acme 1") == "OK"
-  f = disputed_cut("acme", "safe")
-  expect send("front", "REQUEST acme safe") == "ERR disputed"
-  _ = request("front", "acme", "shed")
-  expect shown("KEY safe")
-    == "safe acme limit=1 finished=0 unresolved=0 unused=0 available=0 registered=lou"
-  expect send("lou", "BALANCE acme")
-    == "OK allowance=9 finished=1 unresolved=0 unused=1 available=6"
-
-  expect send("mia", "CONFIRM {f}") == "OK"
-  expect send("front", "REQUEST acme safe") == "ERR key_full"
-}
-
-fn a_permission_from_before_the_dispute_starts(e: Str) {
-  interrupt(present("front", "START", e), :abort)
-  expect send("lou", "DESTROY {e}") == "OK"
-  h = request("back")
-  expect send("front", "CONFIRM {e}") == "ERR destroyed"
-  expect balance() == "allowance=1 finished=0 unresolved=0 unused=1 available=0"
-  expect send("back", "REQUEST ada door") == "ERR allowance_full"
-  expect send("back", "START {h}") == "OK"
-}
-
-fn every_customer_is_listed() {
-  expect send("lou", "ALLOW acmee 0") == "OK"
-  eve = "eve allowance=5 finished=1 unresolved=0 unused=0 available=4"
-  expect send("front", "CUSTOMERS").lines() == [
-    "OK 4 end",
-    "acme allowance=9 finished=2 unresolved=0 unused=1 available=6",
-    "acmee allowance=0 finished=0 unresolved=0 unused=0 available=0",
-    "ada allowance=1 finished=0 unresolved=1 unused=0 available=0",
-    eve,
-  ]
-  expect send("front", "CUSTOMERS b") == "OK 1 end\n{eve}"
-  expect send("front", "CUSTOMERS Ada") == "ERR bad_arguments"
-
-  for number in 0..97 { expect send("lou", "ALLOW c{number.zero_pad(2)} 1") == "OK" }
-  page = listing("CUSTOMERS")
-  expect page.size == 101 and page[0] == "OK 100 more" and page[100].starts_with("c96 ")
-  expect send("front", "CUSTOMERS c96") == "OK 1 end\n{eve}"
-}
+// ## Restoring a backup
 
 // The simulated disk has nothing but the records.
 fn saved_files() -> List<(Text, List<u8>)> {
   main_host().edit_disk(disk => disk.files.map((path, contents) => (copy path, copy contents)))
 }
 
-fn lou_restores_a_backup() {
-  for line in ["ALLOW cy 2", "ALLOW bo 5"] { expect send("lou", line) == "OK" }
-  send_sigterm()
-  backup = saved_files()
-  start([])
-  reconnect()
+test "README.md's steps for a restore give back no copy that the backup has forgotten" {
+  with_shop(3, () => {
+    _ = finished_cut("front")
+    unused = request("front")
+    lou_sends(["ALLOW cy 2", "ALLOW bo 5"])
+    send_sigterm()
+    backup = saved_files()
+    start([])
+    reconnect()
 
-  for ending in ["CONFIRM", "ABORT"] {
-    id = request("front", "cy", "door")
-    for verb in ["START", ending] { expect send("front", "{verb} {id}") == "OK" }
-  }
+    // After the backup, Cy gets a key and an interrupted cut, and Bo is stopped.
+    _ = finished_cut("front", "cy")
+    interrupt(start_cut("front", "cy"), :abort)
+    expect send("lou", "ALLOW bo 0") == "OK"
 
-  expect send("lou", "ALLOW bo 0") == "OK"
+    send_sigterm()
+    for (path, _) in saved_files() { remove_file(path) }
+    for (path, contents) in backup { write_file(path, contents) }
+    start([`STATION_TOKENS={}`])
+    for name in ["lou", "front"] { close(name) }
+    log_in("lou")
+    expect send("front", "LOGIN station test-token-for-front") == "ERR bad_token"
+    expect send("lou", "HISTORY cy") == "OK 0 end"
 
-  send_sigterm()
-  for (path, _) in saved_files() { remove_file(path) }
-  for (path, contents) in backup { write_file(path, contents) }
-  start([`STATION_TOKENS={}`])
-  for name in ["lou", "front"] { close(name) }
-  log_in("lou")
-  expect send("front", "LOGIN station test-token-for-front") == "ERR bad_token"
-  expect send("lou", "HISTORY cy") == "OK 0 end"
+    // Lou finds and cancels what's unused, repeats his ALLOW, and takes off Cy's two copies.
+    expect listing("CUSTOMERS")[1..].filter(line => not line.contains(" unused=0 "))
+      == ["ada allowance=3 finished=1 unresolved=0 unused=1 available=1"]
+    expect listing("HISTORY ada").filter(line => line.contains(" unused "))
+      == ["{unused} unused ada door issued=front"]
+    lou_sends(["CANCEL {unused}", "ALLOW bo 0", "ALLOW cy 0"])
 
-  // As README.md says, Lou cancels what's unused, repeats his ALLOW, and takes off Cy's two copies.
-  customers = listing("CUSTOMERS") + listing("CUSTOMERS c95")
-  expect customers.filter(line => line.contains(" unused=") and not line.contains(" unused=0 "))
-    == ["acme allowance=9 finished=2 unresolved=0 unused=1 available=6"]
-  history = listing("HISTORY acme")
-  unused = history.first_where(line => line.contains(" unused ")) else panic("Acme has one")
-  expect send("lou", "CANCEL {unused.cut(' ').0}") == "OK"
-  for line in ["ALLOW bo 0", "ALLOW cy 0"] { expect send("lou", line) == "OK" }
-
-  send_sigterm()
-  start(["STATION_TOKENS=front:test-token-for-front,back:test-token-for-back"])
-  reconnect()
-  for name in ["cy", "bo"] {
-    expect send("front", "REQUEST {name} door") == "ERR allowance_full"
-  }
-}
-
-// Expects the server to exit with 2 before it listens, naming the setting and not this token.
-fn expect_token_refused(settings: [Text], setting: Str, token: Str) {
-  since = checkpoint()
-  start(settings)
-  expect since.exit_codes() == [2] and since.output().is_empty()
-  expect since.was_logged(setting) and not since.was_logged(token)
-}
-
-fn a_short_token_stops_the_server_from_starting() {
-  send_sigterm()
-  expect_token_refused(["LOCKSMITH_TOKENS=lou:1234"], "LOCKSMITH_TOKENS", "1234")
-
-  locksmiths = "LOCKSMITH_TOKENS=lou:test-token-for-lou"
-  stations = "STATION_TOKENS=front:0123456789abcdef,back:fedcba987654321"
-  expect_token_refused([locksmiths, stations], "STATION_TOKENS", "fedcba987654321")
-
-  start([locksmiths, "{stations}0"])
-  expect send("front 2", "LOGIN station 0123456789abcdef") == "OK front"
-  expect send("back 2", "LOGIN station fedcba9876543210") == "OK back"
-}
-
-test "a key that shouldn't be cut isn't" {
-  with_server(() => {
-    log_in("front")
-    log_in("back")
-    a_master_is_not_cut_as_a_shed_key()
-    only_a_corrected_misspelling_starts()
-    e = a_dispute_holds_a_customers_copy()
-    a_dispute_holds_a_keys_copy()
-    a_permission_from_before_the_dispute_starts(e)
-    every_customer_is_listed()
-    lou_restores_a_backup()
-    a_short_token_stops_the_server_from_starting()
+    send_sigterm()
+    start(["STATION_TOKENS=front:test-token-for-front,back:test-token-for-back"])
+    reconnect()
+    for name in ["cy", "bo"] {
+      expect send("front", "REQUEST {name} door") == "ERR allowance_full"
+    }
   })
 }
 
@@ -1339,6 +1281,35 @@ test "a review has the unresolved cuts, and a history says who took each step" {
     expect listing("HISTORY bo") == ["ERR unknown_customer"]
     expect send("lou", "ALLOW bo 1") == "OK"
     expect listing("HISTORY bo") == ["OK 0 end"]
+  })
+}
+
+test "every customer is listed with their balance, in pages of 100" {
+  with_shop(1, () => {
+    lou_sends(["ALLOW eve 5", "ALLOW acme 9", "ALLOW acmee 0"])
+    for customer in ["acme", "acme", "eve"] { _ = finished_cut("front", customer) }
+    _ = request("front", "acme")
+
+    // Ada's one copy has gone to a second cut, and then the first is disputed.
+    destroyed = destroyed_cut()
+    _ = start_cut("back")
+    expect send("front", "CONFIRM {destroyed}") == "ERR destroyed"
+
+    eve = "eve allowance=5 finished=1 unresolved=0 unused=0 available=4"
+    expect send("front", "CUSTOMERS").lines() == [
+      "OK 4 end",
+      "acme allowance=9 finished=2 unresolved=0 unused=1 available=6",
+      "acmee allowance=0 finished=0 unresolved=0 unused=0 available=0",
+      "ada allowance=1 finished=0 unresolved=1 unused=0 available=0",
+      eve,
+    ]
+    expect send("front", "CUSTOMERS b") == "OK 1 end\n{eve}"
+    expect send("front", "CUSTOMERS Ada") == "ERR bad_arguments"
+
+    lou_sends(List.filled_by(97, number => "ALLOW c{number.zero_pad(2)} 1"))
+    page = listing("CUSTOMERS")
+    expect page.size == 101 and page[0] == "OK 100 more" and page[100].starts_with("c96 ")
+    expect send("front", "CUSTOMERS c96") == "OK 1 end\n{eve}"
   })
 }
 
@@ -1800,6 +1771,29 @@ test "the server doesn't start with a token in both roles, or with a bad name" {
     since = checkpoint()
     start(["STATION_TOKENS={each("front:test-token-for-lou", "Front:test-token-for-front")}"])
     expect since.exit_codes() == [2]
+  })
+}
+
+// Expects the server to exit with 2 before it listens, naming the setting and not this token.
+fn expect_token_refused(settings: [Text], setting: Str, token: Str) {
+  since = checkpoint()
+  start(settings)
+  expect since.exit_codes() == [2] and since.output().is_empty()
+  expect since.was_logged(setting) and not since.was_logged(token)
+}
+
+test "a short token stops the server from starting, until it's made longer" {
+  with_shop(1, () => {
+    send_sigterm()
+    expect_token_refused(["LOCKSMITH_TOKENS=lou:1234"], "LOCKSMITH_TOKENS", "1234")
+
+    locksmiths = "LOCKSMITH_TOKENS=lou:test-token-for-lou"
+    stations = "STATION_TOKENS=front:0123456789abcdef,back:fedcba987654321"
+    expect_token_refused([locksmiths, stations], "STATION_TOKENS", "fedcba987654321")
+
+    start([locksmiths, "{stations}0"])
+    expect send("front 2", "LOGIN station 0123456789abcdef") == "OK front"
+    expect send("back 2", "LOGIN station fedcba9876543210") == "OK back"
   })
 }
 
