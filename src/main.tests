@@ -11,7 +11,7 @@ with scenarios
 // ## The server and its connections
 
 // Starts the server, with the locksmith Lou logged in on the connection "lou".
-fn with_server(scenario: fn()) {
+pub fn with_server(scenario: fn()) {
   scenarios.run(
     main,
     settings: [
@@ -28,7 +28,7 @@ fn with_server(scenario: fn()) {
 }
 
 // Starts the server with both stations logged in too, and an allowance for the customer Ada.
-fn with_shop(allowance: Int, scenario: fn()) {
+pub fn with_shop(allowance: Int, scenario: fn()) {
   with_server(() => {
     log_in("front")
     log_in("back")
@@ -38,7 +38,7 @@ fn with_shop(allowance: Int, scenario: fn()) {
 }
 
 // Logs in on a connection that has the caller's name, or a name such as "front 2" for another one.
-fn log_in(connection: Str) {
+pub fn log_in(connection: Str) {
   name = connection.cut(' ').0
   role = if name is "lou" | "mia" { "locksmith" } else { "station" }
   expect send(connection, "LOGIN {role} test-token-for-{name}") == "OK {name}"
@@ -46,7 +46,7 @@ fn log_in(connection: Str) {
 
 // Sends a request on the named connection, which stays open. The reply is empty if there wasn't
 // one. A shutdown's goodbye may follow the reply, and isn't part of it.
-fn send(connection: Str, request: Str) -> Text {
+pub fn send(connection: Str, request: Str) -> Text {
   received = write_bytes(connection, "{request}\n", 10s).bytes().utf8_lossy()
   received.trim_suffix("BYE stopping\n").trim_end()
 }
@@ -57,7 +57,7 @@ fn lou_sends(commands: [Text]) {
 }
 
 // Sends a request to a slow disk, and hangs up and logs in again before it's saved.
-fn abandon(connection: Str, request: Str) {
+pub fn abandon(connection: Str, request: Str) {
   set_disk_fault(:slow(2s))
   expect write_bytes(connection, "{request}\n", 100ms).bytes().is_empty()
   close(connection)
@@ -65,14 +65,14 @@ fn abandon(connection: Str, request: Str) {
 }
 
 // Replaces every connection, as the clients do after the server has restarted.
-fn reconnect() {
+pub fn reconnect() {
   for name in ["lou", "front", "back"] {
     close(name)
     log_in(name)
   }
 }
 
-fn restart(stop: fn()) {
+pub fn restart(stop: fn()) {
   stop()
   start([])
   reconnect()
@@ -81,19 +81,21 @@ fn restart(stop: fn()) {
 // ## Reading the records
 
 // Returns a reply's lines without their times, so that "issued=front@…" is "issued=front".
-fn listing(query: Str) -> List<Text> {
+pub fn listing(query: Str) -> List<Text> {
   send("lou", query).lines().map(line => line.words().map(word => copy word.cut('@').0).join(" "))
 }
 
 // Returns what SHOW or KEY shows, without its OK or its times, or else the refusal.
 fn shown(query: Str) -> Text { listing(query).join("\n").trim_prefix("OK ") }
 
-fn status(id: Str) -> Text {
+pub fn status(id: Str) -> Text {
   ["OK", _, word, ..] = send("lou", "SHOW {id}").words().list() else panic("SHOW was refused")
   word
 }
 
-fn balance(customer: Str = "ada") -> Text { send("lou", "BALANCE {customer}").trim_prefix("OK ") }
+pub fn balance(customer: Str = "ada") -> Text {
+  send("lou", "BALANCE {customer}").trim_prefix("OK ")
+}
 
 // Returns the time of a step in a permission's record.
 fn time_of(id: Str, step: Str) -> Moment {
@@ -105,7 +107,7 @@ fn time_of(id: Str, step: Str) -> Moment {
 // ## Bringing a permission to each stage
 
 // Gets a permission, and returns its id.
-fn request(station: Str, customer: Str = "ada", key: Str = "door") -> Text {
+pub fn request(station: Str, customer: Str = "ada", key: Str = "door") -> Text {
   reply = send(station, "REQUEST {customer} {key}")
   reply.strip_prefix("OK ") else panic("the request was refused")
 }
@@ -117,7 +119,7 @@ fn present(caller: Str, verb: Str, id: Str) -> Text {
 }
 
 // Gets a permission, starts its cut, and returns its id.
-fn start_cut(station: Str, customer: Str = "ada", key: Str = "door") -> Text {
+pub fn start_cut(station: Str, customer: Str = "ada", key: Str = "door") -> Text {
   present(station, "START", request(station, customer, key))
 }
 
@@ -196,53 +198,13 @@ fn expect_timed(step: Str, act: fn() -> Text) -> Text {
 
 // Expects what's seen after a fault to be what the reply promised. Look just once, since an
 // unanswered change may still be on its way to the disk.
-fn expect_promise_kept(reply: Str, seen: Str, before: Str, after: Str) {
+pub fn expect_promise_kept(reply: Str, seen: Str, before: Str, after: Str) {
   match reply {
     "OK" => expect seen == after
     "ERR not_saved" => expect seen == before
     "ERR maybe_saved" | "" => expect seen == before or seen == after
     else => panic("no fault explains that reply")
   }
-}
-
-// ## Allowances
-
-test "unused permissions fill the allowance until they're canceled" {
-  with_shop(2, () => {
-    first = request("front")
-    expect request("back") != first
-    expect send("front", "REQUEST ada shed") == "ERR allowance_full"
-    expect balance() == "allowance=2 finished=0 unresolved=0 unused=2 available=0"
-
-    for caller in ["lou", "front"] { expect send(caller, "CANCEL {first}") == "OK" }
-    expect balance() == "allowance=2 finished=0 unresolved=0 unused=1 available=1"
-    _ = request("front")
-  })
-}
-
-test "each customer has their own allowance, which can't go below what's in use" {
-  with_shop(2, () => {
-    _ = request("front")
-    expect send("front", "REQUEST bo door") == "ERR unknown_customer"
-    expect send("front", "BALANCE bo") == "ERR unknown_customer"
-    expect send("lou", "ALLOW bo 0") == "OK"
-    expect send("front", "REQUEST bo door") == "ERR allowance_full"
-
-    expect send("lou", "ALLOW ada 0") == "ERR below_usage"
-    expect send("lou", "ALLOW ada 1") == "OK"
-    expect send("front", "REQUEST ada door") == "ERR allowance_full"
-  })
-}
-
-test "when two stations ask for the last copy together, one gets it" {
-  with_shop(1, () => {
-    replies = simulate(only: [], () => {
-      tasks.map(["front", "back"], station => send(station, "REQUEST ada door"))
-    })
-
-    expect replies.count(reply => reply.starts_with("OK ")) == 1
-    expect replies.has("ERR allowance_full")
-  })
 }
 
 // ## Cuts
@@ -1374,19 +1336,6 @@ test "a record has the time of the latest correction that changed something" {
   })
 }
 
-test "a permission doesn't expire, and an interrupted cut counts, however much time passes" {
-  with_shop(2, () => {
-    cut = start_cut("front")
-    unused = request("front")
-    move_clock(24h * 3_650)
-    restart(kill)
-
-    expect send("back", "REQUEST ada door") == "ERR allowance_full"
-    expect status(cut) == "interrupted"
-    expect send("back", "START {unused}") == "OK"
-  })
-}
-
 test "listings keep the order of issue when the clock is set back" {
   with_shop(3, () => {
     first = start_cut("front")
@@ -1423,18 +1372,6 @@ test "whatever fails, a permission starts one cut at most, and that cut counts" 
   })
 }
 
-test "whatever fails, the last copy isn't given out twice" {
-  with_shop(1, () => {
-    first = simulate(() => send("front", "REQUEST ada door"))
-
-    reconnect()
-    second = send("back", "REQUEST ada door")
-    if first.starts_with("OK") { expect second == "ERR allowance_full" }
-    if first == "ERR not_saved" { expect second.starts_with("OK") }
-    expect balance() == "allowance=1 finished=0 unresolved=0 unused=1 available=0"
-  })
-}
-
 test "whatever fails, a cut's acknowledged ending is kept, and can safely be sent again" {
   (caller, verb, ending) = each(("lou", "DESTROY", "destroyed"), ("front", "CONFIRM", "finished"))
   with_shop(1, () => {
@@ -1447,21 +1384,6 @@ test "whatever fails, a cut's acknowledged ending is kept, and can safely be sen
 
     expect send(caller, "{verb} {id}") == "OK"
     expect status(id) == ending
-  })
-}
-
-test "whatever fails, an acknowledged cancellation is kept, and frees one copy" {
-  with_shop(1, () => {
-    id = request("front")
-    reply = simulate(() => send("front", "CANCEL {id}"))
-
-    reconnect()
-    expect_promise_kept(reply, status(id), before: "unused", after: "canceled")
-
-    expect send("front", "CANCEL {id}") == "OK"
-    restart(power_loss)
-    expect send("back", "START {id}") == "ERR canceled"
-    expect balance() == "allowance=1 finished=0 unresolved=0 unused=0 available=1"
   })
 }
 
@@ -1485,42 +1407,6 @@ test "whatever fails, an acknowledged abort is kept, and its cut still counts" {
     expect saved_stage() == "aborted"
     expect listing("REVIEW") == ["OK 1 end", "{id} interrupted ada door issued=front started=front"]
     expect balance() == "allowance=1 finished=0 unresolved=1 unused=0 available=0"
-  })
-}
-
-test "whatever fails, an acknowledged lowering of an allowance is kept" {
-  with_shop(3, () => {
-    _ = request("front")
-    reply = simulate(() => send("lou", "ALLOW ada 1"))
-
-    reconnect()
-    expect_promise_kept(
-      reply,
-      balance(),
-      before: "allowance=3 finished=0 unresolved=0 unused=1 available=2",
-      after: "allowance=1 finished=0 unresolved=0 unused=1 available=0",
-    )
-
-    expect send("lou", "ALLOW ada 1") == "OK"
-    restart(power_loss)
-    expect send("front", "REQUEST ada door") == "ERR allowance_full"
-  })
-}
-
-test "whatever fails, the last copy isn't both given out and taken away" {
-  with_shop(1, () => {
-    (lowered, requested) = simulate(() => {
-      tasks.all(() => send("lou", "ALLOW ada 0"), () => send("front", "REQUEST ada door"))
-    })
-
-    reconnect()
-    taken_away = "allowance=0 finished=0 unresolved=0 unused=0 available=0"
-    given_out = "allowance=1 finished=0 unresolved=0 unused=1 available=0"
-    untouched = "allowance=1 finished=0 unresolved=0 unused=0 available=1"
-    seen = balance()
-    if lowered == "OK" { expect seen == taken_away }
-    if requested.starts_with("OK") { expect seen == given_out }
-    expect seen == taken_away or seen == given_out or seen == untouched
   })
 }
 
@@ -1749,13 +1635,6 @@ test "a withdrawn token is refused, and its station's cut still counts" {
   })
 }
 
-test "a station can't set an allowance" {
-  with_server(() => {
-    log_in("front")
-    expect send("front", "ALLOW ada 9") == "ERR forbidden"
-  })
-}
-
 test "a client that doesn't log in is sent away sooner than one that has" {
   with_server(() => {
     _ = write_bytes("stranger", "", 1s)
@@ -1863,16 +1742,6 @@ test "a change that can't be saved isn't answered with OK" {
     expect send("lou", "ALLOW ada 1") == "ERR not_saved"
     set_disk_fault(:ok)
     expect send("lou", "ALLOW ada 1") == "OK"
-  })
-}
-
-test "an unanswered request may not be in the history yet, but it counts against the next" {
-  with_shop(1, () => {
-    abandon("front", "REQUEST ada door")
-    expect listing("HISTORY ada") == ["OK 0 end"]
-
-    expect send("front", "REQUEST ada door") == "ERR allowance_full"
-    expect listing("HISTORY ada")[0] == "OK 1 end"
   })
 }
 
