@@ -52,7 +52,7 @@ pub fn send(connection: Str, request: Str) -> Text {
 }
 
 // Has Lou send each of these commands, which all have to get OK.
-fn lou_sends(commands: [Text]) {
+pub fn lou_sends(commands: [Text]) {
   for command in commands { expect send("lou", command) == "OK" }
 }
 
@@ -123,7 +123,7 @@ pub fn start_cut(station: Str, customer: Str = "ada", key: Str = "door") -> Text
   present(station, "START", request(station, customer, key))
 }
 
-fn finished_cut(station: Str, customer: Str = "ada", key: Str = "door") -> Text {
+pub fn finished_cut(station: Str, customer: Str = "ada", key: Str = "door") -> Text {
   present(station, "CONFIRM", start_cut(station, customer, key))
 }
 
@@ -177,7 +177,7 @@ pub fn destroyed_cut(customer: Str = "ada", key: Str = "door") -> Text {
 }
 
 // Returns the id of a destroyed cut that front has then confirmed.
-fn disputed_cut(customer: Str = "ada", key: Str = "door") -> Text {
+pub fn disputed_cut(customer: Str = "ada", key: Str = "door") -> Text {
   id = destroyed_cut(customer, key)
   expect send("front", "CONFIRM {id}") == "ERR destroyed"
   id
@@ -187,7 +187,7 @@ fn disputed_cut(customer: Str = "ada", key: Str = "door") -> Text {
 
 // Takes a step a little later, and expects the record to have a time from while it was under way.
 // `act` returns the permission's id.
-fn expect_timed(step: Str, act: fn() -> Text) -> Text {
+pub fn expect_timed(step: Str, act: fn() -> Text) -> Text {
   wait(10s)
   earliest = Clock.now()
   id = act()
@@ -205,220 +205,6 @@ pub fn expect_promise_kept(reply: Str, seen: Str, before: Str, after: Str) {
     "ERR maybe_saved" | "" => expect seen == before or seen == after
     else => panic("no fault explains that reply")
   }
-}
-
-// ## Destroyed blanks
-
-test "a confirmation that comes after the blank was destroyed is refused, logged and disputed" {
-  with_shop(1, () => {
-    id = start_cut("front")
-    interrupt(id, :disconnect)
-    expect send("lou", "DESTROY {id}") == "OK"
-
-    since = checkpoint()
-    expect send("front", "CONFIRM {id}") == "ERR destroyed"
-    expect since.was_logged(id)
-    expect status(id) == "disputed"
-  })
-}
-
-// ## Disputes
-
-test "only the station that started a cut can dispute its write-off" {
-  with_shop(1, () => {
-    id = start_cut("front")
-    close("front")
-    wait(1s)
-    expect send("lou", "DESTROY {id}") == "OK"
-    expect send("back", "CONFIRM {id}") == "ERR other_station"
-    expect send("lou", "REVIEW") == "OK 0 end"
-
-    log_in("front")
-    expect send("front", "CONFIRM {id}") == "ERR destroyed"
-    steps = "issued=front started=front destroyed=lou disputed=front"
-    expect listing("REVIEW") == ["OK 1 end", "{id} disputed ada door {steps}"]
-    expect balance() == "allowance=1 finished=0 unresolved=0 unused=0 available=0"
-  })
-}
-
-test "a disputed cut stays in the review, in the order of issue, and doesn't count" {
-  stop = each(Interruption.shutdown, :crash, :power_failure)
-  with_shop(2, () => {
-    earlier = start_cut("back")
-    id = destroyed_cut()
-    later = start_cut("back")
-    _ = expect_timed("disputed", () => {
-      expect send("front", "CONFIRM {id}") == "ERR destroyed"
-      id
-    })
-
-    record = send("lou", "SHOW {id}")
-
-    interrupt(id, stop)
-    expect send("front", "CONFIRM {id}") == "ERR destroyed"
-    expect send("lou", "SHOW {id}") == record
-    expect listing("REVIEW") == [
-      "OK 3 end",
-      "{earlier} interrupted ada door issued=back started=back",
-      "{id} disputed ada door issued=front started=front destroyed=lou disputed=front",
-      "{later} interrupted ada door issued=back started=back",
-    ]
-    expect balance() == "allowance=2 finished=0 unresolved=2 unused=0 available=0"
-  })
-}
-
-test "a dispute outlives a crash, a repeated write-off and a station's dismissal" {
-  with_shop(1, () => {
-    id = disputed_cut()
-    review = send("lou", "REVIEW")
-    restart(kill)
-    expect send("front", "CONFIRM {id}") == "ERR destroyed"
-    expect send("lou", "DESTROY {id}") == "OK"
-    expect send("front", "DISMISS {id}") == "ERR forbidden"
-    expect send("lou", "REVIEW") == review
-  })
-}
-
-test "a disputed cut's copy isn't given out again, even after a crash, until it's dismissed" {
-  with_shop(1, () => {
-    id = disputed_cut()
-    expect send("back", "REQUEST ada door") == "ERR disputed"
-
-    restart(kill)
-    expect balance() == "allowance=1 finished=0 unresolved=0 unused=0 available=0"
-    expect send("back", "REQUEST ada door") == "ERR disputed"
-
-    log_in("mia")
-    expect send("mia", "DISMISS {id}") == "OK"
-    _ = request("back")
-  })
-}
-
-test "a disputed cut holds a copy of its own key, and of no other" {
-  with_shop(9, () => {
-    log_in("mia")
-    lou_sends(["REGISTER safe ada 1", "REGISTER shed ada 5"])
-    _ = finished_cut("front", key: "shed")
-    id = disputed_cut(key: "safe")
-    expect send("front", "REQUEST ada safe") == "ERR disputed"
-    _ = request("front", key: "shed")
-    expect shown("KEY safe")
-      == "safe ada limit=1 finished=0 unresolved=0 unused=0 available=0 registered=lou"
-    expect balance() == "allowance=9 finished=1 unresolved=0 unused=1 available=6"
-
-    expect send("mia", "CONFIRM {id}") == "OK"
-    expect send("front", "REQUEST ada safe") == "ERR key_full"
-  })
-}
-
-test "a permission from before a dispute still starts" {
-  with_shop(1, () => {
-    destroyed = destroyed_cut()
-    earlier = request("back")
-    expect send("front", "CONFIRM {destroyed}") == "ERR destroyed"
-    expect balance() == "allowance=1 finished=0 unresolved=0 unused=1 available=0"
-    expect send("back", "REQUEST ada door") == "ERR allowance_full"
-    expect send("back", "START {earlier}") == "OK"
-  })
-}
-
-test "when two stations ask for the one copy that a dispute leaves, one gets it" {
-  line = each("ALLOW ada 2", "REGISTER door ada 2")
-  with_shop(9, () => {
-    _ = disputed_cut()
-    expect send("lou", line) == "OK"
-    replies = simulate(only: [], () => {
-      tasks.map(["front", "back"], station => send(station, "REQUEST ada door"))
-    })
-
-    expect replies.count(reply => reply.starts_with("OK ")) == 1
-    expect replies.has("ERR disputed")
-  })
-}
-
-test "a dispute that's still being saved already holds its copy" {
-  with_shop(1, () => {
-    abandon("front", "CONFIRM {destroyed_cut()}")
-    expect listing("REVIEW") == ["OK 0 end"]
-    expect send("back", "REQUEST ada door") == "ERR disputed"
-  })
-}
-
-test "a dispute that can't be saved isn't answered with ERR destroyed" {
-  with_shop(1, () => {
-    id = destroyed_cut()
-    set_disk_fault(:full)
-    expect send("front", "CONFIRM {id}") == "ERR not_saved"
-    expect status(id) == "destroyed"
-
-    set_disk_fault(:ok)
-    expect send("front", "CONFIRM {id}") == "ERR destroyed"
-    expect status(id) == "disputed"
-  })
-}
-
-test "a disputed cut whose copy has been taken can be confirmed once a copy is freed" {
-  with_shop(1, () => {
-    log_in("mia")
-    id = disputed_cut()
-    expect send("back", "REQUEST ada door") == "ERR disputed"
-    expect send("mia", "ALLOW ada 2") == "OK"
-    other = request("back")
-    expect send("mia", "ALLOW ada 1") == "OK"
-    expect send("mia", "CONFIRM {id}") == "ERR allowance_full"
-    expect status(id) == "disputed"
-
-    expect send("mia", "CANCEL {other}") == "OK"
-    expect send("mia", "CONFIRM {id}") == "OK"
-    steps = "issued=front started=front destroyed=lou disputed=front confirmed=mia"
-    expect shown("SHOW {id}") == "{id} finished ada door {steps}"
-    expect balance() == "allowance=1 finished=1 unresolved=0 unused=0 available=0"
-    expect send("lou", "DESTROY {id}") == "ERR finished"
-    expect send("lou", "DISMISS {id}") == "ERR not_disputed"
-  })
-}
-
-test "a dismissal needs a dispute, and keeps the name of the first locksmith to send it" {
-  with_shop(1, () => {
-    log_in("mia")
-    id = destroyed_cut()
-    expect send("lou", "DISMISS {id}") == "ERR not_disputed"
-    expect send("front", "CONFIRM {id}") == "ERR destroyed"
-
-    for locksmith in ["mia", "lou"] { expect send(locksmith, "DISMISS {id}") == "OK" }
-    expect send("front", "CONFIRM {id}") == "ERR destroyed"
-    expect send("lou", "REVIEW") == "OK 0 end"
-    steps = "issued=front started=front destroyed=lou disputed=front dismissed=mia"
-    expect shown("SHOW {id}") == "{id} destroyed ada door {steps}"
-  })
-}
-
-test "a dismissed cut can't be disputed again, but can be confirmed, and keeps all its steps" {
-  with_shop(1, () => {
-    id = disputed_cut()
-    _ = expect_timed("dismissed", () => present("lou", "DISMISS", id))
-
-    restart(power_loss)
-    expect send("front", "CONFIRM {id}") == "ERR destroyed"
-    expect listing("REVIEW") == ["OK 0 end"]
-
-    expect send("lou", "CONFIRM {id}") == "OK"
-    steps = "issued=front started=front destroyed=lou disputed=front dismissed=lou confirmed=lou"
-    expect listing("SHOW {id}") == ["OK {id} finished ada door {steps}"]
-    expect send("lou", "DISMISS {id}") == "ERR not_disputed"
-  })
-}
-
-test "a dismissal that races with a dispute doesn't hide it unless it gets OK" {
-  with_shop(1, () => {
-    id = destroyed_cut()
-    (confirmed, dismissed) = simulate(only: [], () => {
-      tasks.all(() => send("front", "CONFIRM {id}"), () => send("lou", "DISMISS {id}"))
-    })
-
-    expect confirmed == "ERR destroyed"
-    expect (dismissed, status(id)) is ("OK", "destroyed") | ("ERR not_disputed", "disputed")
-  })
 }
 
 // ## Registered keys
@@ -519,30 +305,6 @@ test "a key keeps its copies when it changes its owner" {
 
     expect send("lou", "UNREGISTER gate") == "OK"
     _ = request("front", "eve", "till")
-  })
-}
-
-test "a disputed cut of a full key can be confirmed once its limit is raised" {
-  with_shop(5, () => {
-    expect send("lou", "REGISTER door ada 1") == "OK"
-    id = start_cut("front")
-    close("front")
-    wait(1s)
-    expect send("back", "REQUEST ada door") == "ERR key_full"
-    expect send("lou", "DESTROY {id}") == "OK"
-    _ = finished_cut("back")
-
-    for name in ["front", "mia"] { log_in(name) }
-    expect send("front", "CONFIRM {id}") == "ERR destroyed"
-    expect send("mia", "CONFIRM {id}") == "ERR key_full"
-    expect status(id) == "disputed"
-
-    expect send("mia", "REGISTER door ada 2") == "OK"
-    expect send("mia", "CONFIRM {id}") == "OK"
-    expect send("lou", "REGISTER door ada 2") == "OK"
-    expect shown("KEY door")
-      == "door ada limit=2 finished=2 unresolved=0 unused=0 available=0 registered=mia"
-    expect balance() == "allowance=5 finished=2 unresolved=0 unused=0 available=3"
   })
 }
 
@@ -1022,22 +784,6 @@ test "listings keep the order of issue when the clock is set back" {
 // ## Faults
 // Each of these runs many times, with a crash, a power loss or a bad disk at a different point.
 
-test "whatever fails, a dispute stays until a locksmith's answer is saved, and that's kept" {
-  (verb, ending) = each(("DISMISS", "destroyed"), ("CONFIRM", "finished"))
-  with_shop(1, () => {
-    id = disputed_cut()
-    reply = simulate(() => send("lou", "{verb} {id}"))
-
-    reconnect()
-    expect_promise_kept(reply, status(id), before: "disputed", after: ending)
-
-    expect send("lou", "{verb} {id}") == "OK"
-    restart(power_loss)
-    expect status(id) == ending
-    expect listing("REVIEW") == ["OK 0 end"]
-  })
-}
-
 test "whatever fails, an acknowledged registration, new limit or removal is kept" {
   figures = "finished=0 unresolved=0 unused=0 available=1 registered=lou"
   changes: List<(Text, Text, Text)> = [
@@ -1085,28 +831,6 @@ test "whatever fails, an acknowledged correction is kept, and can safely be sent
     expect send("lou", "CORRECT {id} shed") == "OK"
     expect listing("COPIES shed") == ["OK 1 end", after]
     expect listing("COPIES door") == ["OK 0 end"]
-  })
-}
-
-// The second of these writes nothing, so it could be answered before the first is saved.
-test "whatever fails, a station that's told ERR destroyed has its cut in the review" {
-  with_shop(1, () => {
-    log_in("front 2")
-    id = destroyed_cut()
-    set_disk_fault(each(:ok, :slow(50ms)))
-    replies = simulate(() => {
-      tasks.map(["front", "front 2"], connection => send(connection, "CONFIRM {id}"))
-    })
-
-    restart(power_loss)
-    record = "ada door issued=front started=front destroyed=lou disputed=front"
-    listed: List<Text> = ["OK 1 end", "{id} disputed {record}"]
-    expect replies.all(reply => reply is "ERR destroyed" | "ERR not_saved" | "ERR maybe_saved" | "")
-    if replies.has("ERR destroyed") { expect listing("REVIEW") == listed }
-    if replies.all(reply => reply == "ERR not_saved") { expect status(id) == "destroyed" }
-
-    expect send("front", "CONFIRM {id}") == "ERR destroyed"
-    expect listing("REVIEW") == listed
   })
 }
 
