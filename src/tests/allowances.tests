@@ -42,6 +42,17 @@ test "a station can't set an allowance" {
   })
 }
 
+test "a repeated ALLOW undoes another locksmith's newer one" {
+  with_server(() => {
+    log_in("mia")
+    for (locksmith, copies) in [("lou", 5), ("mia", 0), ("lou", 5)] {
+      expect send(locksmith, "ALLOW bo {copies}") == "OK"
+    }
+
+    expect balance("bo") == "allowance=5 finished=0 unresolved=0 unused=0 available=5"
+  })
+}
+
 test "a permission doesn't expire, and an interrupted cut counts, however much time passes" {
   with_shop(2, () => {
     cut = start_cut("front")

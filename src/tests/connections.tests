@@ -4,7 +4,7 @@ import server/scenarios {
   checkpoint, power_loss, send_sigterm, set_disk_fault, start, wait, write_bytes,
 }
 import /src/main {
-  balance, reconnect, request, restart, send, start_cut, status, with_server, with_shop,
+  balance, log_in, reconnect, request, restart, send, start_cut, status, with_server, with_shop,
 }
 
 with scenarios
@@ -17,6 +17,36 @@ test "a line that isn't a command closes the connection, but a bad argument does
     reply = write_bytes("lou", "ALLOW ada 1\r\nHELLO\nALLOW ada 2\n", 1s)
     expect reply.bytes() == "OK\nERR unknown_command\n"
     expect reply.is_closed()
+  })
+}
+
+// Add each new verb here.
+test "no verb's bad arguments close the connection, and they're refused before the role is" {
+  commands = "ALLOW REGISTER UNREGISTER REQUEST CANCEL START CONFIRM ABORT DESTROY DISMISS CORRECT"
+  queries = "PING BALANCE CUSTOMERS SHOW HISTORY REVIEW KEY KEYS COPIES"
+  with_server(() => {
+    log_in("front")
+    for verb in "{commands} {queries}".words() {
+      expect send("front", "{verb} a b c d") == "ERR bad_arguments"
+    }
+
+    expect send("front", "ALLOW bo 1000000001") == "ERR bad_arguments"
+    expect send("front", "ALLOW bo 9") == "ERR forbidden"
+  })
+}
+
+test "a request may have extra spaces, and a number may have leading zeros" {
+  with_server(() => {
+    expect send("lou", "  ALLOW  ada  007 ") == "OK"
+    expect balance() == "allowance=7 finished=0 unresolved=0 unused=0 available=7"
+  })
+}
+
+test "a line may have 1,024 bytes before its line feed, and no more" {
+  with_server(() => {
+    log_in("back")
+    expect send("back", "PING".pad_end(1_024)) == "OK"
+    expect send("back", "PING".pad_end(1_025)) == "BYE too_long"
   })
 }
 

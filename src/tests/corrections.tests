@@ -152,6 +152,23 @@ test "a finished key isn't corrected to a full key, until that has room" {
   })
 }
 
+test "correcting a finished key off its name frees that copy, and it can't go back once it's taken" {
+  with_shop(9, () => {
+    lou_sends(["REGISTER master ada 1", "REGISTER shed ada 5"])
+    finished = finished_cut("front", key: "master")
+    expect send("lou", "CORRECT {finished} shed") == "OK"
+    unused = request("front", key: "master")
+    expect send("lou", "CORRECT {finished} master") == "ERR key_full"
+
+    steps = "issued=front started=front confirmed=front"
+    expect listing("HISTORY ada") == [
+      "OK 2 end",
+      "{finished} finished ada shed {steps} corrected=lou was=master",
+      "{unused} unused ada master issued=front",
+    ]
+  })
+}
+
 test "a disputed cut can be corrected to a full key, and stays in the review" {
   with_shop(1, () => {
     id = disputed_cut()

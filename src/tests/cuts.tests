@@ -1,9 +1,9 @@
 // A permission starts one cut at most, which keeps counting however it's interrupted.
 import tasks
-import server/scenarios { close, kill, power_loss, stored_rows, wait }
+import server/scenarios { close, kill, power_loss, stored_rows, wait, write_bytes }
 import /src/main {
   Interruption, balance, expect_promise_kept, interrupt, listing, log_in, reconnect, request,
-  restart, send, start_cut, status, with_shop,
+  restart, send, shown, start_cut, status, with_shop,
 }
 
 with scenarios
@@ -66,6 +66,20 @@ test "an interrupted cut keeps counting and can't start again, but its station c
 
     expect send("front", "CONFIRM {id}") == "OK"
     expect status(id) == "finished"
+  })
+}
+
+test "an empty line interrupts a station's cut, which stays interrupted when it logs in again" {
+  with_shop(7, () => {
+    id = start_cut("front")
+    reply = write_bytes("front", "\n", 1s)
+    expect reply.bytes() == "ERR unknown_command\n" and reply.is_closed()
+
+    close("front")
+    log_in("front")
+    expect send("front", "PING") == "OK"
+    expect shown("SHOW {id}") == "{id} interrupted ada door issued=front started=front"
+    expect send("lou", "DESTROY {id}") == "OK"
   })
 }
 

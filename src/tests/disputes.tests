@@ -24,6 +24,19 @@ test "a confirmation that comes after the blank was destroyed is refused, logged
   })
 }
 
+test "each late confirmation is logged as a warning, even after a dismissal" {
+  with_shop(7, () => {
+    log_in("mia")
+    since = checkpoint()
+    id = disputed_cut()
+    expect send("mia", "DISMISS {id}") == "OK"
+    expect send("front", "CONFIRM {id}") == "ERR destroyed"
+
+    expect send("lou", "REVIEW") == "OK 0 end"
+    expect since.log_lines().count(line => line.contains("warning: front confirmed {id}")) == 2
+  })
+}
+
 test "only the station that started a cut can dispute its write-off" {
   with_shop(1, () => {
     id = start_cut("front")
@@ -134,6 +147,15 @@ test "a permission from before a dispute still starts" {
     expect balance() == "allowance=1 finished=0 unresolved=0 unused=1 available=0"
     expect send("back", "REQUEST ada door") == "ERR allowance_full"
     expect send("back", "START {earlier}") == "OK"
+  })
+}
+
+test "a disputed cut's copy isn't available, but doesn't stop a lower allowance" {
+  with_shop(7, () => {
+    _ = disputed_cut()
+    expect balance() == "allowance=7 finished=0 unresolved=0 unused=0 available=6"
+    expect send("lou", "ALLOW ada 0") == "OK"
+    expect send("front", "REQUEST ada door") == "ERR allowance_full"
   })
 }
 

@@ -4,7 +4,7 @@ import time
 import server/scenarios { kill, power_loss, wait }
 import /src/main {
   abandon, balance, destroyed_cut, expect_promise_kept, finished_cut, listing, log_in, lou_sends,
-  request, restart, send, shown, start_cut, with_shop,
+  request, restart, send, shown, start_cut, with_server, with_shop,
 }
 
 with scenarios
@@ -67,6 +67,19 @@ test "a key has the time of the latest registration that changed something" {
         time.parse(send("lou", "KEY door").cut('@').1 else "") else panic("it has no time")
       expect earliest <= registered <= latest
     }
+  })
+}
+
+test "a repeated REGISTER undoes another locksmith's newer one, for a key with its owner's name" {
+  with_server(() => {
+    log_in("mia")
+    expect send("lou", "ALLOW bo 5") == "OK"
+    for (locksmith, limit) in [("lou", 3), ("mia", 1), ("lou", 3)] {
+      expect send(locksmith, "REGISTER bo bo {limit}") == "OK"
+    }
+
+    expect shown("KEY bo")
+      == "bo bo limit=3 finished=0 unresolved=0 unused=0 available=3 registered=lou"
   })
 }
 

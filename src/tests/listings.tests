@@ -39,6 +39,21 @@ test "a review has the unresolved cuts, and a history says who took each step" {
   })
 }
 
+test "a history can begin after any id, even another customer's or one that doesn't exist" {
+  with_shop(1, () => {
+    adas = request("front")
+    expect send("lou", "ALLOW acme 9") == "OK"
+    ids = ["shed", "master"].map(key => request("front", "acme", key))
+
+    expect listing("HISTORY acme {adas}") == [
+      "OK 2 end",
+      "{ids[0]} unused acme shed issued=front",
+      "{ids[1]} unused acme master issued=front",
+    ]
+    expect listing("HISTORY acme {"f".repeat(32)}") == ["OK 0 end"]
+  })
+}
+
 test "every customer is listed with their balance, in pages of 100" {
   with_shop(1, () => {
     lou_sends(["ALLOW eve 5", "ALLOW acme 9", "ALLOW acmee 0"])
