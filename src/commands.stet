@@ -529,18 +529,18 @@ pub fn run(edit state: State, command: Command, context: Context) -> Text {
       state.issue(context.new_id, customer, key, stamp)
       return "OK {context.new_id}"
     }
-    :cancel(id) => state.advance(id, permission => permission.cancel(stamp))
-    :start(id) => state.advance(id, permission => permission.start(stamp, context.session))
+    :cancel(id) => state.cancel(id, stamp)
+    :start(id) => state.start(id, stamp, context.session)
     :confirm(id) if context.caller.role is :locksmith => {
-      state.advance(id, permission => permission.confirm_as_locksmith(stamp, context.sessions))
+      state.confirm_as_locksmith(id, stamp, context.sessions)
     }
     :confirm(id) => {
-      state.advance(id, permission => permission.confirm(stamp))
+      state.confirm(id, stamp)
       if state.permission(id).stage is :destroyed(_, _) { return too_late_reply }
     }
-    :abort(id) => state.advance(id, permission => permission.abort(stamp.by))
-    :destroy(id) => state.advance(id, permission => permission.destroy(stamp, context.sessions))
-    :dismiss(id) => state.advance(id, permission => permission.dismiss(stamp))
+    :abort(id) => state.abort(id, stamp.by)
+    :destroy(id) => state.destroy(id, stamp, context.sessions)
+    :dismiss(id) => state.dismiss(id, stamp)
     :correct(id, key) => state.correct(id, key, stamp, context.sessions)
   }
 

@@ -8,7 +8,7 @@ fn state_with_cuts(count: Int) -> State {
     id = number.zero_pad(3)
     state.issue(id, "ada", "door", Stamp { by: "front", at: Moment.epoch() })
     start = Stamp { by: "back", at: Moment.epoch() + 1m }
-    state.advance(id, permission => permission.start(start, SessionId { run: "old", number: 0 }))
+    state.start(id, start, SessionId { run: "old", number: 0 })
   }
 
   state

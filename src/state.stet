@@ -7,7 +7,7 @@ import server/store
 import ./names { Name }
 import ./permissions { Permission, PermissionId, Stage, Stamp }
 import ./refusal { Refusal }
-import ./sessions { Sessions }
+import ./sessions { SessionId, Sessions }
 
 pub type Allowance = Int where 0 <= it <= 1_000_000_000
 pub type Limit = Int where 0 <= it <= 1_000_000_000

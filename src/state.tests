@@ -1,5 +1,4 @@
 // These tests break each rule in `State.rules` on purpose, which the commands never do.
-import ./sessions { SessionId, Sessions }
 
 fn stamp(by: Name, after: Duration = 0s) -> Stamp { Stamp { by, at: Moment.epoch() + after } }
 
@@ -14,7 +13,7 @@ fn broken_by(make_edit: fn(edit State) fails Refusal) -> Text {
   var before = State.new()
   before.set_allowance("ada", 2)
   before.issue("cut", "ada", "door", stamp("front"))
-  before.advance("cut", permission => { permission = started_by("front") })
+  before.start("cut", stamp("front"), SessionId { run: "", number: 0 })
   broken_from(before, make_edit)
 }
 

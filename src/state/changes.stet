@@ -7,6 +7,11 @@ pub fn State.customer(self, name: Name) -> Customer {
   @customers.get(name) else fail Refusal.unknown_customer
 }
 
+// Fails if the allowance has no room for another copy.
+fn Customer.check_allowance(self) {
+  if @usage.total() >= @allowance { fail Refusal.allowance_full }
+}
+
 // What's left of a customer's allowance for new permissions. Their disputed cuts may need more than
 // all of it, since a cut can be disputed after its copy was given out again.
 pub fn State.available(self, name: Name, customer: Customer) -> Int {
@@ -112,7 +117,7 @@ pub fn State.issue(edit self, id: PermissionId, name: Name, key: Name, stamp: St
   var customer = @customer(name)
   @check_owner(key, name)
   if not @registrations.has(key) and @owns_a_key(name) { fail Refusal.unknown_key }
-  if customer.usage.total() >= customer.allowance { fail Refusal.allowance_full }
+  customer.check_allowance()
   if @registrations.get(key)?.limit is some(limit) and @available_for_key(key, limit) == 0 {
     @check_limit(key)  // A key that's full without its disputed cuts gets that reason.
     fail Refusal.disputed
@@ -126,38 +131,6 @@ pub fn State.issue(edit self, id: PermissionId, name: Name, key: Name, stamp: St
   proof figures_follow(old @permissions, @permissions, id)
 }
 
-// Takes a permission through one step, and brings its customer's usage up to date. A step that
-// starts its cut needs a key that's nobody else's, and that doesn't stand in for a registered one.
-// One that makes it count again needs a copy left, both of the allowance and of the key's limit.
-pub fn State.advance(edit self, id: PermissionId, step: fn(edit Permission) fails Refusal) {
-  claim figures_differ_only_at(old @permissions, @permissions, id)
-
-  var permission = @permission(id)
-  var customer = @customers.get(permission.customer) else panic("customers are never removed")
-  counted_before = customer.usage.total()
-  was_unused = permission.stage is :unused
-  customer.usage.adjust(permission.stage, -1)
-  step(edit permission)
-  customer.usage.adjust(permission.stage, 1)
-
-  starts_a_cut = was_unused and permission.stage is :started(_, _)
-  if starts_a_cut {
-    @check_owner(permission.key, permission.customer)
-    requested = permission.requested_key()
-    if requested != permission.key and @registrations.has(requested) { fail Refusal.corrected }
-  }
-
-  takes_a_copy = customer.usage.total() > counted_before
-  if takes_a_copy {
-    if counted_before >= customer.allowance { fail Refusal.allowance_full }
-    @check_limit(permission.key)
-  }
-
-  @customers.put(permission.customer, customer)
-  @permissions.put(id, permission)
-  proof figures_follow(old @permissions, @permissions, id)
-}
-
 // Moves a permission to one of its customer's registered keys, which needs room for it if it
 // counts. Naming the key that it already has changes nothing.
 pub fn State.correct(edit self, id: PermissionId, key: Name, stamp: Stamp, sessions: Sessions) {
@@ -167,7 +140,82 @@ pub fn State.correct(edit self, id: PermissionId, key: Name, stamp: Stamp, sessi
   if permission.key == key { return }
   if @registration(key).owner != permission.customer { fail Refusal.other_customer }
   permission.correct(key, stamp, sessions)
-  if copies_counted(permission) > 0 { @check_limit(key) }
+  if permission.stage is not :canceled(_) | :destroyed(_, _) { @check_limit(key) }
   @permissions.put(id, permission)
   proof figures_follow(old @permissions, @permissions, id)
+}
+
+// ## A permission's steps
+
+// Copies of a permission and its customer, whose usage leaves it out until it has taken its step.
+type Draft { permission: Permission, customer: Customer }
+
+fn State.begin_step(self, id: PermissionId) -> Draft {
+  permission = @permission(id)
+  var customer = @customers.get(permission.customer) else panic("customers are never removed")
+  customer.usage.adjust(permission.stage, -1)
+  Draft { permission, customer }
+}
+
+fn State.finish_step(edit self, id: PermissionId, take draft: Draft) {
+  claim figures_differ_only_at(old @permissions, @permissions, id)
+
+  draft.customer.usage.adjust(draft.permission.stage, 1)
+  @customers.put(draft.permission.customer, draft.customer)
+  @permissions.put(id, draft.permission)
+  proof figures_follow(old @permissions, @permissions, id)
+}
+
+pub fn State.cancel(edit self, id: PermissionId, stamp: Stamp) {
+  var draft = @begin_step(id)
+  draft.permission.cancel(stamp)
+  @finish_step(id, draft)
+}
+
+// A cut needs a key that's nobody else's, and that doesn't stand in for a registered one.
+pub fn State.start(edit self, id: PermissionId, stamp: Stamp, session: SessionId) {
+  var draft = @begin_step(id)
+  draft.permission.start(stamp, session)
+
+  key = draft.permission.key
+  requested = draft.permission.requested_key()
+  @check_owner(key, draft.permission.customer)
+  if requested != key and @registrations.has(requested) { fail Refusal.corrected }
+  @finish_step(id, draft)
+}
+
+pub fn State.confirm(edit self, id: PermissionId, stamp: Stamp) {
+  var draft = @begin_step(id)
+  draft.permission.confirm(stamp)
+  @finish_step(id, draft)
+}
+
+// A destroyed cut will count again, so it needs a copy left of the allowance and of its key.
+pub fn State.confirm_as_locksmith(edit self, id: PermissionId, stamp: Stamp, sessions: Sessions) {
+  var draft = @begin_step(id)
+  if draft.permission.stage is :destroyed(_, _) {
+    draft.customer.check_allowance()
+    @check_limit(draft.permission.key)
+  }
+
+  draft.permission.confirm_as_locksmith(stamp, sessions)
+  @finish_step(id, draft)
+}
+
+pub fn State.abort(edit self, id: PermissionId, station: Name) {
+  var draft = @begin_step(id)
+  draft.permission.abort(station)
+  @finish_step(id, draft)
+}
+
+pub fn State.destroy(edit self, id: PermissionId, stamp: Stamp, sessions: Sessions) {
+  var draft = @begin_step(id)
+  draft.permission.destroy(stamp, sessions)
+  @finish_step(id, draft)
+}
+
+pub fn State.dismiss(edit self, id: PermissionId, stamp: Stamp) {
+  var draft = @begin_step(id)
+  draft.permission.dismiss(stamp)
+  @finish_step(id, draft)
 }
