@@ -65,7 +65,7 @@ fn review_rows(state: State, after: PermissionId?) -> List<Row> {
     }
   }
 
-  state.permissions.all_by(it => it.unresolved).after(after).limit(page_size + 1).to_list()
+  state.permissions.all_by(it => it.to_review).after(after).limit(page_size + 1).to_list()
 }
 
 fn history_rows(state: State, customer: Name, after: PermissionId?) -> List<Row> {

@@ -40,12 +40,12 @@ pub RegistrationIndexes is store.Indexes<Name, Registration> {
 
 pub type Registrations = store.Table<Name, Registration, store.InMemory, RegistrationIndexes>
 
-// `unresolved` is what REVIEW lists, so it has the disputed cuts too. Those after it count each
-// key's usage, and the disputed cuts. Those counts aren't saved, so they cover older records too.
+// The first three serve HISTORY, COPIES and REVIEW. The rest count each key's usage, and the
+// disputed cuts. Those counts aren't saved, so they cover older records too.
 pub data PermissionIndexes {
   customer: store.Index<Name>,
   key: store.Index<Name>,
-  unresolved: store.Index<PermissionId>,
+  to_review: store.Index<PermissionId>,  // the unresolved cuts and the disputed ones
   finished_by_key: store.Index<Name>,
   unresolved_by_key: store.Index<Name>,
   unused_by_key: store.Index<Name>,
@@ -58,7 +58,7 @@ pub PermissionIndexes is store.Indexes<PermissionId, Permission> {
     @customer.add(permission.customer)
     @key.add(permission.key)
     if permission.stage is :started(_, _) | :aborted(_) or permission.is_disputed() {
-      @unresolved.add(id)
+      @to_review.add(id)
     }
 
     if permission.is_disputed() {

@@ -98,6 +98,15 @@ fn State.check_limit(self, key: Name) {
   }
 }
 
+// Fails as `check_limit` does, or else if the key's disputed cuts would need all that's left. This
+// doesn't call `check_limit` or `available_for_key`, since a second count slows every REQUEST.
+fn State.check_limit_with_disputes(self, key: Name) {
+  limit = @registrations.get(key)?.limit else return
+  counted = @key_usage(key).total()
+  if counted >= limit { fail Refusal.key_full }
+  if counted + @count_disputes_for_key(key) >= limit { fail Refusal.disputed }
+}
+
 fn State.owns_a_key(self, customer: Name) -> Bool {
   claim result == any key: Name { @registrations.row(key)?.owner == customer }
 
@@ -118,11 +127,7 @@ pub fn State.issue(edit self, id: PermissionId, name: Name, key: Name, stamp: St
   @check_owner(key, name)
   if not @registrations.has(key) and @owns_a_key(name) { fail Refusal.unknown_key }
   customer.check_allowance()
-  if @registrations.get(key)?.limit is some(limit) and @available_for_key(key, limit) == 0 {
-    @check_limit(key)  // A key that's full without its disputed cuts gets that reason.
-    fail Refusal.disputed
-  }
-
+  @check_limit_with_disputes(key)
   if @available(name, customer) == 0 { fail Refusal.disputed }
 
   customer.usage.unused += 1
