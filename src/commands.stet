@@ -37,83 +37,50 @@ table may_run(command: Command, role: Role) -> Bool {
   _                  | _          => false
 }
 
-// Returns the reply.
+// Returns the reply. The claims under "Every command" hold of each one, and the rest of what's
+// promised of a command is under the heading that names it. state/rules.stet has the store's rules.
 pub fn run(edit state: State, command: Command, context: Context) -> Text {
   spec is_station = context.caller.role is :station
   spec is_locksmith = context.caller.role is :locksmith
   spec is_too_late =
     is_station and command is :confirm(cut) and stage_of(old state, cut) is some(:destroyed(_, _))
 
-  // A station gets a permission exactly when the customer has a copy left, and the key is either
-  // theirs with room in its limit, or unregistered while they own no registered key. A copy that a
-  // disputed cut would need isn't left.
-  claim if command is :request(name, key) and (old state).is_valid() {
-    succeeds
-      == (is_station
-        and (old state).counted(name) < allowance_of(old state, name)
-        and not is_anothers(old state, key, name)
-        and not may_be_misspelled(old state, key, name)
-        and not is_key_full(old state, key)
-        and not is_full_with_disputes(old state, name, key))
+  // ## Every command
+
+  // A command that succeeds is answered with OK, unless it's a confirmation that's too late.
+  claim if succeeds {
+    if is_too_late { result == "ERR destroyed" } else { result.starts_with("OK") }
   }
 
-  // That permission is new, and is recorded against the customer and the key that were named.
-  claim if command is :request(name, key) and succeeds {
-    (old state).permissions.row(context.new_id) is none
-      and state.permissions.row(context.new_id)?.customer == name
-      and state.permissions.row(context.new_id)?.key == key
-      and state.permissions.row(context.new_id) is some(issued)
-      and issued.correction is none
-      and stage_of(state, context.new_id) is some(:unused)
+  // A command that gets OK has been carried out.
+  claim if succeeds and not is_too_late and subject_of(command, context) is some(id) {
+    is_carried_out(command, state, id)
   }
 
-  // Whatever adds a permission leaves room for every disputed cut to turn out to be a key, both in
-  // the allowance and in the key's limit.
+  // It touches no other permission, and a step that it records has the caller's name and the time.
   claim every id: PermissionId {
-    if (old state).is_valid()
-        and (old state).permissions.row(id) is none
-        and state.permissions.row(id) is some(added) {
-      state.counted(added.customer) + (old state).disputed(added.customer)
-          <= allowance_of(state, added.customer)
-        and if state.registrations.row(added.key) is some(registration) {
-          state.counted_for_key(added.key) + (old state).disputed_for_key(added.key)
-            <= registration.limit
-        }
+    state.permissions.row(id) == (old state).permissions.row(id)
+      or (subject_of(command, context) == id
+        and state.permissions.row(id) is some(permission)
+        and are_new_steps_signed((old state).permissions.row(id), permission, context))
+  }
+
+  // A refusal changes nothing, and gives a true reason, since a station acts on it.
+  claim if fails { identical(state, old state) }
+  claim if fails Refusal(reason) and (old state).is_valid() {
+    is_true_reason(reason, old state, command, context)
+  }
+
+  // Nothing that a locksmith sends changes a cut that's under way.
+  claim every id: PermissionId {
+    if is_locksmith
+        and stage_of(old state, id) is some(:started(_, session))
+        and not context.sessions.has_ended(session) {
+      state.permissions.row(id) == (old state).permissions.row(id)
     }
   }
 
-  // A station may start a cut exactly when the permission is unused, its key is nobody else's and
-  // it hasn't been moved off a registered key that was asked for. That uses it up.
-  claim if command is :start(id) {
-    succeeds
-        == (is_station
-          and stage_of(old state, id) is some(:unused)
-          and not is_for_anothers_key(old state, id)
-          and not is_moved_off_registered_key(old state, id))
-      and (fails or stage_of(state, id) is some(:started(_, _)))
-  }
-
-  // A cut stops counting only when it's interrupted and a locksmith destroys that very blank.
-  claim every id: PermissionId {
-    if may_have_made_a_key(stage_of(old state, id))
-        and not may_have_made_a_key(stage_of(state, id)) {
-      command == :destroy(id)
-        and is_locksmith
-        and is_interrupted(stage_of(old state, id), context.sessions)
-    }
-  }
-
-  // A locksmith can always do that.
-  claim if command is :destroy(id)
-      and is_locksmith
-      and is_interrupted(stage_of(old state, id), context.sessions) {
-    succeeds and stage_of(state, id) is some(:destroyed(_, _))
-  }
-
-  // Only a locksmith changes an allowance.
-  claim if not is_locksmith {
-    every name: Name { allowance_of(state, name) == allowance_of(old state, name) }
-  }
+  // ## Allowances: ALLOW
 
   // A locksmith can set an allowance to anything that covers what already counts.
   claim if command is :allow(name, allowance) and (old state).is_valid() {
@@ -121,11 +88,13 @@ pub fn run(edit state: State, command: Command, context: Context) -> Text {
       and (fails or allowance_of(state, name) == allowance)
   }
 
-  // No other command changes it.
+  // Nothing but a locksmith's ALLOW for that very customer changes an allowance.
   claim every name: Name {
     allowance_of(state, name) == allowance_of(old state, name)
-      or (command is :allow(named, _) and named == name)
+      or (is_locksmith and command is :allow(named, _) and named == name)
   }
+
+  // ## Registered keys: REGISTER and UNREGISTER
 
   // A locksmith can register a key that's nobody else's, with any limit that covers what counts.
   claim if command is :register(key, name, limit) {
@@ -169,22 +138,109 @@ pub fn run(edit state: State, command: Command, context: Context) -> Text {
     }
   }
 
+  // ## Permissions: REQUEST, CANCEL and START
+
+  // A station gets a permission exactly when the customer has a copy left, and the key is either
+  // theirs with room in its limit, or unregistered while they own no registered key. A copy that a
+  // disputed cut would need isn't left.
+  claim if command is :request(name, key) and (old state).is_valid() {
+    succeeds
+      == (is_station
+        and (old state).counted(name) < allowance_of(old state, name)
+        and not is_anothers(old state, key, name)
+        and not may_be_misspelled(old state, key, name)
+        and not is_key_full(old state, key)
+        and not is_full_with_disputes(old state, name, key))
+  }
+
+  // That permission is new, and is recorded against the customer and the key that were named.
+  claim if command is :request(name, key) and succeeds {
+    (old state).permissions.row(context.new_id) is none
+      and state.permissions.row(context.new_id)?.customer == name
+      and state.permissions.row(context.new_id)?.key == key
+      and state.permissions.row(context.new_id) is some(issued)
+      and issued.correction is none
+      and stage_of(state, context.new_id) is some(:unused)
+  }
+
+  // Whatever adds a permission leaves room for every disputed cut to turn out to be a key, both in
+  // the allowance and in the key's limit.
+  claim every id: PermissionId {
+    if (old state).is_valid()
+        and (old state).permissions.row(id) is none
+        and state.permissions.row(id) is some(added) {
+      state.counted(added.customer) + (old state).disputed(added.customer)
+          <= allowance_of(state, added.customer)
+        and if state.registrations.row(added.key) is some(registration) {
+          state.counted_for_key(added.key) + (old state).disputed_for_key(added.key)
+            <= registration.limit
+        }
+    }
+  }
+
   // Either role can cancel a permission, unless it has started a cut.
   claim if command is :cancel(id) {
     succeeds == (stage_of(old state, id) is some(:unused | :canceled(_)))
   }
 
-  // A station's confirmation is heard exactly when the cut is its own. It's too late exactly when
-  // the blank was destroyed, and every other command that succeeds is answered with OK.
+  // A station may start a cut exactly when the permission is unused, its key is nobody else's and
+  // it hasn't been moved off a registered key that was asked for. That uses it up.
+  claim if command is :start(id) {
+    succeeds
+        == (is_station
+          and stage_of(old state, id) is some(:unused)
+          and not is_for_anothers_key(old state, id)
+          and not is_moved_off_registered_key(old state, id))
+      and (fails or stage_of(state, id) is some(:started(_, _)))
+  }
+
+  // ## Spoiled blanks: ABORT and DESTROY
+
+  // Only its own station gives up on a cut, and always can while it's unresolved.
+  claim if command is :abort(id) {
+    succeeds
+      == (is_own_cut(stage_of(old state, id), context.caller)
+        and stage_of(old state, id) is some(:started(_, _) | :aborted(_)))
+  }
+
+  // A cut stops counting only when it's interrupted and a locksmith destroys that very blank.
+  claim every id: PermissionId {
+    if may_have_made_a_key(stage_of(old state, id))
+        and not may_have_made_a_key(stage_of(state, id)) {
+      command == :destroy(id)
+        and is_locksmith
+        and is_interrupted(stage_of(old state, id), context.sessions)
+    }
+  }
+
+  // A locksmith can always do that.
+  claim if command is :destroy(id)
+      and is_locksmith
+      and is_interrupted(stage_of(old state, id), context.sessions) {
+    succeeds and stage_of(state, id) is some(:destroyed(_, _))
+  }
+
+  // ## Finished keys: CONFIRM
+
+  // A station's confirmation is heard exactly when the cut is its own.
   claim if command is :confirm(id) and is_station {
     succeeds == is_own_cut(stage_of(old state, id), context.caller)
   }
 
-  claim if succeeds {
-    if is_too_late { result == "ERR destroyed" } else { result.starts_with("OK") }
+  // A locksmith can confirm a cut exactly when it's interrupted, is already finished, or was
+  // destroyed and there's a copy left, both for its customer and of its key.
+  claim if command is :confirm(id) and is_locksmith and (old state).is_valid() {
+    succeeds
+      == (is_interrupted(stage_of(old state, id), context.sessions)
+        or stage_of(old state, id) is some(:finished(_, _))
+        or (stage_of(old state, id) is some(:destroyed(_, _))
+          and has_copy_left(old state, id)
+          and not is_for_full_key(old state, id)))
   }
 
-  // A confirmation gets that answer in no other way, since nothing is saved after a failure.
+  // ## Disputes: a CONFIRM that's too late, and DISMISS
+
+  // No confirmation gets ERR destroyed by failing, since its dispute then wouldn't be saved.
   claim if fails Refusal(:destroyed) { command is :abort(_) }
 
   // One that's too late leaves its cut disputed, unless that was dismissed before. The cut stays
@@ -214,32 +270,7 @@ pub fn run(edit state: State, command: Command, context: Context) -> Text {
   // A locksmith can dismiss exactly those cuts that were disputed, and aren't finished.
   claim if command is :dismiss(id) { succeeds == (is_locksmith and was_disputed(old state, id)) }
 
-  // Nothing that a locksmith sends changes a cut that's under way.
-  claim every id: PermissionId {
-    if is_locksmith
-        and stage_of(old state, id) is some(:started(_, session))
-        and not context.sessions.has_ended(session) {
-      state.permissions.row(id) == (old state).permissions.row(id)
-    }
-  }
-
-  // A locksmith can confirm a cut exactly when it's interrupted, is already finished, or was
-  // destroyed and there's a copy left, both for its customer and of its key.
-  claim if command is :confirm(id) and is_locksmith and (old state).is_valid() {
-    succeeds
-      == (is_interrupted(stage_of(old state, id), context.sessions)
-        or stage_of(old state, id) is some(:finished(_, _))
-        or (stage_of(old state, id) is some(:destroyed(_, _))
-          and has_copy_left(old state, id)
-          and not is_for_full_key(old state, id)))
-  }
-
-  // Only its own station gives up on a cut, and always can while it's unresolved.
-  claim if command is :abort(id) {
-    succeeds
-      == (is_own_cut(stage_of(old state, id), context.caller)
-        and stage_of(old state, id) is some(:started(_, _) | :aborted(_)))
-  }
+  // ## Corrections: CORRECT
 
   // A locksmith can name the key that a permission already has. They can name another exactly when
   // it's registered to the same customer and has any room that's needed, and no cut is under way.
@@ -289,24 +320,7 @@ pub fn run(edit state: State, command: Command, context: Context) -> Text {
       and later.dismissal == earlier.dismissal
   }
 
-  // A command that gets OK has been carried out.
-  claim if succeeds and not is_too_late and subject_of(command, context) is some(id) {
-    is_carried_out(command, state, id)
-  }
-
-  // It touches no other permission, and a step that it records has the caller's name and the time.
-  claim every id: PermissionId {
-    state.permissions.row(id) == (old state).permissions.row(id)
-      or (subject_of(command, context) == id
-        and state.permissions.row(id) is some(permission)
-        and are_new_steps_signed((old state).permissions.row(id), permission, context))
-  }
-
-  // A refusal changes nothing, and gives a true reason, since a station acts on it.
-  claim if fails { identical(state, old state) }
-  claim if fails Refusal(reason) and (old state).is_valid() {
-    is_true_reason(reason, old state, command, context)
-  }
+  // ## The code
 
   if not may_run(command, context.caller.role) { fail Refusal.forbidden }
 
