@@ -7,7 +7,7 @@ import ./protocol { Command }
 import ./refusal { Refusal }
 import ./sessions { SessionId, Sessions }
 import ./staff { Caller, Role }
-import ./state { State }
+import ./state { has_open_dispute, State }
 
 // What a command has to know besides the records.
 pub data Context {
@@ -246,7 +246,7 @@ pub fn run(edit state: State, command: Command, context: Context) -> Text {
   // One that's too late leaves its cut disputed, unless that was dismissed before. The cut stays
   // destroyed, and no customer's figures change.
   claim if succeeds and is_too_late and command is :confirm(id) {
-    (is_disputed(state, id) or dismissal_of(old state, id) is not none)
+    (has_open_dispute(state.permissions.row(id)) or dismissal_of(old state, id) is not none)
       and stage_of(state, id) == stage_of(old state, id)
       and every name: Name { state.customers.row(name) == (old state).customers.row(name) }
   }
@@ -262,7 +262,8 @@ pub fn run(edit state: State, command: Command, context: Context) -> Text {
   // A key that may exist isn't forgotten: a cut stays disputed until a locksmith dismisses or
   // confirms that very cut.
   claim every id: PermissionId {
-    if is_disputed(old state, id) and not is_disputed(state, id) {
+    if has_open_dispute((old state).permissions.row(id))
+        and not has_open_dispute(state.permissions.row(id)) {
       is_locksmith and (command == :dismiss(id) or command == :confirm(id))
     }
   }

@@ -4,7 +4,7 @@ import ./permissions { Correction, Permission, PermissionId, Stamp }
 import ./protocol { Query }
 import ./refusal { Refusal }
 import ./sessions { Sessions }
-import ./state { Customer, Registration, State, Usage }
+import ./state { Customer, has_open_dispute, Registration, State, Usage }
 
 const page_size = 100
 
@@ -45,10 +45,7 @@ spec fn is_covered<V: Exact>(id: Text, after: Text?, rows: [(Text, V)]) -> Bool 
 }
 
 spec fn needs_review(permission: Permission) -> Bool {
-  permission.stage is :started(_, _) | :aborted(_)
-    or (permission.stage is :destroyed(_, _)
-      and permission.dispute is not none
-      and permission.dismissal is none)
+  permission.stage is :started(_, _) | :aborted(_) or has_open_dispute(permission)
 }
 
 fn review_rows(state: State, after: PermissionId?) -> List<Row> {

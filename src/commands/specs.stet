@@ -92,10 +92,6 @@ spec fn was_disputed(state: State, id: PermissionId) -> Bool {
   stage_of(state, id) is some(:destroyed(_, _)) and dispute_of(state, id) is not none
 }
 
-spec fn is_disputed(state: State, id: PermissionId) -> Bool {
-  was_disputed(state, id) and dismissal_of(state, id) is none
-}
-
 // ## Corrections
 
 // The name that a record gives as `was`, or else as its key.

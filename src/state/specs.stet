@@ -47,11 +47,13 @@ pub spec fn State.counted_for_key(self, key: Name) -> Int {
     + rows_in(@permissions, key, :unused).size()
 }
 
-// Whether a station has confirmed this destroyed cut, and no locksmith has answered that.
-spec fn has_open_dispute(permission: Permission) -> Bool {
-  permission.stage is :destroyed(_, _)
-    and permission.dispute is not none
-    and permission.dismissal is none
+// Whether a station has confirmed this destroyed cut, and no locksmith has answered that. Every
+// claim on disputes uses this, and so checks the code's own `Permission.is_disputed`.
+pub spec fn has_open_dispute(permission: Permission?) -> Bool {
+  permission is some(it)
+    and it.stage is :destroyed(_, _)
+    and it.dispute is not none
+    and it.dismissal is none
 }
 
 pub spec fn State.disputed(self, name: Name) -> Int {
