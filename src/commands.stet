@@ -18,9 +18,20 @@ pub data Context {
   new_id: PermissionId,
 }
 
-// What a station is told when it confirms a cut whose blank was recorded as destroyed. It reads as
-// a refusal, but `run` returns it and doesn't fail, so that the dispute is saved before it's sent.
-pub const too_late_reply = "ERR destroyed"
+// How a command ended, if it wasn't refused. It's `too_late` if a station has confirmed a cut whose
+// blank was recorded as destroyed. That reads as a refusal, but `run` returns it and doesn't fail,
+// so that the dispute is saved before the reply is sent.
+pub type Outcome = done | issued(PermissionId) | too_late(PermissionId)
+
+pub fn Outcome.reply(self) -> Text {
+  claim if self is :too_late(_) { result == "ERR destroyed" } else { result.starts_with("OK") }
+
+  match self {
+    :done => "OK"
+    :issued(id) => "OK {id}"
+    :too_late(_) => "ERR destroyed"
+  }
+}
 
 table may_run(command: Command, role: Role) -> Bool {
   :allow(_, _)       | :locksmith => true
@@ -37,9 +48,9 @@ table may_run(command: Command, role: Role) -> Bool {
   _                  | _          => false
 }
 
-// Returns the reply. The claims under "Every command" hold of each one, and the rest of what's
-// promised of a command is under the heading that names it. state/rules.stet has the store's rules.
-pub fn run(edit state: State, command: Command, context: Context) -> Text {
+// The claims under "Every command" hold of each one, and the rest of what's promised of a command
+// is under the heading that names it. The store's rules, in state/rules.stet, hold too.
+pub fn run(edit state: State, command: Command, context: Context) -> Outcome {
   spec is_station = context.caller.role is :station
   spec is_locksmith = context.caller.role is :locksmith
   spec is_too_late =
@@ -48,9 +59,7 @@ pub fn run(edit state: State, command: Command, context: Context) -> Text {
   // ## Every command
 
   // A command that succeeds is answered with OK, unless it's a confirmation that's too late.
-  claim if succeeds {
-    if is_too_late { result == "ERR destroyed" } else { result.starts_with("OK") }
-  }
+  claim if succeeds { (result is :too_late(_)) == is_too_late }
 
   // A command that gets OK has been carried out.
   claim if succeeds and not is_too_late and subject_of(command, context) is some(id) {
@@ -332,7 +341,7 @@ pub fn run(edit state: State, command: Command, context: Context) -> Text {
     :unregister(key) => state.unregister(key)
     :request(customer, key) => {
       state.issue(context.new_id, customer, key, stamp)
-      return "OK {context.new_id}"
+      return :issued(context.new_id)
     }
     :cancel(id) => state.cancel(id, stamp)
     :start(id) => state.start(id, stamp, context.session)
@@ -341,7 +350,7 @@ pub fn run(edit state: State, command: Command, context: Context) -> Text {
     }
     :confirm(id) => {
       state.confirm(id, stamp)
-      if state.permission(id).stage is :destroyed(_, _) { return too_late_reply }
+      if state.permission(id).stage is :destroyed(_, _) { return :too_late(id) }
     }
     :abort(id) => state.abort(id, stamp.by)
     :destroy(id) => state.destroy(id, stamp, context.sessions)
@@ -349,5 +358,5 @@ pub fn run(edit state: State, command: Command, context: Context) -> Text {
     :correct(id, key) => state.correct(id, key, stamp, context.sessions)
   }
 
-  "OK"
+  :done
 }

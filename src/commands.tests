@@ -322,7 +322,7 @@ fn Server.send(edit self, connection: Connection, line: Str) -> Text {
 
   match protocol.parse(line) {
     :command(command) => {
-      reply = run(edit @state, command, context)
+      reply = run(edit @state, command, context).reply()
       if reply.starts_with("OK") { @accepted.push(line) }
       reply
     }

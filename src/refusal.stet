@@ -1,5 +1,5 @@
 // Why a request was refused. The client gets "ERR" and the case's name, and nothing has changed.
-// The one "ERR" that records something isn't a Refusal, but `commands.too_late_reply`.
+// The one "ERR" that records something isn't a Refusal, but `commands.Outcome.too_late`.
 pub type Refusal =
   | login_required  // The first line isn't a LOGIN with a role and a token.
   | bad_token  // Nobody in that role has that token.

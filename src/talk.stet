@@ -5,7 +5,7 @@ import tasks
 import server/listener
 import server/rules
 import server/saved_state
-import ./commands { Context }
+import ./commands { Context, Outcome }
 import ./protocol
 import ./queries
 import ./refusal { Refusal }
@@ -72,30 +72,32 @@ fn serve_requests(edit connection: listener.Connection, caller: Caller) {
 }
 
 fn respond(line: [u8], caller: Caller, session: SessionId) -> Text {
-  // A command succeeds only if that very command was saved.
+  // A command succeeds only if that very command was saved, and gets the reply to its outcome.
   claim before save(command, _, _) { protocol.parse(line) returned :command(command) }
   claim if succeeds {
-    after protocol.parse(_) returned :command(_) { save returned result }
+    after protocol.parse(_) returned :command(_) {
+      any save(_, _, _) returned outcome { result == outcome.reply() }
+    }
   }
 
   match protocol.parse(line) {
     :query(query) => queries.run(database.state(), LiveSessions.snapshot(), query)
     :command(command) => {
-      reply = save(command, caller, session)
-      if command is :confirm(id) and reply == commands.too_late_reply {
+      outcome = save(command, caller, session)
+      if outcome is :too_late(id) {
         Log.line("warning: {caller.name} confirmed {id}, whose blank is recorded as destroyed")
       }
 
-      reply
+      outcome.reply()
     }
   }
 }
 
 // Checks and carries out the command in one change, so that nothing can come between the two.
-fn save(command: protocol.Command, caller: Caller, session: SessionId) -> Text {
-  // The reply is the command's own, and comes only once the store has said that it's on disk.
+fn save(command: protocol.Command, caller: Caller, session: SessionId) -> Outcome {
+  // The outcome is the command's own, and comes only once the store has said that it's on disk.
   claim if succeeds {
-    saved_state.Database<State>.change<Text> returned result
+    saved_state.Database<State>.change<Outcome> returned result
       and commands.run(_, command, _) returned result
   }
 
