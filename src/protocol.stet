@@ -39,60 +39,60 @@ pub fn parse_login(line: [u8]) -> (Role, Text)? {
   (try Role.from_name(role), token)
 }
 
+// An unknown verb closes the connection, which interrupts its cuts, and bad arguments don't. So
+// each verb has just one arm here, which takes its arguments in order.
 pub fn parse(line: [u8]) -> Request {
   text = line.utf8() else fail Refusal.unknown_command
-  match text.words().list() {
-    ["ALLOW", customer, copies] => :command(:allow(parse_name(customer), parse_allowance(copies)))
-    ["REGISTER", key, customer, copies] => {
-      :command(:register(parse_name(key), parse_name(customer), parse_limit(copies)))
+  var words = Words { rest: text.words() }
+  verb = words.rest.next() else fail Refusal.unknown_command
+  request: Request = match verb {
+    "ALLOW" => :command(:allow(words.name(), required(Allowance.of(words.number()))))
+    "REGISTER" => {
+      :command(:register(words.name(), words.name(), required(Limit.of(words.number()))))
     }
-    ["UNREGISTER", key] => :command(:unregister(parse_name(key)))
-    ["REQUEST", customer, key] => :command(:request(parse_name(customer), parse_name(key)))
-    ["CANCEL", id] => :command(:cancel(parse_id(id)))
-    ["START", id] => :command(:start(parse_id(id)))
-    ["CONFIRM", id] => :command(:confirm(parse_id(id)))
-    ["ABORT", id] => :command(:abort(parse_id(id)))
-    ["DESTROY", id] => :command(:destroy(parse_id(id)))
-    ["DISMISS", id] => :command(:dismiss(parse_id(id)))
-    ["CORRECT", id, key] => :command(:correct(parse_id(id), parse_name(key)))
-    ["PING"] => :query(:ping)
-    ["BALANCE", customer] => :query(:balance(parse_name(customer)))
-    ["CUSTOMERS"] => :query(:customers(none))
-    ["CUSTOMERS", after] => :query(:customers(parse_name(after)))
-    ["SHOW", id] => :query(:show(parse_id(id)))
-    ["HISTORY", customer] => :query(:history(parse_name(customer), none))
-    ["HISTORY", customer, after] => :query(:history(parse_name(customer), parse_id(after)))
-    ["REVIEW"] => :query(:review(none))
-    ["REVIEW", after] => :query(:review(parse_id(after)))
-    ["KEY", key] => :query(:key(parse_name(key)))
-    ["KEYS", customer] => :query(:keys(parse_name(customer), none))
-    ["KEYS", customer, after] => :query(:keys(parse_name(customer), parse_name(after)))
-    ["COPIES", key] => :query(:copies(parse_name(key), none))
-    ["COPIES", key, after] => :query(:copies(parse_name(key), parse_id(after)))
-    [verb, ..] if is_verb(verb) => fail Refusal.bad_arguments
+    "UNREGISTER" => :command(:unregister(words.name()))
+    "REQUEST" => :command(:request(words.name(), words.name()))
+    "CANCEL" => :command(:cancel(words.id()))
+    "START" => :command(:start(words.id()))
+    "CONFIRM" => :command(:confirm(words.id()))
+    "ABORT" => :command(:abort(words.id()))
+    "DESTROY" => :command(:destroy(words.id()))
+    "DISMISS" => :command(:dismiss(words.id()))
+    "CORRECT" => :command(:correct(words.id(), words.name()))
+    "PING" => :query(:ping)
+    "BALANCE" => :query(:balance(words.name()))
+    "CUSTOMERS" => :query(:customers(words.optional_name()))
+    "SHOW" => :query(:show(words.id()))
+    "HISTORY" => :query(:history(words.name(), words.optional_id()))
+    "REVIEW" => :query(:review(words.optional_id()))
+    "KEY" => :query(:key(words.name()))
+    "KEYS" => :query(:keys(words.name(), words.optional_name()))
+    "COPIES" => :query(:copies(words.name(), words.optional_id()))
     else => fail Refusal.unknown_command
   }
+
+  if words.rest.next() is not none { fail Refusal.bad_arguments }
+  request
 }
 
-fn is_verb(word: Str) -> Bool {
-  word is "ALLOW" | "REQUEST" | "CANCEL" | "START" | "CONFIRM" | "ABORT" | "DESTROY" | "DISMISS"
-    or word is "PING" | "BALANCE" | "CUSTOMERS" | "SHOW" | "HISTORY" | "REVIEW"
-    or word is "REGISTER" | "UNREGISTER" | "KEY" | "KEYS" | "COPIES" | "CORRECT"
+// The words of a line that haven't been read yet. Each method takes the next.
+type Words { rest: WordParts }
+
+fn Words.name(edit self) -> Name { required(@optional_name()) }
+
+fn Words.optional_name(edit self) -> Name? {
+  word = try @rest.next()
+  required(Name.of(word))
 }
 
-fn parse_name(word: Str) -> Name { Name.of(word) else fail Refusal.bad_arguments }
+fn Words.id(edit self) -> PermissionId { required(@optional_id()) }
 
-fn parse_allowance(word: Str) -> Allowance {
-  copies = word.parse_digits(10) else fail Refusal.bad_arguments
-  Allowance.of(copies) else fail Refusal.bad_arguments
-}
-
-fn parse_limit(word: Str) -> Limit {
-  copies = word.parse_digits(10) else fail Refusal.bad_arguments
-  Limit.of(copies) else fail Refusal.bad_arguments
-}
-
-fn parse_id(word: Str) -> PermissionId {
+fn Words.optional_id(edit self) -> PermissionId? {
+  word = try @rest.next()
   is_id = word.size == 32 and word.bytes.all(c => c is '0'..='9' | 'a'..='f')
   if is_id { word } else { fail Refusal.bad_arguments }
 }
+
+fn Words.number(edit self) -> Int { required(@rest.next()?.parse_digits(10)) }
+
+fn required<T>(take argument: T?) -> T { argument else fail Refusal.bad_arguments }
