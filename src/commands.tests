@@ -100,85 +100,110 @@ fn Model.is_anothers(self, key: KeyName, client: Client) -> Bool {
 
 // Returns the reply, which is empty if the step isn't a request.
 fn Model.apply(edit self, step: Step, now: Moment) -> Text {
+  if not is_for_own_role(step) { return "ERR forbidden" }
   match step {
-    :allow(connection, client, copies) => {
-      if connection.person != :lou { return "ERR forbidden" }
-      if copies < @used(client) { return "ERR below_usage" }
-      @allowances[client] = copies
-      "OK"
-    }
-    :register(connection, key, client, limit) => {
-      if connection.person != :lou { return "ERR forbidden" }
-      if not @allowances.has(client) { return "ERR unknown_customer" }
-      if @is_anothers(key, client) { return "ERR other_customer" }
-      if limit < @used_of_key(key) { return "ERR below_usage" }
-      if not @cards.has(key) or @cards[key].limit != limit {
-        @cards[key] = Card { owner: client, limit, signature: "lou@{now}" }
-      }
-
-      "OK"
-    }
-    :unregister(connection, key) => {
-      if connection.person != :lou { return "ERR forbidden" }
-      if @cards.swap_remove(key) is none { "ERR unknown_key" } else { "OK" }
-    }
-    :request(connection, client, key) => {
-      if connection.person == :lou { return "ERR forbidden" }
-      allowance = @allowances.get(client) else return "ERR unknown_customer"
-      if @is_anothers(key, client) { return "ERR other_customer" }
-      if not @cards.has(key) and @cards.any((_, card) => card.owner == client) {
-        return "ERR unknown_key"
-      }
-
-      if @used(client) >= allowance { return "ERR allowance_full" }
-      if @is_key_full(key) { return "ERR key_full" }
-      if @used(client) + @count(client, ["disputed"]) >= allowance { return "ERR disputed" }
-      if @cards.has(key)
-          and @used_of_key(key) + @count_of_key(key, ["disputed"]) >= @cards[key].limit {
-        return "ERR disputed"
-      }
-
-      id = id_at(@slips.size)
-      steps = "issued={connection.person.name}@{now}"
-      @slips.push(Slip { id, client, key, asked_for: key, steps })
-      "OK {id}"
-    }
-    :present(connection, verb, age) => {
-      is_lou = connection.person == :lou
-      if verb is not :cancel | :confirm and is_lou != (verb is :destroy | :dismiss) {
-        return "ERR forbidden"
-      }
-
-      if age >= @slips.size { return "ERR unknown_permission" }
-      at = @slips.size - 1 - age
-      slip = @slips[at]
-      if verb == :start and slip.status == "unused" {
-        if @is_anothers(slip.key, slip.client) { return "ERR other_customer" }
-        if @cards.has(slip.asked_for) and slip.asked_for != slip.key { return "ERR corrected" }
-      }
-
-      is_full = @used(slip.client) >= @allowances[slip.client]
-      is_key_full = @is_key_full(slip.key)
-      if is_lou and verb == :confirm { return @slips[at].confirm_as_lou(is_full, is_key_full, now) }
-      @slips[at].present(connection, verb, now)
-    }
-    :correct(connection, age, key) => {
-      if connection.person != :lou { return "ERR forbidden" }
-      if age >= @slips.size { return "ERR unknown_permission" }
-      @correct(@slips.size - 1 - age, key, now)
-    }
-    :reconnect(_) | :restart => {
-      for edit slip in @slips {
-        is_affected = if step is :reconnect(ended) { slip.started_on == ended } else { true }
-        if is_affected and slip.status == "cutting" { slip.status = "interrupted" }
-      }
-
-      ""
-    }
+    :allow(_, client, copies) => @allow(client, copies)
+    :register(_, key, client, limit) => @register(key, client, limit, now)
+    :unregister(_, key) => @unregister(key)
+    :request(connection, client, key) => @request(connection, client, key, now)
+    :present(connection, verb, age) => @present(connection, verb, age, now)
+    :correct(_, age, key) => @correct(age, key, now)
+    :reconnect(connection) => @hang_up([connection])
+    :restart => @hang_up(Connection.all)
   }
 }
 
-fn Model.correct(edit self, at: Int, key: KeyName, now: Moment) -> Text {
+fn is_for_own_role(step: Step) -> Bool {
+  match step {
+    :allow(connection, _, _)
+      | :register(connection, _, _, _)
+      | :unregister(connection, _)
+      | :correct(connection, _, _)
+      | :present(connection, :destroy | :dismiss, _) => connection.person == :lou
+    :request(connection, _, _) | :present(connection, :start | :abort, _) =>
+      connection.person != :lou
+    :present(_, :cancel | :confirm, _) | :reconnect(_) | :restart => true
+  }
+}
+
+fn Model.allow(edit self, client: Client, copies: Int) -> Text {
+  if copies < @used(client) { return "ERR below_usage" }
+  @allowances[client] = copies
+  "OK"
+}
+
+fn Model.register(edit self, key: KeyName, client: Client, limit: Int, now: Moment) -> Text {
+  if not @allowances.has(client) { return "ERR unknown_customer" }
+  if @is_anothers(key, client) { return "ERR other_customer" }
+  if limit < @used_of_key(key) { return "ERR below_usage" }
+  if not @cards.has(key) or @cards[key].limit != limit {
+    @cards[key] = Card { owner: client, limit, signature: "lou@{now}" }
+  }
+
+  "OK"
+}
+
+fn Model.unregister(edit self, key: KeyName) -> Text {
+  if @cards.swap_remove(key) is none { "ERR unknown_key" } else { "OK" }
+}
+
+fn Model.request(
+  edit self,
+  connection: Connection,
+  client: Client,
+  key: KeyName,
+  now: Moment,
+) -> Text {
+  allowance = @allowances.get(client) else return "ERR unknown_customer"
+  if @is_anothers(key, client) { return "ERR other_customer" }
+  if not @cards.has(key) and @cards.any((_, card) => card.owner == client) {
+    return "ERR unknown_key"
+  }
+
+  if @used(client) >= allowance { return "ERR allowance_full" }
+  if @is_key_full(key) { return "ERR key_full" }
+  if @used(client) + @count(client, ["disputed"]) >= allowance { return "ERR disputed" }
+  if @cards.has(key) and @used_of_key(key) + @count_of_key(key, ["disputed"]) >= @cards[key].limit {
+    return "ERR disputed"
+  }
+
+  id = id_at(@slips.size)
+  steps = "issued={connection.person.name}@{now}"
+  @slips.push(Slip { id, client, key, asked_for: key, steps })
+  "OK {id}"
+}
+
+fn Model.present(edit self, connection: Connection, verb: Verb, age: Int, now: Moment) -> Text {
+  if age >= @slips.size { return "ERR unknown_permission" }
+  at = @slips.size - 1 - age
+  slip = @slips[at]
+  if verb == :start and slip.status == "unused" {
+    if @is_anothers(slip.key, slip.client) { return "ERR other_customer" }
+    if @cards.has(slip.asked_for) and slip.asked_for != slip.key { return "ERR corrected" }
+  }
+
+  if verb == :confirm and connection.person == :lou {
+    is_full = @used(slip.client) >= @allowances[slip.client]
+    is_key_full = @is_key_full(slip.key)
+    return @slips[at].confirm_as_lou(is_full, is_key_full, now)
+  }
+
+  @slips[at].present(connection, verb, now)
+}
+
+fn Model.hang_up(edit self, ended: [Connection]) -> Text {
+  for edit slip in @slips {
+    if slip.status == "cutting" and ended.any(connection => slip.started_on == connection) {
+      slip.status = "interrupted"
+    }
+  }
+
+  ""
+}
+
+fn Model.correct(edit self, age: Int, key: KeyName, now: Moment) -> Text {
+  if age >= @slips.size { return "ERR unknown_permission" }
+  at = @slips.size - 1 - age
   slip = @slips[at]
   if slip.key == key { return "OK" }
   if not @cards.has(key) { return "ERR unknown_key" }
