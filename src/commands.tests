@@ -331,7 +331,6 @@ type Server {
   connections: Map<Connection, SessionId> = Map(),
   restarts: Int = 0,
   now: Moment = Moment.epoch(),
-  accepted: List<Text> = [],  // the commands that got OK
 }
 
 fn Server.send(edit self, connection: Connection, line: Str) -> Text {
@@ -346,31 +345,36 @@ fn Server.send(edit self, connection: Connection, line: Str) -> Text {
   }
 
   match protocol.parse(line) {
-    :command(command) => {
-      reply = run(edit @state, command, context).reply()
-      if reply.starts_with("OK") { @accepted.push(line) }
-      reply
-    }
+    :command(command) => run(edit @state, command, context).reply()
     :query(query) => queries.run(@state, @sessions, query)
   } catch reason {
     "ERR {reason.name}"
   }
 }
 
+// Returns the line that a step sends, which is empty if it isn't a request.
+fn Server.line_for(self, step: Step) -> Text {
+  latest = @state.permissions.size() - 1
+  match step {
+    :allow(_, client, copies) => "ALLOW {client.name} {copies}"
+    :register(_, key, client, limit) => "REGISTER {key.name} {client.name} {limit}"
+    :unregister(_, key) => "UNREGISTER {key.name}"
+    :request(_, client, key) => "REQUEST {client.name} {key.name}"
+    :present(_, verb, age) => "{verb.name.upper_ascii()} {id_at(latest - age)}"
+    :correct(_, age, key) => "CORRECT {id_at(latest - age)} {key.name}"
+    :reconnect(_) | :restart => ""
+  }
+}
+
+// Returns the reply, which is empty if the step isn't a request.
 fn Server.apply(edit self, step: Step) -> Text {
   match step {
-    :allow(connection, client, copies) => @send(connection, "ALLOW {client.name} {copies}")
-    :register(connection, key, client, limit) => {
-      @send(connection, "REGISTER {key.name} {client.name} {limit}")
-    }
-    :unregister(connection, key) => @send(connection, "UNREGISTER {key.name}")
-    :request(connection, client, key) => @send(connection, "REQUEST {client.name} {key.name}")
-    :present(connection, verb, age) => {
-      @send(connection, "{verb.name.upper_ascii()} {id_at(@state.permissions.size() - 1 - age)}")
-    }
-    :correct(connection, age, key) => {
-      @send(connection, "CORRECT {id_at(@state.permissions.size() - 1 - age)} {key.name}")
-    }
+    :allow(connection, _, _)
+      | :register(connection, _, _, _)
+      | :unregister(connection, _)
+      | :request(connection, _, _)
+      | :present(connection, _, _)
+      | :correct(connection, _, _) => @send(connection, @line_for(step))
     :reconnect(connection) => {
       if @connections.swap_remove(connection) is some(session) { @sessions.end(session) }
       ""
@@ -679,11 +683,17 @@ fn expect_restored(earlier: [Step], later: [Step]) {
   for step in earlier { expect server.apply(step) == shop.apply(step, server.now) }
   expect server.apply(:restart) == shop.apply(:restart, server.now)
   var restored = copy server
-  server.accepted.clear()
-  for step in later { expect server.apply(step) == shop.apply(step, server.now) }
+
+  var accepted: List<Text> = []
+  for step in later {
+    line = server.line_for(step)
+    reply = server.apply(step)
+    expect reply == shop.apply(step, server.now)
+    if reply.starts_with("OK") { accepted.push(line) }
+  }
 
   restored.cancel_unused()
-  restored.send_again(server.accepted)
+  restored.send_again(accepted)
   restored.take_off_missing_copies(shop)
 
   for edit slip in shop.slips {
