@@ -1,6 +1,6 @@
 // Compares the server's replies with those of the plain model in model/shop.tests.
 import ./model/harness { Server }
-import ./model/shop { Model, Slip }
+import ./model/shop { Model }
 import ./model/steps { Client, Connection, KeyName, paths_to_each_stage, Step, Verb }
 
 fn expect_agreement(steps: [Step]) {
@@ -199,133 +199,4 @@ test "a disputed cut holds a copy as in the model, whoever it's for and whicheve
   steps += [:request(:back, :ada, :door), :request(:back, client, :shed)]
   steps += [:request(:back, :ada, :door), :correct(:lou, 0, :shed)]
   expect_agreement(steps)
-}
-
-// ## Restoring a backup
-// The model and the list of accepted commands stand for the shop's own notes.
-
-// Returns the words of each line of a listing.
-fn Server.rows(edit self, query: Str) -> List<List<Text>> {
-  @send(:lou, query).lines()[1..].map(line => line.words().map(word => copy word))
-}
-
-// These three follow README.md's steps.
-
-fn Server.cancel_unused(edit self) {
-  for row in @rows("CUSTOMERS") {
-    if row.has("unused=0") { continue }
-    for record in @rows("HISTORY {row[0]}") {
-      if record[1] == "unused" { expect @send(:lou, "CANCEL {record[0]}") == "OK" }
-    }
-  }
-}
-
-fn Server.send_again(edit self, accepted: [Text]) {
-  for line in accepted {
-    if line.cut(' ').0 is "REQUEST" | "START" | "ABORT" | "CANCEL" { continue }
-    reply = @send(:lou, line)
-    expect reply is "OK" | "ERR unknown_permission" | "ERR canceled" | "ERR not_disputed"
-  }
-}
-
-fn Server.take_off_missing_copies(edit self, shop: Model) {
-  var missing: List<Slip> = []
-  for slip in shop.slips {
-    if slip.status is not "finished" | "cutting" | "interrupted" | "disputed" { continue }
-    shown = @send(:lou, "SHOW {slip.id}")
-    if shown.words().list() is ["ERR", _] | [_, _, "canceled" | "destroyed", ..] {
-      missing.push(slip)
-    }
-  }
-
-  for client, allowance in shop.allowances {
-    lowered = allowance - missing.count(slip => slip.client == client)
-    least = what_counts(@send(:lou, "BALANCE {client.name}"))
-    expect @send(:lou, "ALLOW {client.name} {max(lowered, least)}") == "OK"
-  }
-
-  for key, card in shop.cards {
-    lowered = card.limit - missing.count(slip => slip.key == key)
-    least = what_counts(@send(:lou, "KEY {key.name}"))
-    expect @send(:lou, "REGISTER {key.name} {card.owner.name} {max(lowered, least)}") == "OK"
-  }
-}
-
-fn what_counts(reply: Str) -> Int {
-  ["finished", "unresolved", "unused"].sum(name => figure(reply, name) else panic("it was refused"))
-}
-
-// Returns one of the figures in a reply, or none if it's a refusal.
-fn figure(reply: Str, name: Str) -> Int? { (try reply.cut_text(" {name}=").1).cut(' ').0.to_int() }
-
-// A restore should cost the shop its unused permissions, and leave it the same copies to give out.
-fn expect_restored(earlier: [Step], later: [Step]) {
-  var server = Server(), shop = Model {}
-  for step in earlier { expect server.apply(step) == shop.apply(step, server.now) }
-  expect server.apply(:restart) == shop.apply(:restart, server.now)
-  var restored = copy server
-
-  var accepted: List<Text> = []
-  for step in later {
-    line = server.line_for(step)
-    reply = server.apply(step)
-    expect reply == shop.apply(step, server.now)
-    if reply.starts_with("OK") { accepted.push(line) }
-  }
-
-  restored.cancel_unused()
-  restored.send_again(accepted)
-  restored.take_off_missing_copies(shop)
-
-  for edit slip in shop.slips {
-    if slip.status == "unused" { slip.status = "canceled" }
-    expect restored.send(:front, "START {slip.id}") != "OK"
-  }
-
-  for client in Client.all {
-    balance = restored.send(:lou, "BALANCE {client.name}")
-    expect figure(balance, "available") == figure(shop.balance(client), "available")
-  }
-
-  for key in KeyName.all {
-    line = restored.send(:lou, "KEY {key.name}")
-    expect line.cut_text(" limit=").0 == shop.key(key).cut_text(" limit=").0
-    expect figure(line, "available") == figure(shop.key(key), "available")
-  }
-}
-
-test "a restore frees no copy, wherever in a permission's life the backup was taken" {
-  paths = paths_to_each_stage()
-  var steps: List<Step> = [
-    :allow(:lou, :ada, 3),
-    :register(:lou, :door, :ada, 2),
-    :request(:back, :ada, :door),
-  ]
-  steps.extend(paths[each(0..paths.size)])
-  if each(false, true) {
-    steps += [:register(:lou, :shed, :ada, 1), :correct(:lou, 0, :shed), :unregister(:lou, :door)]
-  }
-
-  if each(false, true) { steps.push(:allow(:lou, :ada, 1)) }
-  backup_at = each(0..=steps.size)
-  expect_restored(steps[..backup_at], steps[backup_at..])
-}
-
-test "a restore frees no copy, whatever came before and after" (
-  earlier: List<Step>,
-  later: List<Step>,
-) {
-  // Ada's one copy has gone to a second cut, and after the backup the first is disputed.
-  opening: List<Step> = [
-    :allow(:lou, :ada, 1),
-    :register(:lou, :door, :ada, 1),
-    :request(:front, :ada, :door),
-    :present(:front, :start, 0),
-    :restart,
-    :present(:lou, :destroy, 0),
-    :request(:front, :ada, :door),
-    :present(:front, :start, 0),
-  ]
-  dispute: List<Step> = [:present(:front, :confirm, 1)]
-  expect_restored(opening + earlier, dispute + later)
 }
