@@ -1,7 +1,7 @@
 // Compares the server's replies with those of the plain model in model/shop.tests.
 import ./model/harness { Server }
 import ./model/shop { Model }
-import ./model/steps { Client, Connection, KeyName, paths_to_each_stage, Step, Verb }
+import ./model/steps { Connection, Customer, KeyName, paths_to_each_stage, Step, Verb }
 
 fn expect_agreement(steps: [Step]) {
   var server = Server(), model = Model {}
@@ -10,13 +10,13 @@ fn expect_agreement(steps: [Step]) {
     expect server.apply(step) == model.apply(step, server.now)
 
     // Either role may read.
-    reader: Connection = if model.slips.size % 2 == 0 { :lou } else { :back }
+    reader: Connection = if model.permissions.size % 2 == 0 { :lou } else { :back }
     expect server.send(reader, "REVIEW") == model.review()
     expect server.send(reader, "CUSTOMERS") == model.customers()
-    for client in Client.all {
-      expect server.send(reader, "BALANCE {client.name}") == model.balance(client)
-      expect server.send(reader, "HISTORY {client.name}") == model.history(client)
-      expect server.send(reader, "KEYS {client.name}") == model.keys(client)
+    for customer in Customer.all {
+      expect server.send(reader, "BALANCE {customer.name}") == model.balance(customer)
+      expect server.send(reader, "HISTORY {customer.name}") == model.history(customer)
+      expect server.send(reader, "KEYS {customer.name}") == model.keys(customer)
     }
 
     for key in KeyName.all {
@@ -24,8 +24,8 @@ fn expect_agreement(steps: [Step]) {
       expect server.send(reader, "COPIES {key.name}") == model.copies(key)
     }
 
-    for slip in model.slips {
-      expect server.send(reader, "SHOW {slip.id}") == "OK {slip.record()}"
+    for permission in model.permissions {
+      expect server.send(reader, "SHOW {permission.id}") == "OK {permission.record()}"
     }
   }
 }
@@ -76,7 +76,7 @@ test "each registration agrees with the model, whoever has the key and its permi
   if each(false, true) { steps.push(:register(:lou, :door, :ada, 2)) }
 
   connection: Connection = each(:lou, :front)
-  register: Step = :register(connection, :door, each(Client.all), each(0, 1, 2, 3))
+  register: Step = :register(connection, :door, each(Customer.all), each(0, 1, 2, 3))
   steps += [register, :unregister(connection, :door), :unregister(connection, :door), register]
   expect_agreement(steps)
 }
@@ -92,10 +92,10 @@ test "each command agrees with the model, at each stage, once the permission's k
 
   // The permission is for the key's owner, for someone else, or for a key that Ada didn't register.
   (key, owner) =
-    each((KeyName.door, Client.ada), (KeyName.door, Client.bo), (KeyName.shed, Client.ada))
+    each((KeyName.door, Customer.ada), (KeyName.door, Customer.bo), (KeyName.shed, Customer.ada))
   steps.push(:register(:lou, key, owner, each(0, 1)))
   steps.push(:present(each(:front, :lou), each(Verb.all), 0))
-  for client in Client.all { steps.push(:request(:back, client, :door)) }
+  for customer in Customer.all { steps.push(:request(:back, customer, :door)) }
   expect_agreement(steps)
 }
 
@@ -122,7 +122,7 @@ test "each correction agrees with the model, at each stage, whoever has the new 
   ]
   steps.extend(paths[each(0..paths.size)])
   if each(false, true) {
-    steps.push(:register(:lou, :shed, each(Client.all), each(0, 1)))
+    steps.push(:register(:lou, :shed, each(Customer.all), each(0, 1)))
   }
 
   // The door is the key that it already has, and no permission has the age 1.
@@ -172,7 +172,7 @@ test "a corrected permission's start agrees with the model, at each stage, whoev
   steps.extend(paths[each(0..paths.size)])
   steps += [:register(:lou, :shed, :ada, 1), :correct(:lou, 0, :shed), :unregister(:lou, :shed)]
   for key in KeyName.all {
-    if each(false, true) { steps.push(:register(:lou, key, each(Client.all), 1)) }
+    if each(false, true) { steps.push(:register(:lou, key, each(Customer.all), 1)) }
   }
 
   steps += [:present(:front, :start, 0), :unregister(:lou, :door), :present(:front, :start, 0)]
@@ -180,11 +180,11 @@ test "a corrected permission's start agrees with the model, at each stage, whoev
 }
 
 test "a disputed cut holds a copy as in the model, whoever it's for and whichever key it has now" {
-  client = each(Client.all)
+  customer = each(Customer.all)
   var steps: List<Step> = [:allow(:lou, :ada, each(1, 2, 3)), :allow(:lou, :bo, 1)]
   for _ in 0..2 {
     steps += [
-      :request(:front, client, :door),
+      :request(:front, customer, :door),
       :present(:front, :start, 0),
       :restart,
       :present(:lou, :destroy, 0),
@@ -193,10 +193,10 @@ test "a disputed cut holds a copy as in the model, whoever it's for and whicheve
 
   steps.push(:present(:front, :confirm, 0))
   if each(false, true) { steps.push(:present(:front, :confirm, 1)) }
-  steps += [:register(:lou, :door, :ada, each(0, 1, 2)), :register(:lou, :shed, client, 1)]
+  steps += [:register(:lou, :door, :ada, each(0, 1, 2)), :register(:lou, :shed, customer, 1)]
   if each(false, true) { steps.push(:correct(:lou, 0, :shed)) }
 
-  steps += [:request(:back, :ada, :door), :request(:back, client, :shed)]
+  steps += [:request(:back, :ada, :door), :request(:back, customer, :shed)]
   steps += [:request(:back, :ada, :door), :correct(:lou, 0, :shed)]
   expect_agreement(steps)
 }

@@ -40,10 +40,10 @@ pub fn Server.send(edit self, connection: Connection, line: Str) -> Text {
 pub fn Server.line_for(self, step: Step) -> Text {
   latest = @state.permissions.size() - 1
   match step {
-    :allow(_, client, copies) => "ALLOW {client.name} {copies}"
-    :register(_, key, client, limit) => "REGISTER {key.name} {client.name} {limit}"
+    :allow(_, customer, copies) => "ALLOW {customer.name} {copies}"
+    :register(_, key, customer, limit) => "REGISTER {key.name} {customer.name} {limit}"
     :unregister(_, key) => "UNREGISTER {key.name}"
-    :request(_, client, key) => "REQUEST {client.name} {key.name}"
+    :request(_, customer, key) => "REQUEST {customer.name} {key.name}"
     :present(_, verb, age) => "{verb.name.upper_ascii()} {id_at(latest - age)}"
     :correct(_, age, key) => "CORRECT {id_at(latest - age)} {key.name}"
     :reconnect(_) | :restart => ""

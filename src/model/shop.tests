@@ -1,11 +1,11 @@
 // A plain model of the shop, which gives each reply word for word. It shares no code with the
 // server, and has to stay that way, or one slip would change both.
-import ./steps { Client, Connection, id_at, KeyName, Step, Verb }
+import ./steps { Connection, Customer, id_at, KeyName, Step, Verb }
 
 // `steps` is the part of the permission's record that says who did what and when.
-pub data Slip {
+pub data Permission {
   id: Text,
-  client: Client,
+  customer: Customer,
   key: KeyName,
   asked_for: KeyName,
   steps: Text,
@@ -15,27 +15,28 @@ pub data Slip {
   started_on: Connection? = none,
 }
 
-// A registered key.
-pub data Card { owner: Client, limit: Int, signature: Text }
+pub data Registration { owner: Customer, limit: Int, signature: Text }
 
 pub data Model {
-  allowances: Map<Client, Int> = Map(),
-  cards: Map<KeyName, Card> = Map(),
-  slips: List<Slip> = [],
+  allowances: Map<Customer, Int> = Map(),
+  registrations: Map<KeyName, Registration> = Map(),
+  permissions: List<Permission> = [],
 }
 
 // ## What counts
 
-fn Model.count(self, client: Client, statuses: [Str]) -> Int {
-  @slips.count(slip => slip.client == client and statuses.has(slip.status))
+fn Model.count(self, customer: Customer, statuses: [Str]) -> Int {
+  @permissions.count(
+    permission => permission.customer == customer and statuses.has(permission.status)
+  )
 }
 
-fn Model.used(self, client: Client) -> Int {
-  @count(client, ["finished", "cutting", "interrupted", "unused"])
+fn Model.used(self, customer: Customer) -> Int {
+  @count(customer, ["finished", "cutting", "interrupted", "unused"])
 }
 
 fn Model.count_of_key(self, key: KeyName, statuses: [Str]) -> Int {
-  @slips.count(slip => slip.key == key and statuses.has(slip.status))
+  @permissions.count(permission => permission.key == key and statuses.has(permission.status))
 }
 
 fn Model.used_of_key(self, key: KeyName) -> Int {
@@ -43,11 +44,11 @@ fn Model.used_of_key(self, key: KeyName) -> Int {
 }
 
 fn Model.is_key_full(self, key: KeyName) -> Bool {
-  @cards.has(key) and @used_of_key(key) >= @cards[key].limit
+  @registrations.has(key) and @used_of_key(key) >= @registrations[key].limit
 }
 
-fn Model.is_anothers(self, key: KeyName, client: Client) -> Bool {
-  @cards.has(key) and @cards[key].owner != client
+fn Model.is_anothers(self, key: KeyName, customer: Customer) -> Bool {
+  @registrations.has(key) and @registrations[key].owner != customer
 }
 
 // ## Commands
@@ -56,10 +57,10 @@ fn Model.is_anothers(self, key: KeyName, client: Client) -> Bool {
 pub fn Model.apply(edit self, step: Step, now: Moment) -> Text {
   if not is_for_own_role(step) { return "ERR forbidden" }
   match step {
-    :allow(_, client, copies) => @allow(client, copies)
-    :register(_, key, client, limit) => @register(key, client, limit, now)
+    :allow(_, customer, copies) => @allow(customer, copies)
+    :register(_, key, customer, limit) => @register(key, customer, limit, now)
     :unregister(_, key) => @unregister(key)
-    :request(connection, client, key) => @request(connection, client, key, now)
+    :request(connection, customer, key) => @request(connection, customer, key, now)
     :present(connection, verb, age) => @present(connection, verb, age, now)
     :correct(_, age, key) => @correct(age, key, now)
     :reconnect(connection) => @hang_up([connection])
@@ -80,75 +81,80 @@ fn is_for_own_role(step: Step) -> Bool {
   }
 }
 
-fn Model.allow(edit self, client: Client, copies: Int) -> Text {
-  if copies < @used(client) { return "ERR below_usage" }
-  @allowances[client] = copies
+fn Model.allow(edit self, customer: Customer, copies: Int) -> Text {
+  if copies < @used(customer) { return "ERR below_usage" }
+  @allowances[customer] = copies
   "OK"
 }
 
-fn Model.register(edit self, key: KeyName, client: Client, limit: Int, now: Moment) -> Text {
-  if not @allowances.has(client) { return "ERR unknown_customer" }
-  if @is_anothers(key, client) { return "ERR other_customer" }
+fn Model.register(edit self, key: KeyName, customer: Customer, limit: Int, now: Moment) -> Text {
+  if not @allowances.has(customer) { return "ERR unknown_customer" }
+  if @is_anothers(key, customer) { return "ERR other_customer" }
   if limit < @used_of_key(key) { return "ERR below_usage" }
-  if not @cards.has(key) or @cards[key].limit != limit {
-    @cards[key] = Card { owner: client, limit, signature: "lou@{now}" }
+  if not @registrations.has(key) or @registrations[key].limit != limit {
+    @registrations[key] = Registration { owner: customer, limit, signature: "lou@{now}" }
   }
 
   "OK"
 }
 
 fn Model.unregister(edit self, key: KeyName) -> Text {
-  if @cards.swap_remove(key) is none { "ERR unknown_key" } else { "OK" }
+  if @registrations.swap_remove(key) is none { "ERR unknown_key" } else { "OK" }
 }
 
 fn Model.request(
   edit self,
   connection: Connection,
-  client: Client,
+  customer: Customer,
   key: KeyName,
   now: Moment,
 ) -> Text {
-  allowance = @allowances.get(client) else return "ERR unknown_customer"
-  if @is_anothers(key, client) { return "ERR other_customer" }
-  if not @cards.has(key) and @cards.any((_, card) => card.owner == client) {
+  allowance = @allowances.get(customer) else return "ERR unknown_customer"
+  if @is_anothers(key, customer) { return "ERR other_customer" }
+  if not @registrations.has(key)
+      and @registrations.any((_, registration) => registration.owner == customer) {
     return "ERR unknown_key"
   }
 
-  if @used(client) >= allowance { return "ERR allowance_full" }
+  if @used(customer) >= allowance { return "ERR allowance_full" }
   if @is_key_full(key) { return "ERR key_full" }
-  if @used(client) + @count(client, ["disputed"]) >= allowance { return "ERR disputed" }
-  if @cards.has(key) and @used_of_key(key) + @count_of_key(key, ["disputed"]) >= @cards[key].limit {
+  if @used(customer) + @count(customer, ["disputed"]) >= allowance { return "ERR disputed" }
+  if @registrations.has(key)
+      and @used_of_key(key) + @count_of_key(key, ["disputed"]) >= @registrations[key].limit {
     return "ERR disputed"
   }
 
-  id = id_at(@slips.size)
+  id = id_at(@permissions.size)
   steps = "issued={connection.person.name}@{now}"
-  @slips.push(Slip { id, client, key, asked_for: key, steps })
+  @permissions.push(Permission { id, customer, key, asked_for: key, steps })
   "OK {id}"
 }
 
 fn Model.present(edit self, connection: Connection, verb: Verb, age: Int, now: Moment) -> Text {
-  if age >= @slips.size { return "ERR unknown_permission" }
-  at = @slips.size - 1 - age
-  slip = @slips[at]
-  if verb == :start and slip.status == "unused" {
-    if @is_anothers(slip.key, slip.client) { return "ERR other_customer" }
-    if @cards.has(slip.asked_for) and slip.asked_for != slip.key { return "ERR corrected" }
+  if age >= @permissions.size { return "ERR unknown_permission" }
+  at = @permissions.size - 1 - age
+  permission = @permissions[at]
+  if verb == :start and permission.status == "unused" {
+    if @is_anothers(permission.key, permission.customer) { return "ERR other_customer" }
+    if @registrations.has(permission.asked_for) and permission.asked_for != permission.key {
+      return "ERR corrected"
+    }
   }
 
   if verb == :confirm and connection.person == :lou {
-    is_full = @used(slip.client) >= @allowances[slip.client]
-    is_key_full = @is_key_full(slip.key)
-    return @slips[at].confirm_as_lou(is_full, is_key_full, now)
+    is_full = @used(permission.customer) >= @allowances[permission.customer]
+    is_key_full = @is_key_full(permission.key)
+    return @permissions[at].confirm_as_lou(is_full, is_key_full, now)
   }
 
-  @slips[at].present(connection, verb, now)
+  @permissions[at].present(connection, verb, now)
 }
 
 fn Model.hang_up(edit self, ended: [Connection]) -> Text {
-  for edit slip in @slips {
-    if slip.status == "cutting" and ended.any(connection => slip.started_on == connection) {
-      slip.status = "interrupted"
+  for edit permission in @permissions {
+    if permission.status == "cutting"
+        and ended.any(connection => permission.started_on == connection) {
+      permission.status = "interrupted"
     }
   }
 
@@ -156,19 +162,19 @@ fn Model.hang_up(edit self, ended: [Connection]) -> Text {
 }
 
 fn Model.correct(edit self, age: Int, key: KeyName, now: Moment) -> Text {
-  if age >= @slips.size { return "ERR unknown_permission" }
-  at = @slips.size - 1 - age
-  slip = @slips[at]
-  if slip.key == key { return "OK" }
-  if not @cards.has(key) { return "ERR unknown_key" }
-  if @is_anothers(key, slip.client) { return "ERR other_customer" }
-  if slip.status == "cutting" { return "ERR still_cutting" }
-  if slip.status is "finished" | "interrupted" | "unused" and @is_key_full(key) {
+  if age >= @permissions.size { return "ERR unknown_permission" }
+  at = @permissions.size - 1 - age
+  permission = @permissions[at]
+  if permission.key == key { return "OK" }
+  if not @registrations.has(key) { return "ERR unknown_key" }
+  if @is_anothers(key, permission.customer) { return "ERR other_customer" }
+  if permission.status == "cutting" { return "ERR still_cutting" }
+  if permission.status is "finished" | "interrupted" | "unused" and @is_key_full(key) {
     return "ERR key_full"
   }
 
-  @slips[at].key = key
-  @slips[at].corrected = "lou@{now}"
+  @permissions[at].key = key
+  @permissions[at].corrected = "lou@{now}"
   "OK"
 }
 
@@ -193,7 +199,7 @@ table outcome(verb: Verb, status: Str) -> Str {
   _                  | _                                        => "ERR destroyed"
 }
 
-fn Slip.present(edit self, connection: Connection, verb: Verb, now: Moment) -> Text {
+fn Permission.present(edit self, connection: Connection, verb: Verb, now: Moment) -> Text {
   person = connection.person
   is_anothers = @started_on is some(first) and first.person != person
   if verb is :confirm | :abort and is_anothers { return "ERR other_station" }
@@ -227,7 +233,7 @@ fn Slip.present(edit self, connection: Connection, verb: Verb, now: Moment) -> T
   "OK"
 }
 
-fn Slip.confirm_as_lou(edit self, is_full: Bool, is_key_full: Bool, now: Moment) -> Text {
+fn Permission.confirm_as_lou(edit self, is_full: Bool, is_key_full: Bool, now: Moment) -> Text {
   match @status {
     "cutting" => "ERR still_cutting"
     "unused" => "ERR not_started"
@@ -245,44 +251,49 @@ fn Slip.confirm_as_lou(edit self, is_full: Bool, is_key_full: Bool, now: Moment)
 
 // ## Queries
 
-pub fn Slip.record(self) -> Text {
+pub fn Permission.record(self) -> Text {
   ending = @corrected.map(signature => " corrected={signature} was={@asked_for.name}") else ""
-  "{@id} {@status} {@client.name} {@key.name} {@steps}{ending}"
+  "{@id} {@status} {@customer.name} {@key.name} {@steps}{ending}"
 }
 
-fn listing(slips: [Slip]) -> Text {
-  "OK {slips.size} end" + slips.map(slip => "\n{slip.record()}").join("")
+fn listing(permissions: [Permission]) -> Text {
+  "OK {permissions.size} end" + permissions.map(permission => "\n{permission.record()}").join("")
 }
 
 pub fn Model.review(self) -> Text {
-  listing(@slips.filter(slip => slip.status is "cutting" | "interrupted" | "disputed"))
+  listing(
+    @permissions.filter(permission => permission.status is "cutting" | "interrupted" | "disputed")
+  )
 }
 
-pub fn Model.history(self, client: Client) -> Text {
-  if not @allowances.has(client) { return "ERR unknown_customer" }
-  listing(@slips.filter(slip => slip.client == client))
+pub fn Model.history(self, customer: Customer) -> Text {
+  if not @allowances.has(customer) { return "ERR unknown_customer" }
+  listing(@permissions.filter(permission => permission.customer == customer))
 }
 
-pub fn Model.copies(self, key: KeyName) -> Text { listing(@slips.filter(slip => slip.key == key)) }
-
-fn Model.available(self, client: Client) -> Int {
-  max(0, @allowances[client] - @used(client) - @count(client, ["disputed"]))
+pub fn Model.copies(self, key: KeyName) -> Text {
+  listing(@permissions.filter(permission => permission.key == key))
 }
 
-pub fn Model.balance(self, client: Client) -> Text {
-  allowance = @allowances.get(client) else return "ERR unknown_customer"
-  "OK allowance={allowance} finished={@count(client, ["finished"])} "
-    + "unresolved={@count(client, ["cutting", "interrupted"])} "
-    + "unused={@count(client, ["unused"])} available={@available(client)}"
+fn Model.available(self, customer: Customer) -> Int {
+  max(0, @allowances[customer] - @used(customer) - @count(customer, ["disputed"]))
+}
+
+pub fn Model.balance(self, customer: Customer) -> Text {
+  allowance = @allowances.get(customer) else return "ERR unknown_customer"
+  "OK allowance={allowance} finished={@count(customer, ["finished"])} "
+    + "unresolved={@count(customer, ["cutting", "interrupted"])} "
+    + "unused={@count(customer, ["unused"])} available={@available(customer)}"
 }
 
 pub fn Model.customers(self) -> Text {
-  lines = @allowances.map((client, _) => "\n{client.name} {@balance(client).trim_prefix("OK ")}")
+  lines =
+    @allowances.map((customer, _) => "\n{customer.name} {@balance(customer).trim_prefix("OK ")}")
   "OK {lines.size} end" + lines.sorted().join("")
 }
 
 fn Model.key_line(self, key: KeyName) -> Text {
-  Card { owner, limit, signature } = @cards[key]
+  Registration { owner, limit, signature } = @registrations[key]
   left = max(0, limit - @used_of_key(key) - @count_of_key(key, ["disputed"]))
   available = min(left, @available(owner))
   "{key.name} {owner.name} limit={limit} finished={@count_of_key(key, ["finished"])} "
@@ -291,11 +302,11 @@ fn Model.key_line(self, key: KeyName) -> Text {
 }
 
 pub fn Model.key(self, key: KeyName) -> Text {
-  if @cards.has(key) { "OK {@key_line(key)}" } else { "ERR unknown_key" }
+  if @registrations.has(key) { "OK {@key_line(key)}" } else { "ERR unknown_key" }
 }
 
-pub fn Model.keys(self, client: Client) -> Text {
-  if not @allowances.has(client) { return "ERR unknown_customer" }
-  owned = KeyName.all.filter(key => @cards.get(key)?.owner == client)
+pub fn Model.keys(self, customer: Customer) -> Text {
+  if not @allowances.has(customer) { return "ERR unknown_customer" }
+  owned = KeyName.all.filter(key => @registrations.get(key)?.owner == customer)
   "OK {owned.size} end" + owned.map(key => "\n{@key_line(key)}").sorted().join("")
 }

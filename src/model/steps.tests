@@ -11,16 +11,16 @@ pub table Connection | person: Person {
   lou                | :lou
 }
 
-pub type Client = ada | bo
+pub type Customer = ada | bo
 pub type KeyName = door | shed
 pub type Verb = start | confirm | abort | cancel | destroy | dismiss
 pub type Small = Int where 0 <= it <= 3
 
 pub type Step =
-  | allow(Connection, Client, Small)
-  | register(Connection, KeyName, Client, Small)
+  | allow(Connection, Customer, Small)
+  | register(Connection, KeyName, Customer, Small)
   | unregister(Connection, KeyName)
-  | request(Connection, Client, KeyName)
+  | request(Connection, Customer, KeyName)
   | present(Connection, Verb, Small)     // The number counts back from the latest permission.
   | correct(Connection, Small, KeyName)  // So does this one.
   | reconnect(Connection)

@@ -5,8 +5,8 @@ import /src/main {
   with_shop,
 }
 import /src/model/harness { Server }
-import /src/model/shop { Model, Slip }
-import /src/model/steps { Client, KeyName, paths_to_each_stage, Step }
+import /src/model/shop { Model, Permission }
+import /src/model/steps { Customer, KeyName, paths_to_each_stage, Step }
 
 // ## One restore, of the real files
 
@@ -84,25 +84,26 @@ fn Server.send_again(edit self, accepted: [Text]) {
 }
 
 fn Server.take_off_missing_copies(edit self, shop: Model) {
-  var missing: List<Slip> = []
-  for slip in shop.slips {
-    if slip.status is not "finished" | "cutting" | "interrupted" | "disputed" { continue }
-    shown = @send(:lou, "SHOW {slip.id}")
+  var missing: List<Permission> = []
+  for permission in shop.permissions {
+    if permission.status is not "finished" | "cutting" | "interrupted" | "disputed" { continue }
+    shown = @send(:lou, "SHOW {permission.id}")
     if shown.words().list() is ["ERR", _] | [_, _, "canceled" | "destroyed", ..] {
-      missing.push(slip)
+      missing.push(permission)
     }
   }
 
-  for client, allowance in shop.allowances {
-    lowered = allowance - missing.count(slip => slip.client == client)
-    least = what_counts(@send(:lou, "BALANCE {client.name}"))
-    expect @send(:lou, "ALLOW {client.name} {max(lowered, least)}") == "OK"
+  for customer, allowance in shop.allowances {
+    lowered = allowance - missing.count(permission => permission.customer == customer)
+    least = what_counts(@send(:lou, "BALANCE {customer.name}"))
+    expect @send(:lou, "ALLOW {customer.name} {max(lowered, least)}") == "OK"
   }
 
-  for key, card in shop.cards {
-    lowered = card.limit - missing.count(slip => slip.key == key)
+  for key, registration in shop.registrations {
+    lowered = registration.limit - missing.count(permission => permission.key == key)
     least = what_counts(@send(:lou, "KEY {key.name}"))
-    expect @send(:lou, "REGISTER {key.name} {card.owner.name} {max(lowered, least)}") == "OK"
+    expect @send(:lou, "REGISTER {key.name} {registration.owner.name} {max(lowered, least)}")
+      == "OK"
   }
 }
 
@@ -132,14 +133,14 @@ fn expect_restored(earlier: [Step], later: [Step]) {
   restored.send_again(accepted)
   restored.take_off_missing_copies(shop)
 
-  for edit slip in shop.slips {
-    if slip.status == "unused" { slip.status = "canceled" }
-    expect restored.send(:front, "START {slip.id}") != "OK"
+  for edit permission in shop.permissions {
+    if permission.status == "unused" { permission.status = "canceled" }
+    expect restored.send(:front, "START {permission.id}") != "OK"
   }
 
-  for client in Client.all {
-    balance = restored.send(:lou, "BALANCE {client.name}")
-    expect figure(balance, "available") == figure(shop.balance(client), "available")
+  for customer in Customer.all {
+    balance = restored.send(:lou, "BALANCE {customer.name}")
+    expect figure(balance, "available") == figure(shop.balance(customer), "available")
   }
 
   for key in KeyName.all {
