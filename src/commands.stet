@@ -97,6 +97,13 @@ pub fn run(edit state: State, command: Command, context: Context) -> Outcome {
       and (fails or allowance_of(state, name) == allowance)
   }
 
+  // No command puts a customer over their allowance, miscounts their copies or removes them. The
+  // store's rules are proved from these, and `cases` spares the prover a long search.
+  claim if (old state).are_customers_valid() { state.are_customers_valid() } by { cases command }
+  claim every name: Name {
+    if (old state).customers.row(name) is not none { state.customers.row(name) is not none }
+  }
+
   // Nothing but a locksmith's ALLOW for that very customer changes an allowance.
   claim every name: Name {
     allowance_of(state, name) == allowance_of(old state, name)
@@ -137,6 +144,9 @@ pub fn run(edit state: State, command: Command, context: Context) -> Outcome {
     state.registrations.row(key) == (old state).registrations.row(key)
       or (is_locksmith and command is :register(named, _, _) | :unregister(named) and named == key)
   }
+
+  // No command puts a key over its limit.
+  claim if (old state).are_keys_valid() { state.are_keys_valid() }
 
   // Nobody gets to cut a key that's registered to someone else: no command adds a permission for
   // one, or takes such a permission from unused to anything but canceled.

@@ -69,7 +69,7 @@ pub spec fn State.disputed_for_key(self, key: Name) -> Int {
 pub spec fn State.is_valid(self) -> Bool { @are_customers_valid() and @are_keys_valid() }
 
 // No registered key is over its limit.
-spec fn State.are_keys_valid(self) -> Bool {
+pub spec fn State.are_keys_valid(self) -> Bool {
   every key: Name {
     if @registrations.row(key) is some(registration) { @counted_for_key(key) <= registration.limit }
   }
@@ -77,7 +77,7 @@ spec fn State.are_keys_valid(self) -> Bool {
 
 // Nobody is over their allowance, and each figure in the saved usage is right. The unresolved cuts
 // are what's left of the total.
-spec fn State.are_customers_valid(self) -> Bool {
+pub spec fn State.are_customers_valid(self) -> Bool {
   every name: Name {
     match @customers.row(name) {
       some(customer) => @counted(name) <= customer.allowance
