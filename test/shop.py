@@ -4,6 +4,7 @@ disputes, registered keys, corrections, short tokens, old records, a backup and 
 
 The test runner sets PROGRAM and PORT. Set CUTS to try a larger shop.
 """
+import contextlib
 import os
 import resource
 import shutil
@@ -25,15 +26,45 @@ ENVIRONMENT = {
     "STATION_TOKENS": ",".join(f"{name}:test-token-for-{name}" for name in STATIONS),
     "LOCKSMITH_TOKENS": "lou:test-token-for-lou",
 }
-servers = []
 
 
-def start_server(set_limits=None, **settings):
-    environment = {**ENVIRONMENT, **settings}
-    server = subprocess.Popen(COMMAND, env=environment, stdout=subprocess.PIPE, preexec_fn=set_limits)
-    servers.append(server)
-    assert server.stdout.readline().startswith(b"listening on ")
-    return server
+class Server:
+    """The built program. `with` starts it, and stops it cleanly unless a check has failed."""
+
+    def __init__(self, set_limits=None, **settings):
+        self.set_limits, self.settings = set_limits, settings
+
+    def __enter__(self):
+        self.start()
+        return self
+
+    def __exit__(self, failure, *_):
+        try:
+            if not failure:
+                self.stop()
+        finally:
+            self.kill()
+
+    def start(self, **settings):
+        environment = {**ENVIRONMENT, **self.settings, **settings}
+        self.process = subprocess.Popen(
+            COMMAND, env=environment, stdout=subprocess.PIPE, preexec_fn=self.set_limits
+        )
+        if not self.process.stdout.readline().startswith(b"listening on "):
+            self.kill()
+            raise AssertionError("the server didn't start")
+
+    def stop(self):
+        self.process.terminate()
+        assert self.process.wait(timeout=30) == 0
+
+    def kill(self):
+        self.process.kill()
+        self.process.wait()
+
+    def crash_and_restart(self):
+        self.kill()
+        self.start()
 
 
 def connect():
@@ -238,122 +269,106 @@ def check_many_customers():
     assert list_all(lou, "CUSTOMERS") == [[name] + figures for name in sorted(names)] + earlier
 
 
-def unpack_old_records(name):
-    """Unpacks an older build's data folder, and returns the records as that build showed them."""
+@contextlib.contextmanager
+def old_records(name, query):
+    """Runs the server on an older build's records, which the query has to show as that build did.
+    Yields Lou, the station front and those records."""
     zipfile.ZipFile(os.path.join(os.path.dirname(__file__), f"{name}.zip")).extractall(name)
     with open(f"{name}/history.txt") as file:
-        return [line.split() for line in file]
+        history = [line.split() for line in file]
+
+    with Server(DATA=f"{name}/data", STATION_TOKENS="front:test-token-for-front"):
+        lou = Client("locksmith", "lou")
+        assert list_all(lou, query) == history
+        yield lou, Client("station", "front"), history
 
 
 def check_records_before_disputes():
     """Opens what the server saved before there were disputes, with a permission at each stage."""
-    history = unpack_old_records("before-disputes")
-    _, _, started, aborted, _, destroyed = (row[0] for row in history)
+    with old_records("before-disputes", "HISTORY ada") as (lou, front, history):
+        _, _, started, aborted, _, destroyed = (row[0] for row in history)
+        assert lou.ask("BALANCE ada") == "OK allowance=5 finished=1 unresolved=2 unused=1 available=1"
 
-    server = start_server(DATA="before-disputes/data", STATION_TOKENS="front:test-token-for-front")
-    lou, front = Client("locksmith", "lou"), Client("station", "front")
-    assert list_all(lou, "HISTORY ada") == history
-    assert lou.ask("BALANCE ada") == "OK allowance=5 finished=1 unresolved=2 unused=1 available=1"
-
-    assert front.ask(f"CONFIRM {destroyed}") == "ERR destroyed"
-    assert [row[0] for row in list_all(lou, "REVIEW")] == [started, aborted, destroyed]
-    assert lou_sends("CONFIRM", [started, aborted, destroyed]) == ["OK"] * 3
-    assert lou.ask("BALANCE ada") == "OK allowance=5 finished=4 unresolved=0 unused=1 available=0"
-    server.terminate()
-    assert server.wait(timeout=30) == 0
+        assert front.ask(f"CONFIRM {destroyed}") == "ERR destroyed"
+        assert [row[0] for row in list_all(lou, "REVIEW")] == [started, aborted, destroyed]
+        assert lou_sends("CONFIRM", [started, aborted, destroyed]) == ["OK"] * 3
+        assert lou.ask("BALANCE ada") == "OK allowance=5 finished=4 unresolved=0 unused=1 available=0"
 
 
 def check_records_before_keys():
     """Opens what the server saved before keys were registered, when Acme and Eve both had master."""
-    history = unpack_old_records("before-keys")
-    eves_unused, *_, disputed = (row[0] for row in history)
+    with old_records("before-keys", "COPIES master") as (lou, front, history):
+        eves_unused, *_, disputed = (row[0] for row in history)
+        assert lou.ask("KEY master") == "ERR unknown_key" and lou.ask("KEYS acme") == "OK 0 end"
 
-    server = start_server(DATA="before-keys/data", STATION_TOKENS="front:test-token-for-front")
-    lou, front = Client("locksmith", "lou"), Client("station", "front")
-    assert list_all(lou, "COPIES master") == history
-    assert lou.ask("KEY master") == "ERR unknown_key" and lou.ask("KEYS acme") == "OK 0 end"
-
-    assert lou.ask("REGISTER master acme 3") == "ERR below_usage"
-    assert lou.ask("REGISTER master acme 4") == "OK"
-    line = "OK master acme limit=4 finished=1 unresolved=2 unused=1 available=0 registered=lou"
-    assert lou.ask("KEY master").split("@")[0] == line
-    assert front.ask(f"START {eves_unused}") == "ERR other_customer"
-    assert lou.ask(f"CONFIRM {disputed}") == "ERR key_full"
-    assert lou.ask(f"CANCEL {eves_unused}") == "OK" and lou.ask("ALLOW acme 99") == "OK"
-    assert front.ask("REQUEST acme master") == "ERR disputed"
-    assert lou.ask(f"CONFIRM {disputed}") == "OK"
-    server.terminate()
-    assert server.wait(timeout=30) == 0
+        assert lou.ask("REGISTER master acme 3") == "ERR below_usage"
+        assert lou.ask("REGISTER master acme 4") == "OK"
+        line = "OK master acme limit=4 finished=1 unresolved=2 unused=1 available=0 registered=lou"
+        assert lou.ask("KEY master").split("@")[0] == line
+        assert front.ask(f"START {eves_unused}") == "ERR other_customer"
+        assert lou.ask(f"CONFIRM {disputed}") == "ERR key_full"
+        assert lou.ask(f"CANCEL {eves_unused}") == "OK" and lou.ask("ALLOW acme 99") == "OK"
+        assert front.ask("REQUEST acme master") == "ERR disputed"
+        assert lou.ask(f"CONFIRM {disputed}") == "OK"
 
 
 def check_records_before_corrections():
     """Opens what the server saved before corrections, with a misspelled permission at each stage."""
-    history = unpack_old_records("before-corrections")
-
-    server = start_server(DATA="before-corrections/data")
-    lou = Client("locksmith", "lou")
-    assert list_all(lou, "COPIES mastr") == history
-
-    assert set(lou_sends("CORRECT", [f"{row[0]} master" for row in history])) == {"OK"}
-    check_corrected(history, was="mastr", key="master")
-    line = "OK master acme limit=4 finished=1 unresolved=2 unused=1 available=0 registered=lou"
-    assert lou.ask("KEY master").split("@")[0] == line
-    server.terminate()
-    assert server.wait(timeout=30) == 0
+    with old_records("before-corrections", "COPIES mastr") as (lou, _, history):
+        assert set(lou_sends("CORRECT", [f"{row[0]} master" for row in history])) == {"OK"}
+        check_corrected(history, was="mastr", key="master")
+        line = "OK master acme limit=4 finished=1 unresolved=2 unused=1 available=0 registered=lou"
+        assert lou.ask("KEY master").split("@")[0] == line
 
 
 def check_backup():
     """Takes a backup and restores it as README.md says, after its unused permission has made a key."""
-    server = start_server(DATA="small")
-    assert Client("locksmith", "lou").ask("ALLOW di 1") == "OK"
-    permission = Client("station", STATIONS[0]).ask("REQUEST di door")[3:]
-    server.terminate()
-    assert server.wait(timeout=30) == 0
-    shutil.copytree("small", "backup")
+    with Server(DATA="small") as server:
+        assert Client("locksmith", "lou").ask("ALLOW di 1") == "OK"
+        permission = Client("station", STATIONS[0]).ask("REQUEST di door")[3:]
+        server.stop()
+        shutil.copytree("small", "backup")
 
-    server = start_server(DATA="small")
-    station = Client("station", STATIONS[0])
-    assert [station.ask(f"{verb} {permission}") for verb in ["START", "CONFIRM"]] == ["OK", "OK"]
-    server.kill()
-    server.wait()
+        server.start()
+        station = Client("station", STATIONS[0])
+        assert [station.ask(f"{verb} {permission}") for verb in ["START", "CONFIRM"]] == ["OK", "OK"]
+        server.kill()
 
-    os.rename("small", "aside")
-    shutil.copytree("backup", "small")
-    server = start_server(DATA="small", DATA_THERE="1", STATION_TOKENS="{}")
-    lou = Client("locksmith", "lou")
-    assert [(row[0], row[4]) for row in list_all(lou, "CUSTOMERS")] == [("di", "unused=1")]
-    assert [row[:2] for row in list_all(lou, "HISTORY di")] == [[permission, "unused"]]
-    assert lou.ask(f"CANCEL {permission}") == "OK" and lou.ask("ALLOW di 0") == "OK"
-    server.terminate()
-    assert server.wait(timeout=30) == 0
+        os.rename("small", "aside")
+        shutil.copytree("backup", "small")
+        server.start(DATA_THERE="1", STATION_TOKENS="{}")
+        lou = Client("locksmith", "lou")
+        assert [(row[0], row[4]) for row in list_all(lou, "CUSTOMERS")] == [("di", "unused=1")]
+        assert [row[:2] for row in list_all(lou, "HISTORY di")] == [[permission, "unused"]]
+        assert lou.ask(f"CANCEL {permission}") == "OK" and lou.ask("ALLOW di 0") == "OK"
 
 
 def check_crowds():
     """Fills a small server with strangers, and then with stations, while a cut is under way."""
     files = 128
-    start_server(lambda: resource.setrlimit(resource.RLIMIT_NOFILE, (files, files)))
-    lou, station = Client("locksmith", "lou"), Client("station", STATIONS[0])
-    assert lou.ask("ALLOW cy 1") == "OK"
-    cut = station.ask("REQUEST cy door")[3:]
-    assert station.ask(f"START {cut}") == "OK"
+    with Server(lambda: resource.setrlimit(resource.RLIMIT_NOFILE, (files, files))):
+        lou, station = Client("locksmith", "lou"), Client("station", STATIONS[0])
+        assert lou.ask("ALLOW cy 1") == "OK"
+        cut = station.ask("REQUEST cy door")[3:]
+        assert station.ask(f"START {cut}") == "OK"
 
-    # Strangers who say nothing give up their places to staff.
-    crowd = [connect() for _ in range(files)]
-    Client("station", STATIONS[1])
-    for stranger in crowd:
-        stranger.close()
+        # Strangers who say nothing give up their places to staff.
+        crowd = [connect() for _ in range(files)]
+        Client("station", STATIONS[1])
+        for stranger in crowd:
+            stranger.close()
 
-    # Staff keep their places, so the newcomer is turned away.
-    crowd, reply = [], f"OK {STATIONS[1]}"
-    while reply == f"OK {STATIONS[1]}":
-        assert len(crowd) < files
-        crowd.append(connect())
-        crowd[-1].sendall(f"LOGIN station test-token-for-{STATIONS[1]}\n".encode())
-        reply = crowd[-1].makefile().readline().rstrip("\n")
-    assert reply == "BYE full", reply
+        # Staff keep their places, so the newcomer is turned away.
+        crowd, reply = [], f"OK {STATIONS[1]}"
+        while reply == f"OK {STATIONS[1]}":
+            assert len(crowd) < files
+            crowd.append(connect())
+            crowd[-1].sendall(f"LOGIN station test-token-for-{STATIONS[1]}\n".encode())
+            reply = crowd[-1].makefile().readline().rstrip("\n")
+        assert reply == "BYE full", reply
 
-    assert lou.ask(f"DESTROY {cut}") == "ERR still_cutting"
-    assert station.ask(f"CONFIRM {cut}") == "OK"
+        assert lou.ask(f"DESTROY {cut}") == "ERR still_cutting"
+        assert station.ask(f"CONFIRM {cut}") == "OK"
 
 
 def check_short_tokens():
@@ -367,49 +382,39 @@ def check_short_tokens():
 
 
 def main():
-    server = start_server()
-    lou = Client("locksmith", "lou")
-    stations = [Client("station", name) for name in STATIONS]
-    check_races(lou, stations)
-    check_hang_ups(lou)
-    started = start_many_cuts(lou, stations)
-    assert lou.ask(f"DESTROY {started[0]}") == "ERR still_cutting"
+    with Server() as server:
+        lou = Client("locksmith", "lou")
+        stations = [Client("station", name) for name in STATIONS]
+        check_races(lou, stations)
+        check_hang_ups(lou)
+        started = start_many_cuts(lou, stations)
+        assert lou.ask(f"DESTROY {started[0]}") == "ERR still_cutting"
 
-    # A second server on the same records could start each permission again.
-    second = subprocess.run(COMMAND[:2] + [f"127.0.0.1:{PORT + 1}"], env=ENVIRONMENT, timeout=60)
-    assert second.returncode == 3, second.returncode
+        # A second server on the same records could start each permission again.
+        second = subprocess.run(COMMAND[:2] + [f"127.0.0.1:{PORT + 1}"], env=ENVIRONMENT, timeout=60)
+        assert second.returncode == 3, second.returncode
 
-    # Nor may it start afresh when its records have gone missing, if it's told that they exist.
-    moved = {**ENVIRONMENT, "DATA": "elsewhere", "DATA_THERE": "1"}
-    third = subprocess.run(COMMAND[:2] + [f"127.0.0.1:{PORT + 1}"], env=moved, timeout=60)
-    assert third.returncode == 2, third.returncode
-    check_short_tokens()
+        # Nor may it start afresh when its records have gone missing, if it's told that they exist.
+        moved = {**ENVIRONMENT, "DATA": "elsewhere", "DATA_THERE": "1"}
+        third = subprocess.run(COMMAND[:2] + [f"127.0.0.1:{PORT + 1}"], env=moved, timeout=60)
+        assert third.returncode == 2, third.returncode
+        check_short_tokens()
 
-    server.kill()
-    server.wait()
-    server = start_server()
-    check_recovery(started)
-    dispute_all(started)
+        server.crash_and_restart()
+        check_recovery(started)
+        dispute_all(started)
 
-    server.kill()
-    server.wait()
-    server = start_server()
-    settle_all(started)
-    keys = register_many_keys()
+        server.crash_and_restart()
+        settle_all(started)
+        keys = register_many_keys()
 
-    server.kill()
-    server.wait()
-    server = start_server()
-    check_keys(keys)
-    rows = correct_all()
+        server.crash_and_restart()
+        check_keys(keys)
+        rows = correct_all()
 
-    server.kill()
-    server.wait()
-    server = start_server()
-    check_corrected(rows, was=KEY, key=RIGHT_KEY)
-    check_many_customers()
-    server.terminate()
-    assert server.wait(timeout=30) == 0
+        server.crash_and_restart()
+        check_corrected(rows, was=KEY, key=RIGHT_KEY)
+        check_many_customers()
 
     check_records_before_disputes()
     check_records_before_keys()
@@ -418,8 +423,4 @@ def main():
     check_crowds()
 
 
-try:
-    main()
-finally:
-    for each in servers:
-        each.kill()
+main()
