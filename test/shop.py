@@ -1,9 +1,5 @@
 #!/usr/bin/env python3
-"""Runs the built server with real sockets and a real disk. Each check has a folder and a server of
-its own, so it depends on no other.
-
-The test runner sets PROGRAM and PORT. Set CUTS to try a larger shop.
-"""
+"""Races, hang-ups, a crowd, older records, a backup, and settings that stop the server starting."""
 import contextlib
 import os
 import resource
@@ -14,118 +10,12 @@ import subprocess
 import time
 import zipfile
 
-PORT = int(os.environ["PORT"])
-PROGRAM = os.path.abspath(os.environ["PROGRAM"])
+from harness import (
+    Client, ENVIRONMENT, PORT, PROGRAM, STATIONS, Server, all_stations, connect,
+    expect_corrected, list_all, lou_sends, run_checks, together,
+)
+
 HERE = os.path.dirname(os.path.abspath(__file__))
-STATIONS = [f"station-{n}".ljust(64, "x") for n in range(100)]
-ROUNDS = int(os.environ.get("CUTS", 10_000)) // len(STATIONS)
-CUTS = ROUNDS * len(STATIONS)
-CUSTOMER, KEY, RIGHT_KEY = "c" * 64, "k" * 64, "r" * 64  # the longest names
-ENVIRONMENT = {
-    **os.environ,
-    "DATA": "data",
-    "STATION_TOKENS": ",".join(f"{name}:test-token-for-{name}" for name in STATIONS),
-    "LOCKSMITH_TOKENS": "lou:test-token-for-lou",
-}
-
-
-class Server:
-    """The built program. `with` starts it, and stops it cleanly unless a check has failed."""
-
-    def __init__(self, set_limits=None, **settings):
-        self.set_limits, self.settings = set_limits, settings
-
-    def __enter__(self):
-        self.start()
-        return self
-
-    def __exit__(self, failure, *_):
-        try:
-            if not failure:
-                self.stop()
-        finally:
-            self.kill()
-
-    def start(self, **settings):
-        command = [PROGRAM, "--listen", f"127.0.0.1:{PORT}"]
-        environment = {**ENVIRONMENT, **self.settings, **settings}
-        self.process = subprocess.Popen(
-            command, env=environment, stdout=subprocess.PIPE, preexec_fn=self.set_limits
-        )
-        if not self.process.stdout.readline().startswith(b"listening on "):
-            self.kill()
-            raise AssertionError("the server didn't start")
-
-    def stop(self):
-        self.process.terminate()
-        assert self.process.wait(timeout=30) == 0
-
-    def kill(self):
-        self.process.kill()
-        self.process.wait()
-
-    def crash_and_restart(self):
-        self.kill()
-        self.start()
-
-
-def connect():
-    return socket.create_connection(("127.0.0.1", PORT), timeout=60)
-
-
-class Client:
-    def __init__(self, role, name):
-        self.socket = connect()
-        self.replies = self.socket.makefile()
-        assert self.ask(f"LOGIN {role} test-token-for-{name}") == f"OK {name}"
-
-    def send(self, line):
-        self.socket.sendall(f"{line}\n".encode())
-
-    def read(self):
-        return self.replies.readline().rstrip("\n")
-
-    def ask(self, line):
-        self.send(line)
-        return self.read()
-
-
-def all_stations():
-    return [Client("station", name) for name in STATIONS]
-
-
-def together(clients, lines):
-    """Has every client send its line before any reads a reply."""
-    for client, line in zip(clients, lines):
-        client.send(line)
-    return [client.read() for client in clients]
-
-
-def list_all(client, query):
-    """Follows a listing through its pages, and returns the words of each line."""
-    rows, ending = [], "more"
-    while ending == "more":
-        _, count, ending = client.ask(f"{query} {rows[-1][0] if rows else ''}").split()
-        rows += [client.read().split() for _ in range(int(count))]
-    return rows
-
-
-def lou_sends(verb, arguments):
-    """Sends the requests on a hundred connections at a time, and returns the replies."""
-    clients, replies = [Client("locksmith", "lou") for _ in range(100)], []
-    for at in range(0, len(arguments), len(clients)):
-        lines = [f"{verb} {words}" for words in arguments[at : at + len(clients)]]
-        replies += together(clients[: len(lines)], lines)
-    return replies
-
-
-def expect_corrected(rows, was, key):
-    """Checks that these records have all moved from one key to the other, and are otherwise the same."""
-    lou = Client("locksmith", "lou")
-    assert lou.ask(f"COPIES {was}") == "OK 0 end"
-    listed = list_all(lou, f"COPIES {key}")
-    assert [row[:-2] for row in listed] == [row[:3] + [key] + row[4:] for row in rows]
-    assert {(row[-2].split("@")[0], row[-1]) for row in listed} == {("corrected=lou", f"was={was}")}
 
 
 # Races and hang-ups
@@ -210,162 +100,6 @@ def check_crowds():
 
         assert lou.ask(f"DESTROY {cut}") == "ERR still_cutting"
         assert station.ask(f"CONFIRM {cut}") == "OK"
-
-
-# A large shop
-
-
-def many_names():
-    """Returns CUTS of the longest names, in order. They all sort before CUSTOMER and KEY."""
-    return sorted(str(number).ljust(64, "-") for number in range(CUTS))
-
-
-def start_many_cuts():
-    """Starts CUTS cuts of KEY, which fill CUSTOMER's allowance. Returns the stations, which hang
-    up once they're dropped, and the cuts' ids in order."""
-    assert Client("locksmith", "lou").ask(f"ALLOW {CUSTOMER} {CUTS}") == "OK"
-    stations, cuts = all_stations(), []
-    for _ in range(ROUNDS):
-        replies = together(stations, [f"REQUEST {CUSTOMER} {KEY}"] * len(stations))
-        ids = [reply[3:] for reply in replies]
-        assert set(together(stations, [f"START {permission}" for permission in ids])) == {"OK"}
-        cuts += ids
-    return stations, sorted(cuts)
-
-
-def interrupt_many_cuts(server):
-    """Starts those cuts, interrupts them all by a crash, and returns their ids."""
-    _still_cutting, cuts = start_many_cuts()
-    server.crash_and_restart()
-    return cuts
-
-
-def dispute_all():
-    """Has each of CUSTOMER's destroyed cuts confirmed by the station that started it."""
-    cuts = {name: [] for name in STATIONS}
-    for row in list_all(Client("locksmith", "lou"), f"HISTORY {CUSTOMER}"):
-        if row[1] == "destroyed":
-            cuts[row[5].removeprefix("started=").split("@")[0]].append(row[0])
-    stations = all_stations()
-    for ids in zip(*cuts.values()):
-        replies = together(stations, [f"CONFIRM {permission}" for permission in ids])
-        assert set(replies) == {"ERR destroyed"}
-
-
-def check_many_interrupted_cuts():
-    with Server() as server:
-        _still_cutting, cuts = start_many_cuts()
-        assert Client("locksmith", "lou").ask(f"DESTROY {cuts[0]}") == "ERR still_cutting"
-
-        server.crash_and_restart()
-        lou, station = Client("locksmith", "lou"), Client("station", STATIONS[0])
-        for query in ["REVIEW", f"HISTORY {CUSTOMER}", f"COPIES {KEY}"]:
-            listed = [row[:4] for row in list_all(lou, query)]
-            assert listed == [[permission, "interrupted", CUSTOMER, KEY] for permission in cuts]
-
-        assert station.ask(f"REQUEST {CUSTOMER} {KEY}") == "ERR allowance_full"
-        assert lou.ask(f"DESTROY {cuts[0]}") == "OK"
-        assert station.ask(f"REQUEST {CUSTOMER} {KEY}").startswith("OK ")
-
-
-def check_many_disputes():
-    """Every cut is written off and then disputed, after one freed copy has been given out again."""
-    with Server() as server:
-        cuts = interrupt_many_cuts(server)
-        assert set(lou_sends("DESTROY", cuts)) == {"OK"}
-        assert Client("station", STATIONS[0]).ask(f"REQUEST {CUSTOMER} {KEY}").startswith("OK ")
-        copies_left = CUTS - 1
-        dispute_all()
-
-        server.crash_and_restart()
-        lou, station = Client("locksmith", "lou"), Client("station", STATIONS[0])
-        listed = [row[:2] for row in list_all(lou, "REVIEW")]
-        assert listed == [[permission, "disputed"] for permission in cuts]
-        assert station.ask(f"REQUEST {CUSTOMER} {KEY}") == "ERR disputed"
-        assert lou.ask(f"BALANCE {CUSTOMER}").endswith(" unused=1 available=0")
-
-        assert set(lou_sends("DISMISS", cuts)) == {"OK"}
-        assert lou.ask("REVIEW") == "OK 0 end"
-        assert lou.ask(f"BALANCE {CUSTOMER}").endswith(f" unused=1 available={copies_left}")
-
-        assert sorted(lou_sends("CONFIRM", cuts)) == ["ERR allowance_full"] + ["OK"] * copies_left
-        server.crash_and_restart()
-        lou = Client("locksmith", "lou")
-        assert f" finished={copies_left} unresolved=0 unused=1 " in lou.ask(f"BALANCE {CUSTOMER}")
-        steps = [word.split("=")[0] for word in lou.ask(f"SHOW {cuts[0]}").split()[5:]]
-        assert steps == ["issued", "started", "destroyed", "disputed", "dismissed", "confirmed"], steps
-
-
-def check_many_keys():
-    """Registers a key that has CUTS finished copies, and as many other keys."""
-    with Server() as server:
-        assert set(lou_sends("CONFIRM", interrupt_many_cuts(server))) == {"OK"}
-        lou, stations = Client("locksmith", "lou"), all_stations()
-        spare = 3
-        assert lou.ask(f"ALLOW {CUSTOMER} 1000000000") == "OK"
-        assert lou.ask(f"REGISTER {KEY} {CUSTOMER} {CUTS - 1}") == "ERR below_usage"
-        assert lou.ask(f"REGISTER {KEY} {CUSTOMER} {CUTS + spare}") == "OK"
-
-        replies = together(stations, [f"REQUEST {CUSTOMER} {KEY}"] * len(stations))
-        assert sum(reply.startswith("OK ") for reply in replies) == spare, replies
-        assert replies.count("ERR key_full") == len(stations) - spare, replies
-
-        keys = many_names()
-        assert set(lou_sends("REGISTER", [f"{key} {CUSTOMER} 1000000000" for key in keys])) == {"OK"}
-
-        server.crash_and_restart()
-        lou = Client("locksmith", "lou")
-        listed = list_all(lou, f"KEYS {CUSTOMER}")
-        assert [row[0] for row in listed] == keys + [KEY]
-        figures = f"limit={CUTS + spare} finished={CUTS} unresolved=0 unused={spare} available=0"
-        assert " ".join(listed[-1][2:7]) == figures, listed[-1]
-
-        assert set(lou_sends("UNREGISTER", keys + [KEY])) == {"OK"}
-        assert lou.ask(f"KEYS {CUSTOMER}") == "OK 0 end"
-
-
-def check_many_corrections():
-    """Moves a long history to a key that's one copy short of room for it, and then has enough."""
-    with Server() as server:
-        # Each record has every step, apart from one that stays destroyed, and so needs no room.
-        # An unused permission takes its copy, so CUTS permissions count.
-        cuts = interrupt_many_cuts(server)
-        assert set(lou_sends("DESTROY", cuts)) == {"OK"}
-        dispute_all()
-        assert set(lou_sends("DISMISS", cuts) + lou_sends("CONFIRM", cuts[1:])) == {"OK"}
-        assert Client("station", STATIONS[0]).ask(f"REQUEST {CUSTOMER} {KEY}").startswith("OK ")
-
-        lou = Client("locksmith", "lou")
-        rows, balance = list_all(lou, f"COPIES {KEY}"), lou.ask(f"BALANCE {CUSTOMER}")
-        corrections = [f"{row[0]} {RIGHT_KEY}" for row in rows]
-        assert len(rows) == CUTS + 1
-        assert lou.ask(f"REGISTER {RIGHT_KEY} {CUSTOMER} {CUTS - 1}") == "OK"
-        assert sorted(lou_sends("CORRECT", corrections)) == ["ERR key_full"] + ["OK"] * (len(rows) - 1)
-
-        assert lou.ask(f"REGISTER {RIGHT_KEY} {CUSTOMER} {CUTS}") == "OK"
-        assert set(lou_sends("CORRECT", corrections)) == {"OK"}
-        assert lou.ask(f"BALANCE {CUSTOMER}") == balance
-
-        server.crash_and_restart()
-        expect_corrected(rows, was=KEY, key=RIGHT_KEY)
-
-
-def check_many_customers():
-    """Lists CUTS customers who have no copies and then one who has, after a clean restart too."""
-    with Server() as server:
-        interrupt_many_cuts(server)
-        names = many_names()
-        assert set(lou_sends("ALLOW", [f"{name} 1000000000" for name in names])) == {"OK"}
-
-        lou = Client("locksmith", "lou")
-        figures = "allowance=1000000000 finished=0 unresolved=0 unused=0 available=1000000000".split()
-        expected = [[name] + figures for name in names]
-        expected.append([CUSTOMER] + lou.ask(f"BALANCE {CUSTOMER}").split()[1:])
-        assert list_all(lou, "CUSTOMERS") == expected
-
-        server.stop()
-        server.start()
-        assert list_all(Client("locksmith", "lou"), "CUSTOMERS") == expected
 
 
 # Older records and backups
@@ -483,14 +217,4 @@ def check_short_tokens():
             assert not os.path.exists("untouched")
 
 
-def main():
-    """Runs every function whose name begins with check_."""
-    for name, check in list(globals().items()):
-        if name.startswith("check_"):
-            os.mkdir(name)
-            os.chdir(name)
-            check()
-            os.chdir("..")
-
-
-main()
+run_checks(globals())
