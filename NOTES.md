@@ -18,16 +18,14 @@ None.
 12. The server never runs with a token under 16 bytes.
 
 ## Other rules
-- The allowance is for each customer, across all their keys. A key that isn't registered has no limit of its own, and nothing checks that it's that customer's.
 - An allowance is a total for all time, and doesn't renew. Customers can't be removed, so to stop one's copies, cancel their unused permissions and lower their allowance to what counts.
 - Keys and customers have separate names, so a key may have the same name as a customer.
 - `UNREGISTER` keeps no record of the registration, or of who removed it. The next `REGISTER` has its own name and time, even with the same owner and limit.
-- `CORRECT` checks only the new name. So a permission can be moved off any key, even another customer's, and that frees its copy of that key.
+- `CORRECT` checks only the new name. So a permission can be moved off any key, even another customer's.
 - If the name that a station asked for isn't registered, the station isn't told that its unused permission was corrected, and `START` goes by the new name.
 - A cut that a locksmith has confirmed behaves as any finished cut, whatever came before. So its station's `CONFIRM` gets `OK`, `DESTROY` gets `ERR finished`, and `DISMISS` gets `ERR not_disputed`.
 - Repeating `CONFIRM`, `CANCEL`, `DESTROY` or `DISMISS` keeps the first one's name and time.
 - A station may have several connections, and several cuts under way on each. It can confirm or abort a cut from any of them.
 - A station that loses power without closing its connection shows as `cutting` until it's dropped as idle, or logs in again and aborts.
-- A station's requests aren't limited. One that requests and cancels in a loop can fill memory, and then new requests get `ERR not_saved`.
 - Requests that are sent without waiting for replies run in order, but their replies may be held back and sent together. So a crash can leave several of them saved and unanswered.
 - The server exits with 2 if a token is in both roles or its name isn't a valid name, or if `DATA_THERE` is set and the records are missing. It exits with 3 if another server has the records, and with 4 if it finds them damaged.
