@@ -1,4 +1,14 @@
-// These tests run the real main on a simulated network, disk and clock.
+// Helpers for the tests in tests/, which run the real main on a simulated network, disk and clock.
+// Each rule's tests are in one file there, and each test sets up a shop of its own.
+//
+// For a new command, copy these:
+// - For its replies, "a copy counts from its permission to its finished key", in tests/cuts.tests.
+// - For a race, "when two stations present a permission together, one cut starts", in that file.
+// - For crashes and a bad disk, "whatever fails, an acknowledged cancellation is kept, and frees
+//   one copy", in tests/allowances.tests. `simulate` runs it again with a fault at each point.
+//
+// Then add its verb to the test of bad arguments in tests/connections.tests and the test of a
+// stranger in tests/logins.tests, and give it a step in model/.
 import time
 import server/scenarios {
   close, kill, power_loss, send_sigterm, set_disk_fault, start, wait, write_bytes,

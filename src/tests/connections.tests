@@ -20,7 +20,6 @@ test "a line that isn't a command closes the connection, but a bad argument does
   })
 }
 
-// Add each new verb here.
 test "no verb's bad arguments close the connection, and they're refused before the role is" {
   commands = "ALLOW REGISTER UNREGISTER REQUEST CANCEL START CONFIRM ABORT DESTROY DISMISS CORRECT"
   queries = "PING BALANCE CUSTOMERS SHOW HISTORY REVIEW KEY KEYS COPIES"

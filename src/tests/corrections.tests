@@ -40,7 +40,7 @@ test "a refused or needless correction changes nothing" {
   })
 }
 
-test "a cut can be corrected once it's interrupted, and keeps its first name and latest correction" {
+test "an interrupted cut can be corrected, and keeps its first name and latest correction" {
   with_shop(9, () => {
     log_in("mia")
     id = request("front", key: "mastr")
@@ -152,7 +152,7 @@ test "a finished key isn't corrected to a full key, until that has room" {
   })
 }
 
-test "correcting a finished key off its name frees that copy, and it can't go back once it's taken" {
+test "correcting a finished key off its name frees that copy, so it may not fit there again" {
   with_shop(9, () => {
     lou_sends(["REGISTER master ada 1", "REGISTER shed ada 5"])
     finished = finished_cut("front", key: "master")
